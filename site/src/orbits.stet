@@ -28,6 +28,25 @@ pub fn Orbit.next_crossing(self, now: Hour) -> Hour {
   now + (if wait < 0 { wait + @period } else { wait })
 }
 
+// The planet crosses at `hour`, which is still to come, and it doesn't cross before then.
+pub spec fn is_next_crossing(orbit: Orbit, now: Hour, hour: Hour) -> Bool {
+  now <= hour
+    and orbit.crosses_at(hour)
+    and every before in now..hour { not orbit.crosses_at(before) }
+}
+
+pub proof fn next_crossing_is_the_only_one(orbit: Orbit, now: Hour, hour: Hour) {
+  require now <= season_hours
+  claim is_next_crossing(orbit, now, hour) == (hour == orbit.next_crossing(now))
+
+  next = orbit.next_crossing(now)
+  if hour > next {
+    prove any before in now..hour { before == next and orbit.crosses_at(before) }
+  }
+
+  if now <= hour < next { prove not orbit.crosses_at(hour) }
+}
+
 // Every orbit that a planet could have, by period and then by start.
 pub fn all() -> List<Orbit> {
   claim every orbit: Orbit { result.has(orbit) }

@@ -1,0 +1,46 @@
+test "a star's code names it" (star: Star) { expect Star.from_code(star.code()) == star }
+
+test "a code that isn't in the catalog names no star" {
+  expect Star.from_code(each("", "orion", "orion-", "orion-0", "orion-1000", "lyra-3")) is none
+}
+
+test "every star can be won in the robot's nights, by announcing the one orbit left" {
+  set_time_limit(5m)
+  for constellation in Constellation.all {
+    for number in 1..=stars_in_each {
+      expect is_won_without_guessing(Star { constellation, number })
+    }
+  }
+}
+
+fn is_won_without_guessing(star: Star) -> Bool {
+  puzzle = star.puzzle()
+  var season = Season(puzzle.sky)
+  for night in puzzle.solution { season.book(night) }
+
+  var hours = List<calendar.Hour>()
+  for planet in 0..season.planet_count() {
+    [orbit] = season.notebook(planet, season.now()).standing else return false
+    hours.push(orbit.next_crossing(season.now()))
+  }
+
+  season.announce(hours)
+  season.is_won() and 6 <= season.nights.size <= 10
+}
+
+test "the weather keeps to its forecast" (seed: u32) {
+  var rng = random.new(seed)
+  sky = draw_sky(edit rng, [120])
+  for night, forecast in sky.forecasts {
+    clouded = sky.watch(night).count(seen => seen.reading is :clouded)
+    expect forecast.fewest_clouded <= clouded <= forecast.most_clouded
+  }
+}
+
+// A saved game holds only its star and its nights, so a change here would spoil every one.
+test "a star keeps its sky" {
+  puzzle = Star { constellation: :auriga, number: 2 }.puzzle()
+  expect puzzle.sky.planets.map(planet => planet.orbit)
+    == [Orbit { period: 29, start: 6 }, Orbit { period: 39, start: 31 }]
+  expect puzzle.solution == [0, 3, 7, 8, 9, 11]
+}

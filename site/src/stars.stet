@@ -1,5 +1,6 @@
 // The catalog. A star's planets and weather follow from its name, so everyone who opens the same
 // star plays the same season.
+import json { Json }
 import random { Rng }
 import ./calendar { Night, dark_hours, dusk, season_hours, season_nights }
 import ./orbits { Orbit, Period, longest_period }
@@ -25,6 +26,9 @@ pub const stars_in_each = 999
 
 pub type StarNumber = Int where 1 <= it <= stars_in_each
 pub data Star { constellation: Constellation, number: StarNumber }
+
+pub Constellation is Json
+pub Star is Json
 
 pub fn Star.title(self) -> Text { "{@constellation.title} {@number}" }
 

@@ -1,0 +1,39 @@
+import ./examples { planet, steady_sky }
+
+const first = Star { constellation: :taurus, number: 1 }
+const second = Star { constellation: :taurus, number: 2 }
+
+fn example_sky() -> Sky { steady_sky([planet(120, 36, 2)]) }
+
+test "each star keeps its own moves, and the latest is listed first" {
+  var logbook = Logbook {}
+  expect logbook.play(first, example_sky(), :book(0))
+  expect logbook.play(second, example_sky(), :book(5))
+  expect logbook.play(first, example_sky(), :book(3))
+  expect logbook.entries.map(entry => entry.star) == [first, second]
+  expect logbook.season(first, example_sky()).nights == [0, 3]
+  expect logbook.season(second, example_sky()).nights == [5]
+}
+
+test "a win is noted, and nothing can follow it" {
+  var logbook = Logbook {}
+  expect logbook.play(first, example_sky(), :book(0))
+  expect logbook.play(first, example_sky(), :announce([38]))
+  expect not logbook.play(first, example_sky(), :book(1))
+  entry = logbook.entry(first)
+  expect entry.is_won and entry.is_over() and entry.nights_used() == 1
+}
+
+test "saved moves that break the rules are passed over" {
+  logbook = Logbook { entries: [Entry { star: first, moves: [:book(4), :book(2), :book(6)] }] }
+  expect logbook.season(first, example_sky()).nights == [4, 6]
+}
+
+test "a season is the same after it's been saved and read back" (moves: List<Move>) {
+  var logbook = Logbook {}, season = Season(example_sky())
+  for move in moves {
+    expect logbook.play(first, example_sky(), move) == make_move(edit season, move)
+  }
+
+  expect json.decode<Logbook>(json.encode(logbook)).season(first, example_sky()) == season
+}

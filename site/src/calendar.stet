@@ -28,8 +28,16 @@ pub fn oclock(hour: Hour) -> Text { "{((hour + dusk_oclock) % 24).zero_pad(2)}:0
 
 pub fn hour_name(hour: Hour) -> Text { "{date_name((hour + dusk_oclock) / 24)}, {oclock(hour)}" }
 
-fn date_name(day: Int) -> Text {
-  if day < december_days { "Dec {day + 1}" } else { "Jan {day - december_days + 1}" }
+pub data Date { month: Text, day: Int }
+
+pub fn date_of(days: Int) -> Date {
+  if days < december_days { return Date { month: "Dec", day: days + 1 } }
+  Date { month: "Jan", day: days - december_days + 1 }
+}
+
+fn date_name(days: Int) -> Text {
+  date = date_of(days)
+  "{date.month} {date.day}"
 }
 
 expect night_name(0) == "Dec 1" and night_name(30) == "Dec 31" and night_name(35) == "Jan 5"

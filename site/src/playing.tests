@@ -1,0 +1,33 @@
+// Steps for page tests to share. Most of those play Auriga 2, whose figures were worked out apart
+// from this program. Its b is 0.70% deep with period 29 and start 6, and its c is 1.70% deep with
+// period 39 and start 31. These are its dips and clouds:
+//
+//     Dec 1    b at 00:00 (0.72%)
+//     Dec 2    cloud from 23:00 to 03:00, which hides c at 01:00, and b at 05:00 (0.66%)
+//     Dec 4    nothing
+//     Dec 6    b at 20:00 (0.79%), and cloud from 21:00 to 00:00
+//     Dec 7    c at 22:00 (1.64%), b at 01:00 (0.80%), and cloud at 05:00
+//     Dec 12   c at 19:00 (1.66%), b at 21:00 (0.64%), and cloud from 00:00 to 02:00
+import test_tabs { BrowserTab, css, open_tab, wait }
+
+pub fn pick(tab: BrowserTab, date: Str) { tab.click(css("[data-night='{date}'] input")) }
+
+pub fn watch(tab: BrowserTab, date: Str) {
+  pick(tab, date)
+  tab.click("Watch {date}")
+  wait(3s)
+}
+
+pub fn star_after(code: Str, dates: [Str]) -> BrowserTab {
+  tab = open_tab("/?star={code}")
+  for date in dates { watch(tab, date) }
+
+  tab
+}
+
+pub fn auriga_after(dates: [Str]) -> BrowserTab { star_after("auriga-2", dates) }
+
+// One attribute of the only element that matches.
+pub fn read_attribute(tab: BrowserTab, selector: Str, name: Str) -> Text {
+  tab.attribute(css(selector), name) else panic("{selector} has no {name}")
+}

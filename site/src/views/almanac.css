@@ -1,0 +1,75 @@
+.almanac { grid-column: 1 / -1 }
+
+.legend {
+  display: flex;
+  flex-wrap: wrap;
+  gap: 0.1rem 1rem;
+  margin: 0;
+  padding: 0;
+  list-style: none;
+  color: var(--muted-foreground);
+  font-size: 0.8rem;
+}
+
+.legend li { margin: 0 }
+.swatch { display: inline-block; width: 1.1rem; height: 0.55rem; margin-inline-end: 0.35rem }
+.swatch.likely { width: 2rem; background: linear-gradient(to right, var(--well), #ffa463) }
+.swatch.steady { background: var(--steady) }
+.swatch.cloud { background: var(--cloud) }
+
+.nights { display: grid; grid-template-columns: auto repeat(36, minmax(0, 1fr)); margin-top: 0.3rem }
+
+.clock {
+  display: flex;
+  flex-direction: column;
+  justify-content: space-between;
+  padding: 1rem 0.4rem 1rem 0;
+  color: var(--muted-foreground);
+  font-size: 0.7rem;
+}
+
+.night {
+  position: relative;
+  display: grid;
+  grid-template-columns: minmax(0, 1fr);
+  justify-items: center;
+  gap: 3px;
+  padding: 3px;
+  border-radius: 7px;
+  font-size: 0.8rem;
+  font-weight: 400;
+  line-height: 1rem;
+}
+
+/* The radio button covers its night, unseen, to take the clicks and the arrow keys. */
+.night input { position: absolute; inset: 0; z-index: 1; width: 100%; height: 100%; margin: 0; opacity: 0 }
+.night input:enabled { cursor: pointer }
+.night:has(:enabled:hover) { background: var(--muted) }
+.night:has(:checked) { background: var(--muted); box-shadow: 0 0 0 1.5px var(--primary) }
+.night:has(:checked) .day { color: var(--primary); font-weight: 700 }
+.night:has(:focus-visible) { outline: 2px solid var(--foreground); outline-offset: 2px }
+.night > svg { width: 100%; height: 96px; border-radius: 3px; background: var(--well) }
+.gone .day, .gone .weather { opacity: 0.35 }
+
+.month { position: absolute; top: -0.85rem; color: var(--muted-foreground); font-size: 0.68rem }
+
+.weather { display: flex; font-size: 0.95rem; color: var(--muted-foreground) }
+.weather.fine { color: var(--starlight) }
+.weather.overcast { color: var(--cloud) }
+.watched .weather { color: var(--primary) }
+
+.chance { fill: var(--planet); transition: opacity 0.2s }
+.hour.absent { fill: var(--steady) }
+.hour.clouded { fill: var(--cloud) }
+.hour.crossed { fill: var(--planet) }
+.hour.unsure { fill: var(--planet); fill-opacity: 0.2; stroke: var(--planet); stroke-dasharray: 2 2 }
+
+@media (max-width: 60rem) {
+  .nights { grid-template-columns: repeat(18, minmax(0, 1fr)); row-gap: 0.9rem }
+  .clock { display: none }
+}
+
+@media (max-width: 36rem) {
+  .nights { grid-template-columns: repeat(12, minmax(0, 1fr)) }
+  .night { padding-inline: 2px }
+}

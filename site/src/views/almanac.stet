@@ -1,0 +1,109 @@
+// The season as a row of nights, each of which runs from dusk at the top to dawn at the bottom.
+import icons { Icon }
+import ../calendar { Night, dark_hours, date_of, dawn, dusk, night_name, season_nights }
+import ../desk
+import ../evidence { Clue }
+import ../game
+import ../outlook
+import ../sky { Forecast, PlanetId, letter }
+import ./booking { Booking }
+
+const hour_height = 8
+
+live crossings = game.notebooks.map(notebook => outlook.crossings_by_hour(notebook.standing))
+
+pub view Almanac() {
+  <section class="panel almanac" aria-labelledby="almanac-title">
+    <header>
+      <h2 id="almanac-title">"The season"</h2>
+      <ul class="legend">
+        <li><i class="swatch likely"></i>"Brighter hours are likelier to have a crossing"</li>
+        <li><i class="swatch steady"></i>"Seen steady"</li>
+        <li><i class="swatch cloud"></i>"Clouded"</li>
+      </ul>
+    </header>
+    <div class="nights" role="radiogroup" aria-label="Nights of the season">
+      <div class="clock" aria-hidden="true">
+        <span>"18:00"</span>
+        <span>"00:00"</span>
+        <span>"06:00"</span>
+      </div>
+      for night in 0..season_nights { <NightTile night={night}/> }
+    </div>
+    <Booking/>
+  </section>
+}
+
+view NightTile(night: Night) {
+  live is_watched = game.season.nights.has(night)
+  live forecast = game.season.forecast(night)
+  live date = date_of(night)
+
+  <label
+    class="night"
+    data-night={night_name(night)}
+    class.watched={@is_watched}
+    class.gone={not desk.can_pick(night)}
+  >
+    <input
+      type="radio"
+      name="night"
+      aria-label="{night_name(night)}, {if @is_watched { "watched" } else { @forecast.label }}"
+      checked={desk.night == night}
+      disabled={not desk.can_pick(night)}
+      on.change={desk.pick_night(night)}
+    />
+    <span class="month">
+      if @date.day == 1 { {@date.month} }
+    </span>
+    <span class="day">"{@date.day}"</span>
+    <svg height={dark_hours * hour_height} aria-hidden="true">
+      for planet, notebook in game.notebooks key planet {
+        <svg class="planet-{letter(planet)}" x={lane_start(planet)} width={lane_start(1)}>
+          if @is_watched {
+            for clue in notebook.clues if dusk(night) <= clue.hour < dawn(night) {
+              <Seen clue={clue}/>
+            }
+          } else if game.season.can_book(night) {
+            <Chances night={night} planet={planet}/>
+          }
+        </svg>
+      }
+    </svg>
+    <span class="weather {@forecast.name}">
+      <Icon name={if @is_watched { icons.telescope } else { weather_icon(@forecast) }}/>
+    </span>
+  </label>
+}
+
+// Each planet has a lane down the night.
+fn lane_start(planet: Int) -> Text { "{100.0 * F64(planet) / F64(game.notebooks.size)}%" }
+
+fn top_of(hour: Int) -> Int { hour % 24 * hour_height }
+
+view Seen(clue: Clue) {
+  <rect class="hour {clue.sign.name}" y={top_of(clue.hour)} width="100%" height={hour_height - 1}/>
+}
+
+view Chances(night: Night, planet: PlanetId) {
+  counts = @crossings.get(planet) else return
+  notebook = game.notebooks.get(planet) else return
+
+  for hour in dusk(night)..dawn(night) if counts[hour] > 0 {
+    // The square root keeps a small chance visible beside a large one.
+    share = F64(counts[hour]) / F64(notebook.standing.size)
+    <rect
+      class="chance"
+      y={top_of(hour)}
+      width="100%"
+      height={hour_height - 1}
+      opacity={share.sqrt().to_fixed(2)}
+    />
+  }
+}
+
+table weather_icon(forecast: Forecast) -> icons.Drawing {
+  :fine     => icons.sparkles
+  :patchy   => icons.cloud_moon
+  :overcast => icons.cloudy
+}

@@ -1,0 +1,24 @@
+.booking {
+  display: flex;
+  flex-wrap: wrap;
+  align-items: center;
+  gap: 0.5rem 1rem;
+  min-height: 2.9rem;
+}
+
+.prospects { flex: 1 1 20rem }
+.closed { flex: 1 1 20rem; color: var(--muted-foreground) }
+
+ul {
+  display: flex;
+  flex-wrap: wrap;
+  gap: 0.15rem 1.25rem;
+  margin: 0.15rem 0 0;
+  padding: 0;
+  list-style: none;
+  color: var(--muted-foreground);
+  font-size: 0.85rem;
+}
+
+li { margin: 0 }
+button { min-width: 10.5rem; min-height: 2.6rem }

@@ -29,6 +29,7 @@
 .planet-b { --planet: #ffa463 }
 .planet-c { --planet: #55dcd0 }
 .planet-d { --planet: #cf9dff }
+.planet-unknown { --planet: #f2f4ff }
 
 body {
   min-height: 100dvh;
@@ -92,8 +93,16 @@ body {
   gap: 0.25rem 1rem;
 }
 
-.panel h2 { font-size: 1.2rem; font-weight: 500 }
+.observatory h2 { font-family: var(--font-heading) }
+.panel h2 { font-size: 1.25rem; font-weight: 500 }
 .panel p { margin: 0 }
+
+/* Labels may stand outside a chart, in the padding round it. */
+.chart { display: block; flex: none; width: 100%; overflow: visible }
+:where(.chart) text { fill: var(--muted-foreground); font-size: 0.7rem }
+.chart .middle { text-anchor: middle }
+.chart .last { text-anchor: end }
+.chart .rule { stroke: var(--border) }
 
 /* A planet's letter, as a disc of its color. */
 .letter {

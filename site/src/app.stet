@@ -2,6 +2,7 @@ import site
 import ./game
 import ./season { telescope_nights }
 import ./views/almanac { Almanac }
+import ./views/tonight { Tonight }
 
 const config = site.Config { base: "./" }
 
@@ -9,6 +10,7 @@ view Page() {
   <div class="observatory dark">
     <Masthead/>
     <main>
+      <Tonight/>
       <Almanac/>
     </main>
   </div>

@@ -18,6 +18,13 @@ pub live night: Night? = if @desk.night is some(picked) and can_pick(picked) {
   first_free_night()
 }
 
+// The night whose light curve is drawn.
+pub live night_on_show: Night? = if @night is some(marked) and game.season.nights.has(marked) {
+  marked
+} else {
+  game.season.nights.last()
+}
+
 pub fn can_pick(night: Night) -> Bool {
   game.season.can_book(night) or game.season.nights.has(night)
 }

@@ -2,10 +2,12 @@
 import router
 import storage
 import ./calendar { Hour, Night, dawn, dusk }
+import ./dips { dips_in }
 import ./logbook { Logbook, Move }
 import ./stars { Star }
 
-const time_for_each_hour = 200ms
+const time_for_each_hour = 180ms
+const time_for_a_dip = 700ms
 
 // This one shows a dip on its first night, so that a newcomer has something to go on.
 const first_star = Star { constellation: :taurus, number: 26 }
@@ -32,6 +34,7 @@ pub live shown_until: Hour = if @playback is some(playback) and playback.star ==
 
 pub live record = @season.record(@shown_until)
 
+pub live dips = dips_in(@record, @season.depths())
 pub live notebooks =
   List.filled_by(@season.planet_count(), planet => @season.notebook(planet, @shown_until))
 
@@ -47,7 +50,8 @@ pub action watch(night: Night) {
   watched = @star
   for hour in dusk(night)..=dawn(night) {
     @playback = Playback { star: watched, until: hour }
-    await sleep(time_for_each_hour)
+    is_dip = @dips.any(dip => dip.hour + 1 == hour)
+    await sleep(if is_dip { time_for_a_dip } else { time_for_each_hour })
   }
 
   @playback = none

@@ -15,7 +15,7 @@ pub fn pick(tab: BrowserTab, date: Str) { tab.click(css("[data-night='{date}'] i
 pub fn watch(tab: BrowserTab, date: Str) {
   pick(tab, date)
   tab.click("Watch {date}")
-  wait(3s)
+  wait(5s)
 }
 
 pub fn star_after(code: Str, dates: [Str]) -> BrowserTab {

@@ -1,0 +1,45 @@
+// The dips in a record, and which planets their depths point to.
+import ./calendar { Hour }
+import ./evidence { Lineup, explanations, includes }
+import ./sky { Depth, Observation, PlanetId, letter, most_planets, noise }
+
+pub data Dip { key hour: Hour, dimming: Int, suspects: List<Lineup> }
+
+pub fn dips_in(record: [Observation], depths: [Depth]) -> List<Dip> {
+  record.filter_map(seen => {
+    :clear(dimming) = seen.reading else return none
+    if dimming <= noise { return none }
+    Dip { hour: seen.hour, dimming, suspects: explanations(dimming, depths) }
+  })
+}
+
+pub fn planets_in(lineup: Lineup) -> List<PlanetId> {
+  var planets = List<PlanetId>()
+  for planet in 0..most_planets {
+    if includes(lineup, planet) { planets.push(planet) }
+  }
+
+  planets
+}
+
+pub fn lineup_name(lineup: Lineup) -> Text {
+  planets_in(lineup).map(planet => "{letter(planet)}").join(" + ")
+}
+
+// Such as "b", "b + c" for two planets together, or "b or c" if the depth can't tell them apart.
+pub fn Dip.blame(self) -> Text { @suspects.map(lineup_name).join(" or ") }
+
+// The planet that certainly made this dip by itself.
+pub fn Dip.sole_planet(self) -> PlanetId? {
+  [lineup] = @suspects else return none
+  [planet] = planets_in(lineup) else return none
+  planet
+}
+
+test "only a reading beyond the noise is a dip, and its depth says whose" {
+  readings: List<sky.Reading> = [:clear(12), :clouded, :clear(95), :clear(108), :clear(216)]
+  record = List.filled_by(readings.size, hour => Observation { hour, reading: readings[hour] })
+  dips = dips_in(record, [100, 116])
+  expect dips.map(dip => dip.blame()) == ["b", "b or c", "b + c"]
+  expect dips.map(dip => dip.sole_planet()) == [0, none, none]
+}

@@ -1,0 +1,115 @@
+// One night at the telescope: the latest, or whichever watched night is marked in the calendar.
+import ../calendar { Night, dark_hours, dusk, night_name, night_of, oclock }
+import ../desk
+import ../dips { Dip }
+import ../game
+import ../sky { Observation, percent }
+import ./chart { column_edge, column_middle, drop, tint }
+import ./scene { Scene }
+
+const steady_y = 20
+const drop_height = 100
+
+pub view Tonight() {
+  live this_hour = if game.is_watching { game.record.last() } else { none }
+
+  <section class="panel tonight" aria-label="At the telescope">
+    <div class="window"><Scene seen={@this_hour}/></div>
+    <div class="report">
+      if desk.night_on_show is some(night) { <Report night={night}/> } else { <Welcome/> }
+    </div>
+  </section>
+}
+
+view Welcome() {
+  <div class="welcome">
+    <h2>"Something is circling {game.star.title()}."</h2>
+    <p>
+      "When a planet crosses its star, the light dips for one hour. You have the telescope for "
+      "twelve nights this winter. Catch a few dips, work out the rhythm, and announce "
+      if game.season.planet_count() == 1 { "the planet's" } else { "each planet's" }
+      " next crossing before it happens."
+    </p>
+    <p class="primary">"Choose a night in the calendar, and watch it."</p>
+  </div>
+}
+
+view Report(night: Night) {
+  live record = game.record.filter(seen => night_of(seen.hour) == night)
+  live dips = game.dips.filter(dip => night_of(dip.hour) == night)
+
+  <h2>"The night of {night_name(night)}"</h2>
+  <LightCurve night={night} record={@record} dips={@dips}/>
+  <p class="summary" role="status">
+    if @record.size < dark_hours { "Watching…" } else { {summary(@record, @dips)} }
+  </p>
+}
+
+fn summary(record: [Observation], dips: [Dip]) -> Text {
+  sightings = dips.map(dip => "{dip.blame()} at {oclock(dip.hour)}").join(", ")
+  clouded = record.count(seen => seen.reading is :clouded)
+  light = if dips.is_empty() {
+    "No dip in {dark_hours - clouded} clear hours."
+  } else {
+    "{dips.size.with_noun("dip", "dips")}: {sightings}."
+  }
+
+  if clouded == 0 { return light }
+  "{light} Cloud hid {clouded.with_noun("hour", "hours")}, when anything may have happened."
+}
+
+view LightCurve(night: Night, record: [Observation], dips: [Dip]) {
+  <svg class="chart curve" height="150" role="img" aria-label="The star's brightness, hour by hour">
+    <line class="rule" x2="100%" y1={steady_y} y2={steady_y}/>
+    for column in 0..dark_hours by 2 {
+      <text class="middle" x={column_middle(column, dark_hours)} y="148">
+        {oclock(dusk(night) + column)}
+      </text>
+    }
+    for column, seen in record key seen.hour {
+      match seen.reading {
+        :clouded => <rect
+          class="cloud"
+          x={column_edge(column, dark_hours)}
+          width={column_edge(1, dark_hours)}
+          height="132"
+        />
+        :clear(dimming) => {
+          x = column_middle(column, dark_hours)
+          if column > 0 and record[column - 1].reading is :clear(before) {
+            <line
+              class="trace"
+              x1={column_middle(column - 1, dark_hours)}
+              y1={y_of(before)}
+              x2={x}
+              y2={y_of(dimming)}
+            />
+          }
+          <circle class="reading" cx={x} cy={y_of(dimming)} r="2.5"/>
+        }
+      }
+    }
+    for dip in dips { <DipMark dip={dip}/> }
+  </svg>
+}
+
+fn y_of(dimming: Int) -> Int { steady_y + drop(dimming, drop_height) }
+
+view DipMark(dip: Dip) {
+  live column = dip.hour % 24
+
+  // The label goes on the side that has room for it.
+  live is_late = @column >= dark_hours - 2
+
+  <g class="dip {tint(dip.sole_planet())}">
+    <circle cx={column_middle(@column, dark_hours)} cy={y_of(dip.dimming)} r="5.5"/>
+    <text
+      class.last={@is_late}
+      x={column_middle(@column, dark_hours)}
+      dx={if @is_late { -10 } else { 10 }}
+      y={y_of(dip.dimming) + 8}
+    >
+      {percent(dip.dimming)}
+    </text>
+  </g>
+}

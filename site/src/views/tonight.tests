@@ -1,0 +1,38 @@
+import test_tabs { css, wait }
+import ../playing { auriga_after, pick, read_attribute }
+
+with test_tabs
+
+test "the light curve has each dip at its hour and depth, and a gap for the cloud" {
+  tab = auriga_after(["Dec 7"])
+  expect tab.texts(css(".summary"))
+    == ["2 dips: c at 22:00, b at 01:00. Cloud hid 1 hour, when anything may have happened."]
+  expect tab.texts(css(".curve .dip text")) == ["1.64%", "0.80%"]
+  expect read_attribute(tab, ".curve .planet-c circle", "cx") == "37.50%"
+  expect read_attribute(tab, ".curve .planet-c circle", "cy") == "110"
+  expect read_attribute(tab, ".curve .planet-b circle", "cy") == "63"
+  expect read_attribute(tab, ".curve .cloud", "x") == "91.67%"
+  expect tab.count(css(".curve .reading")) == 11
+}
+
+test "no line is drawn through a cloud, and the crossing behind it isn't shown" {
+  tab = auriga_after(["Dec 2"])
+  expect tab.count(css(".curve .trace")) == 6 and tab.count(css(".curve .cloud")) == 4
+  expect tab.texts(css(".curve .dip text")) == ["0.66%"]
+}
+
+test "a night is shown an hour at a time" {
+  tab = auriga_after([])
+  tab.click("Watch Dec 1")
+  wait(600ms)
+  expect tab.count(css(".curve .reading")) == 3 and tab.count(css(".silhouette")) == 0
+  wait(900ms)
+  expect tab.count(css(".curve .reading")) == 7 and tab.count(css(".silhouette")) == 1
+}
+
+test "an earlier night can be looked at again" {
+  tab = auriga_after(["Dec 1", "Dec 4"])
+  expect tab.is_visible("The night of Dec 4") and tab.is_visible("No dip in 12 clear hours.")
+  pick(tab, "Dec 1")
+  expect tab.is_visible("The night of Dec 1") and tab.is_visible("1 dip: b at 00:00.")
+}

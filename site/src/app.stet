@@ -3,6 +3,7 @@ import ./game
 import ./season { telescope_nights }
 import ./views/almanac { Almanac }
 import ./views/tonight { Tonight }
+import ./views/workbench { Workbench }
 
 const config = site.Config { base: "./" }
 
@@ -12,6 +13,7 @@ view Page() {
     <main>
       <Tonight/>
       <Almanac/>
+      <Workbench/>
     </main>
   </div>
 }

@@ -28,6 +28,11 @@ pub fn oclock(hour: Hour) -> Text { "{((hour + dusk_oclock) % 24).zero_pad(2)}:0
 
 pub fn hour_name(hour: Hour) -> Text { "{date_name((hour + dusk_oclock) / 24)}, {oclock(hour)}" }
 
+// A watched hour is named by its night, since the small hours have the next day's date.
+pub fn watched_hour_name(hour: Hour) -> Text {
+  "{oclock(hour)} on the night of {date_name(night_of(hour))}"
+}
+
 pub data Date { month: Text, day: Int }
 
 pub fn date_of(days: Int) -> Date {

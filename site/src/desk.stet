@@ -1,10 +1,18 @@
 // What the player is looking at and trying out. None of it is a move in the game, so it isn't
 // saved.
 import ./calendar { Night, season_nights }
+import ./folding
 import ./game
+import ./orbits { Orbit, Period }
+import ./sky { PlanetId }
 import ./stars { Star }
 
-data Desk { night: Night? = none }
+const first_trial_period = 40
+
+// A trial that has only a period follows the best start for it, as new dips come in.
+type Trial = period(Period) | orbit(Orbit)
+
+data Desk { night: Night? = none, planet: PlanetId = 0, trials: Map<PlanetId, Trial> = Map() }
 
 // Each star has a desk of its own, so nothing that was chosen for one is applied to another.
 var desks = Map<Star, Desk>()
@@ -25,6 +33,18 @@ pub live night_on_show: Night? = if @night is some(marked) and game.season.night
   game.season.nights.last()
 }
 
+// The planet whose notebook is open, and the orbit that's being tried for it.
+pub live planet = @desk.planet
+pub live notebook = game.notebooks[@planet]
+pub live orbit = tried_orbit(@planet) else folding.best_fit(@notebook, first_trial_period)
+
+pub fn tried_orbit(planet: PlanetId) -> Orbit? {
+  match try @desk.trials.get(planet) {
+    :period(period) => folding.best_fit(game.notebooks[planet], period)
+    :orbit(orbit) => orbit
+  }
+}
+
 pub fn can_pick(night: Night) -> Bool {
   game.season.can_book(night) or game.season.nights.has(night)
 }
@@ -38,3 +58,11 @@ fn first_free_night() -> Night? {
 }
 
 pub fn pick_night(night: Night?) { @desks.get_or_insert(game.star, Desk {}).night = night }
+pub fn open_notebook(planet: PlanetId) { @desks.get_or_insert(game.star, Desk {}).planet = planet }
+pub fn try_period(period: Period) { set_trial(:period(period)) }
+pub fn try_orbit(orbit: Orbit) { set_trial(:orbit(orbit)) }
+
+fn set_trial(trial: Trial) {
+  edit open = @desks.get_or_insert(game.star, Desk {})
+  open.trials[open.planet] = trial
+}

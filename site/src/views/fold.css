@@ -1,0 +1,18 @@
+.fold { width: calc(100% - 3rem); margin-inline-start: 3rem; cursor: crosshair }
+.fold .rule { opacity: 0.5 }
+.blank { font-size: 0.9rem; stroke: var(--card); stroke-width: 10; paint-order: stroke }
+
+/* When the period changes, each hour slides to its new column. */
+.tile, .trial { transition: translate 0.35s ease-out }
+
+.trial { fill: var(--planet); opacity: 0.25 }
+.trial.refuted { fill: var(--starlight); opacity: 0.12 }
+
+.absent { fill: #5572c0; stroke: var(--card) }
+.clouded { fill: var(--card); stroke: var(--cloud); stroke-dasharray: 1.5 2 }
+.crossed { fill: var(--planet); filter: drop-shadow(0 0 4px var(--planet)) }
+.unsure { fill: var(--planet); fill-opacity: 0.25; stroke: var(--planet); stroke-dasharray: 2 2 }
+.objection { fill: none; stroke: var(--bad); stroke-width: 1.5 }
+
+.start { fill: var(--steady) }
+.start.standing { fill: var(--planet) }

@@ -1,0 +1,89 @@
+// The controls for the trial orbit, and what the record has to say about it.
+import icons { Icon }
+import ../calendar { hour_name, watched_hour_name }
+import ../desk
+import ../evidence { Clue }
+import ../folding
+import ../game
+import ../orbits { Orbit, Period, longest_period, shortest_period }
+import ../sky { letter }
+
+fn try_period(hours: Int) { desk.try_period(Period.of(hours) else return) }
+
+fn try_start(start: Int) {
+  period = desk.orbit.period
+  if 0 <= start < period { desk.try_orbit(Orbit { period, start }) }
+}
+
+pub view Sliders() {
+  <div class="sliders">
+    <label>
+      <span>"Period " <b>"{desk.orbit.period} h"</b></span>
+      <input
+        type="range"
+        aria-label="Trial period"
+        min={shortest_period}
+        max={longest_period}
+        value={Int(desk.orbit.period)}
+        on.input={try_period(value)}
+      />
+    </label>
+    <label>
+      <span>"Start " <b>"{desk.orbit.start} h"</b></span>
+      <input
+        type="range"
+        aria-label="Trial start"
+        min="0"
+        max={desk.orbit.period - 1}
+        value={desk.orbit.start}
+        on.input={try_start(value)}
+      />
+    </label>
+  </div>
+}
+
+pub view Verdict() {
+  <p class="verdict" role="status">
+    if folding.objection(desk.notebook, desk.orbit) is some(clue) {
+      <strong class="refuted"><Icon name={icons.x}/>"Crossed off."</strong>
+      " {reason(clue)}"
+    } else {
+      <strong class="standing">
+        <Icon name={icons.check}/>
+        if desk.notebook.standing.size == 1 { "The only orbit left." } else { "Still standing." }
+      </strong>
+      " It next crosses on {hour_name(desk.orbit.next_crossing(game.shown_until))}."
+    }
+  </p>
+}
+
+fn reason(clue: Clue) -> Text {
+  (name, when) = (letter(desk.planet), watched_hour_name(clue.hour))
+  if clue.sign is :crossed { return "You saw {name} cross at {when}, and this orbit misses that." }
+  "It would cross at {when}, but that hour was clear and had no dip of {name}'s."
+}
+
+// The periods that divide the time between the planet's last two sightings.
+pub view Gap() {
+  live name = letter(desk.planet)
+
+  <div class="gap">
+    match folding.sightings(desk.notebook) {
+      [] => <span>"No sure dip of {@name}'s yet. Every clear hour without one still crosses orbits off."</span>
+      [_] => <span>"One sure dip of {@name}'s so far. Any period can run through it, so look for another."</span>
+      [.., earlier, later] => {
+        <span>"The last two sure dips are {later - earlier} hours apart. That could be"</span>
+        for division in folding.divisions(later - earlier) {
+          <button
+            class="small"
+            class.refuted={not desk.notebook.standing.has(Orbit.through(later, division.period))}
+            aria-pressed={desk.orbit.period == division.period}
+            on.click={desk.try_period(division.period)}
+          >
+            "{division.orbit_count} × {division.period} h"
+          </button>
+        }
+      }
+    }
+  </div>
+}

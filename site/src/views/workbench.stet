@@ -1,0 +1,46 @@
+// The notebook, which has a page for each planet.
+import widgets/tabs
+import ../desk
+import ../game
+import ../sky { PlanetId, letter }
+import ./fold { Fold }
+import ./trial { Gap, Sliders, Verdict }
+
+pub view Workbench() {
+  live planets = List.filled_by(game.notebooks.size, planet => PlanetId(planet))
+
+  <section class="panel workbench" aria-labelledby="workbench-title">
+    <header>
+      <h2 id="workbench-title">"Fold the record"</h2>
+      <tabs.Tabs
+        id="planets"
+        aria-label="Planets"
+        items={@planets}
+        selected={desk.planet}
+        on.select={desk.open_notebook(value)}
+      >
+        view label(planet) { <Tally planet={planet}/> }
+      </tabs.Tabs>
+    </header>
+    <tabs.Panel id="planets">
+      <div class="pages planet-{letter(desk.planet)}">
+        <div class="folding">
+          <Sliders/>
+          <Fold/>
+          <Verdict/>
+          <Gap/>
+        </div>
+      </div>
+    </tabs.Panel>
+  </section>
+}
+
+view Tally(planet: PlanetId) {
+  notebook = game.notebooks.get(planet) else return
+  count = notebook.standing.size
+
+  <span class="planet-{letter(planet)}">
+    <b class="letter">{letter(planet)}</b>
+    if count == 1 { " Pinned down" } else { " {count.with_commas()} orbits" }
+  </span>
+}

@@ -14,6 +14,7 @@
 .legend li { margin: 0 }
 .swatch { display: inline-block; width: 1.1rem; height: 0.55rem; margin-inline-end: 0.35rem }
 .swatch.likely { width: 2rem; background: linear-gradient(to right, var(--well), #ffa463) }
+.swatch.tried { border: 1px solid #fff }
 .swatch.steady { background: var(--steady) }
 .swatch.cloud { background: var(--cloud) }
 
@@ -49,6 +50,7 @@
 .night:has(:checked) .day { color: var(--primary); font-weight: 700 }
 .night:has(:focus-visible) { outline: 2px solid var(--foreground); outline-offset: 2px }
 .night > svg { width: 100%; height: 96px; border-radius: 3px; background: var(--well) }
+.night svg { overflow: visible }
 .gone .day, .gone .weather { opacity: 0.35 }
 
 .month { position: absolute; top: -0.85rem; color: var(--muted-foreground); font-size: 0.68rem }
@@ -59,6 +61,7 @@
 .watched .weather { color: var(--primary) }
 
 .chance { fill: var(--planet); transition: opacity 0.2s }
+.foretold { fill: none; stroke: #fff; stroke-width: 1.2 }
 .hour.absent { fill: var(--steady) }
 .hour.clouded { fill: var(--cloud) }
 .hour.crossed { fill: var(--planet) }

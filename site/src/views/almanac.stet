@@ -4,6 +4,7 @@ import ../calendar { Night, dark_hours, date_of, dawn, dusk, night_name, season_
 import ../desk
 import ../evidence { Clue }
 import ../game
+import ../orbits { Orbit }
 import ../outlook
 import ../sky { Forecast, PlanetId, letter }
 import ./booking { Booking }
@@ -12,13 +13,16 @@ const hour_height = 8
 
 live crossings = game.notebooks.map(notebook => outlook.crossings_by_hour(notebook.standing))
 
+live is_trying = desk.tried_orbit(desk.planet) is not none
+
 pub view Almanac() {
   <section class="panel almanac" aria-labelledby="almanac-title">
     <header>
       <h2 id="almanac-title">"The season"</h2>
       <ul class="legend">
         <li><i class="swatch likely"></i>"Brighter hours are likelier to have a crossing"</li>
-        <li><i class="swatch steady"></i>"Seen steady"</li>
+        <li><i class="swatch tried"></i>"Trial orbit"</li>
+        <li><i class="swatch steady"></i>"No crossing"</li>
         <li><i class="swatch cloud"></i>"Clouded"</li>
       </ul>
     </header>
@@ -66,6 +70,7 @@ view NightTile(night: Night) {
             }
           } else if game.season.can_book(night) {
             <Chances night={night} planet={planet}/>
+            if planet == desk.planet and @is_trying { <Foretold night={night} orbit={desk.orbit}/> }
           }
         </svg>
       }
@@ -99,6 +104,13 @@ view Chances(night: Night, planet: PlanetId) {
       height={hour_height - 1}
       opacity={share.sqrt().to_fixed(2)}
     />
+  }
+}
+
+view Foretold(night: Night, orbit: Orbit) {
+  hour = orbit.next_crossing(dusk(night))
+  if hour < dawn(night) {
+    <rect class="foretold" y={top_of(hour)} width="100%" height={hour_height - 1}/>
   }
 }
 

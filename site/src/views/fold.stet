@@ -21,12 +21,13 @@ fn pick_start(event: PointerEvent) {
   desk.try_orbit(Orbit { period: @period, start })
 }
 
+// The start slider does for a keyboard what a click does, and the verdict puts the fold in words.
 pub view Fold() {
   <svg
     class="chart fold"
     height={starts_y + 28}
-    role="img"
-    aria-label="The record, folded over {@period} hours"
+    role="presentation"
+    aria-hidden="true"
     on.click={pick_start(event)}
   >
     <rect

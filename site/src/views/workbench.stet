@@ -4,6 +4,7 @@ import ../desk
 import ../game
 import ../sky { PlanetId, letter }
 import ./fold { Fold }
+import ./orbit_map { OrbitMap }
 import ./trial { Gap, Sliders, Verdict }
 
 pub view Workbench() {
@@ -30,6 +31,7 @@ pub view Workbench() {
           <Verdict/>
           <Gap/>
         </div>
+        <OrbitMap/>
       </div>
     </tabs.Panel>
   </section>

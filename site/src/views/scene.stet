@@ -17,8 +17,8 @@ fn scatter_specks(count: Size) -> List<Speck> {
 
 // `seen` is the hour that's being watched, if there is one.
 pub view Scene(seen: Observation?) {
-  live is_clouded = seen?.reading == some(:clouded)
-  live dip = game.dips.first_where(dip => dip.hour == seen?.hour)
+  live is_clouded = seen is some(now) and now.reading is :clouded
+  live dip = game.dips.first_where(dip => seen is some(now) and now.hour == dip.hour)
 
   <svg class="scene" viewBox="0 0 360 250" preserveAspectRatio="xMidYMax slice" aria-hidden="true">
     <defs>

@@ -36,3 +36,14 @@ test "an earlier night can be looked at again" {
   pick(tab, "Dec 1")
   expect tab.is_visible("The night of Dec 1") and tab.is_visible("1 dip: b at 00:00.")
 }
+
+test "a cloud covers the star only in a clouded hour" {
+  tab = auriga_after([])
+  expect tab.count(css(".cloud.here")) == 0
+  pick(tab, "Dec 3")
+  tab.click("Watch Dec 3")
+  wait(500ms)
+  expect tab.count(css(".cloud.here")) == 1
+  wait(4s)
+  expect tab.count(css(".cloud.here")) == 0
+}

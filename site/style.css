@@ -14,6 +14,9 @@
   --popover: #141c3c;
   --muted: #1a2348;
   --muted-foreground: #a0aad0;
+  --secondary: #1e2852;
+  --accent: #2a366b;
+  --input: #55629b;
   --border: #252f5a;
   --primary: #f5c66b;
   --primary-foreground: #221703;

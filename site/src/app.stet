@@ -1,7 +1,9 @@
 import site
+import widgets/tooltips
 import ./game
 import ./season { telescope_nights }
 import ./views/almanac { Almanac }
+import ./views/depths { Depths }
 import ./views/tonight { Tonight }
 import ./views/workbench { Workbench }
 
@@ -12,9 +14,11 @@ view Page() {
     <Masthead/>
     <main>
       <Tonight/>
+      <Depths/>
       <Almanac/>
       <Workbench/>
     </main>
+    <tooltips.Tooltips/>
   </div>
 }
 

@@ -22,6 +22,11 @@ pub fn planets_in(lineup: Lineup) -> List<PlanetId> {
   planets
 }
 
+pub fn sole_planet_in(lineup: Lineup) -> PlanetId? {
+  [planet] = planets_in(lineup) else return none
+  planet
+}
+
 pub fn lineup_name(lineup: Lineup) -> Text {
   planets_in(lineup).map(planet => "{letter(planet)}").join(" + ")
 }
@@ -32,8 +37,7 @@ pub fn Dip.blame(self) -> Text { @suspects.map(lineup_name).join(" or ") }
 // The planet that certainly made this dip by itself.
 pub fn Dip.sole_planet(self) -> PlanetId? {
   [lineup] = @suspects else return none
-  [planet] = planets_in(lineup) else return none
-  planet
+  sole_planet_in(lineup)
 }
 
 test "only a reading beyond the noise is a dip, and its depth says whose" {

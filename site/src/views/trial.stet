@@ -70,7 +70,7 @@ pub view Gap() {
   <div class="gap">
     match folding.sightings(desk.notebook) {
       [] => <span>"No sure dip of {@name}'s yet. Every clear hour without one still crosses orbits off."</span>
-      [_] => <span>"One sure dip of {@name}'s so far. Any period can run through it, so look for another."</span>
+      [_] => <span>"One sure dip of {@name}'s so far. It takes another to measure the time between them."</span>
       [.., earlier, later] => {
         <span>"The last two sure dips are {later - earlier} hours apart. That could be"</span>
         for division in folding.divisions(later - earlier) {

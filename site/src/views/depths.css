@@ -1,0 +1,43 @@
+.depths { gap: 0.4rem }
+.depths > header { align-items: center }
+.hint { margin-top: auto; color: var(--muted-foreground) }
+
+.gauge { position: relative; margin-inline-end: 4.6rem; padding-top: 1.1rem }
+.band rect { fill: var(--planet); opacity: 0.2 }
+.band text { fill: var(--planet); font-size: 0.78rem }
+
+.plumbs { position: absolute; inset: 0; display: flex }
+
+/* Each dip hangs from the line of steady light, under the date of its night. */
+.plumb {
+  display: flex;
+  flex: 0 1 2.6rem;
+  flex-direction: column;
+  align-items: center;
+  justify-content: start;
+  gap: 0;
+  min-width: 0;
+  height: 100%;
+  padding: 0;
+  color: var(--muted-foreground);
+  font-size: 0.7rem;
+  line-height: 1.1rem;
+}
+
+.plumb:hover { background: #ffffff12 }
+.plumb i { position: relative; flex: none; width: 2px; background: var(--planet); transition: height 0.3s }
+
+.plumb i::after {
+  content: "";
+  position: absolute;
+  bottom: -5px;
+  left: -4px;
+  box-sizing: border-box;
+  width: 10px;
+  height: 10px;
+  border: 2px solid var(--planet);
+  border-radius: 50%;
+  background: var(--planet);
+}
+
+.unsure i::after { background: var(--card) }

@@ -1,0 +1,95 @@
+// Every dip so far, side by side, against the depths that the planets are known to have.
+import ../calendar { date_of, night_of, watched_hour_name }
+import ../desk
+import ../dips { Dip, lineup_name, planets_in, sole_planet_in }
+import ../evidence { Lineup, lineup_depth, lineups }
+import ../game
+import ../orbits { Orbit }
+import ../sky { noise, percent }
+import ./chart { drop, tint }
+
+const height = 140
+
+// Two planets crossing together get a band once a dip has been deep enough to need one.
+live bands = lineups(game.season.planet_count()).filter(
+  lineup => sole_planet_in(lineup) is not none or game.dips.any(dip => dip.suspects.has(lineup))
+)
+
+// Opens the notebook of a planet that may have made the dip, and runs the trial orbit through it.
+fn follow(dip: Dip) {
+  suspects = dip.suspects.flat_map(planets_in)
+  if not suspects.has(desk.planet) { desk.open_notebook(suspects.first() else return) }
+  desk.try_orbit(Orbit.through(dip.hour, desk.orbit.period))
+}
+
+pub view Depths() {
+  var is_by_depth = false
+
+  live shown = if @is_by_depth { game.dips.sorted_by(dip => dip.dimming) } else { game.dips }
+
+  <section class="panel depths" aria-labelledby="depths-title">
+    <header>
+      <h2 id="depths-title">"Compare the dips"</h2>
+      <div class="segmented" role="group" aria-label="Order of the dips">
+        <button class="small" aria-pressed={not @is_by_depth} on.click={@is_by_depth = false}>
+          "By date"
+        </button>
+        <button class="small" aria-pressed={@is_by_depth} on.click={@is_by_depth = true}>
+          "By depth"
+        </button>
+      </div>
+    </header>
+    <div class="gauge">
+      <svg class="chart" height={height}>
+        <line class="rule" x2="100%"/>
+        for lineup in @bands { <Band lineup={lineup}/> }
+      </svg>
+      <div class="plumbs">
+        for dip in @shown { <Plumb dip={dip}/> }
+      </div>
+    </div>
+    <p class="hint">{hint()}</p>
+  </section>
+}
+
+fn hint() -> Text {
+  if game.dips.is_empty() {
+    return "No dips yet. An old survey measured how deep they'll be."
+  }
+
+  if game.dips.any(dip => dip.suspects.size > 1) {
+    return "A hollow dip fits either planet, so it's no proof of either."
+  }
+
+  "A dip belongs to the planet whose band it ends in."
+}
+
+view Band(lineup: Lineup) {
+  live depth = lineup_depth(lineup, game.season.depths())
+
+  <g class="band {tint(sole_planet_in(lineup))}">
+    <rect
+      y={drop(@depth - noise, height)}
+      width="100%"
+      height={drop(@depth + noise, height) - drop(@depth - noise, height)}
+    />
+    <text x="100%" dx="6" y={drop(@depth, height) + 4}>
+      "{lineup_name(lineup)} {percent(@depth)}"
+    </text>
+  </g>
+}
+
+view Plumb(dip: Dip) {
+  live label = "{percent(dip.dimming)} at {watched_hour_name(dip.hour)}: {dip.blame()}"
+
+  <button
+    class="plain plumb {tint(dip.sole_planet())}"
+    class.unsure={dip.suspects.size > 1}
+    aria-label={@label}
+    data-tip={@label}
+    on.click={follow(dip)}
+  >
+    <span>"{date_of(night_of(dip.hour)).day}"</span>
+    <i style.height="{drop(dip.dimming, height)}px"></i>
+  </button>
+}

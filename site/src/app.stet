@@ -4,6 +4,7 @@ import ./game
 import ./season { telescope_nights }
 import ./views/almanac { Almanac }
 import ./views/depths { Depths }
+import ./views/finale { Finale }
 import ./views/tonight { Tonight }
 import ./views/workbench { Workbench }
 
@@ -13,6 +14,7 @@ view Page() {
   <div class="observatory dark">
     <Masthead/>
     <main>
+      if game.season.is_over() { <Finale/> }
       <Tonight/>
       <Depths/>
       <Almanac/>

@@ -20,7 +20,7 @@ test "a watched night can't be booked again" {
   tab = auriga_after(["Dec 1"])
   pick(tab, "Dec 1")
   expect tab.is_visible("You watched Dec 1. Choose a later night to book.")
-  expect tab.count(css(".booking .primary")) == 0
+  expect tab.texts(css(".booking button")) == ["Announce…"]
 }
 
 test "a double click books one night" {

@@ -8,6 +8,7 @@ import ./stars { Star }
 
 const time_for_each_hour = 180ms
 const time_for_a_dip = 700ms
+const glide_ms = 2000.0
 
 // This one shows a dip on its first night, so that a newcomer has something to go on.
 const first_star = Star { constellation: :taurus, number: 26 }
@@ -38,6 +39,23 @@ pub live dips = dips_in(@record, @season.depths())
 pub live notebooks =
   List.filled_by(@season.planet_count(), planet => @season.notebook(planet, @shown_until))
 
+pub live is_pinned_down = @notebooks.all(notebook => notebook.standing.size == 1)
+
+// After the announcement, time runs on to the last of the crossings. `clock` is the hour that it
+// has reached, with a fraction.
+data Vigil { star: Star, hour: F64 }
+
+var vigil: Vigil? = none
+
+live crossings = @season.outcomes().map(outcome => outcome.actual).sorted()
+
+pub live is_revealed = @season.is_over() and @vigil?.star != @star
+pub live clock = if @vigil is some(vigil) and vigil.star == @star {
+  vigil.hour
+} else {
+  F64(@crossings.last() else @season.now())
+}
+
 fn play(move: Move) -> Bool {
   (watched, sky) = (@star, @puzzle.sky)
   @saved.change(it => it.play(watched, sky, move))
@@ -46,6 +64,7 @@ fn play(move: Move) -> Bool {
 pub action watch(night: Night) {
   restart if running
 
+  @playback = none
   if not play(:book(night)) { return }
   watched = @star
   for hour in dusk(night)..=dawn(night) {
@@ -55,4 +74,36 @@ pub action watch(night: Night) {
   }
 
   @playback = none
+}
+
+pub action announce(hours: List<Hour>) {
+  restart if running
+
+  @vigil = none
+  if not play(:announce(hours)) { return }
+  (watched, stops) = (@star, @crossings)
+  var from = @season.now()
+  @vigil = Vigil { star: watched, hour: F64(from) }
+  Window.focus("finale")
+  for stop in stops {
+    await glide(watched, from, stop)
+    await sleep(time_for_a_dip)
+    from = stop
+  }
+
+  @vigil = none
+}
+
+// Runs the clock from one hour to another, starting and stopping gently.
+fn glide(watched: Star, from: Hour, to: Hour) {
+  began = await Window.next_frame()
+  is_instant = from == to or Window.matches_media("(prefers-reduced-motion: reduce)")
+  var share = if is_instant { 1.0 } else { 0.0 }
+  while share < 1.0 {
+    eased = share * share * (3.0 - 2.0 * share)
+    @vigil = Vigil { star: watched, hour: F64(from) + F64(to - from) * eased }
+    share = (await Window.next_frame() - began) / glide_ms
+  }
+
+  @vigil = Vigil { star: watched, hour: F64(to) }
 }

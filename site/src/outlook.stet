@@ -1,5 +1,5 @@
 // What the standing orbits predict, which is what makes one night a better choice than another.
-import ./calendar { Night, dawn, dusk, season_hours }
+import ./calendar { Hour, Night, dawn, dusk, season_hours }
 import ./orbits { Orbit }
 
 // For each hour of the season, how many of these orbits have a crossing in it.
@@ -19,6 +19,11 @@ pub fn crossings_by_hour(standing: [Orbit]) -> List<Int> {
 // How many of these orbits have a crossing while this night is dark.
 pub fn crossing_during(standing: [Orbit], night: Night) -> Size {
   standing.count(orbit => orbit.next_crossing(dusk(night)) < dawn(night))
+}
+
+// How many of these orbits would make an announcement of this hour right.
+pub fn crossing_next_at(standing: [Orbit], now: Hour, hour: Hour) -> Size {
+  standing.count(orbit => orbit.next_crossing(now) == hour)
 }
 
 test "the counts match asking each orbit about each hour" (standing: List<Orbit>, night: Night) {

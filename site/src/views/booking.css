@@ -21,4 +21,4 @@ ul {
 }
 
 li { margin: 0 }
-button { min-width: 10.5rem; min-height: 2.6rem }
+button { min-width: 9.5rem; min-height: 2.6rem }

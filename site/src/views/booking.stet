@@ -1,10 +1,12 @@
 // What the marked night has to offer, and the button that spends one of the twelve on it.
 import icons { Icon }
-import ../calendar { Night, dusk, night_name }
+import ../calendar { Hour, Night, dusk, night_name, season_nights }
 import ../desk
 import ../game
 import ../outlook
 import ../sky { letter }
+import ../stars { Star }
+import ./announcement { Announcement }
 
 fn watch(night: Night) {
   if game.is_watching { return }
@@ -13,23 +15,41 @@ fn watch(night: Night) {
 }
 
 pub view Booking() {
+  // The form is for one star at one moment, so it closes if Back or another tab changes either.
+  var announcing: (Star, Hour)? = none
+
+  live moment = (game.star, game.season.now())
+  live is_time_to_announce = game.is_pinned_down or not game.season.can_book(season_nights - 1)
+
   <div class="booking">
     if desk.night is some(night) and game.season.can_book(night) {
       <Prospects night={night}/>
       // The button isn't disabled while a night is shown, since it would lose the keyboard's focus.
-      <button class="primary" aria-disabled={game.is_watching} on.click={watch(night)}>
+      <button class.primary={not @is_time_to_announce} aria-disabled={game.is_watching} on.click={watch(night)}>
         <Icon name={icons.telescope}/>
         if game.is_watching { "Watching…" } else { "Watch {night_name(night)}" }
       </button>
     } else {
       <p class="closed">{why_closed()}</p>
     }
+    if not game.season.is_over() {
+      <button
+        class.primary={@is_time_to_announce}
+        disabled={game.is_watching}
+        on.click={@announcing = @moment}
+      >
+        <Icon name={icons.megaphone}/>
+        "Announce…"
+      </button>
+      if @announcing == @moment { <Announcement on.close={@announcing = none}/> }
+    }
   </div>
 }
 
 fn why_closed() -> Text {
+  if game.season.is_over() { return "The season is over." }
   if game.season.nights_left() == 0 { return "All twelve nights are spent." }
-  if desk.night is some(night) {
+  if desk.night is some(night) and game.season.can_book(season_nights - 1) {
     return "You watched {night_name(night)}. Choose a later night to book."
   }
 

@@ -1,0 +1,68 @@
+// The form that ends the game, with an hour for each planet's next crossing.
+import widgets/dialog
+import ../calendar { Hour, hour_name }
+import ../desk
+import ../folding
+import ../game
+import ../orbits { longest_period }
+import ../outlook
+import ../sky { PlanetId, letter }
+
+// The next crossing of the orbit that the player has tried for this planet, if it still stands.
+fn suggested_hour(planet: PlanetId) -> Hour? {
+  orbit = try desk.tried_orbit(planet)
+  if folding.objection(game.notebooks[planet], orbit) is not none { return none }
+  orbit.next_crossing(game.season.now())
+}
+
+pub view Announcement(on.close) {
+  var hours = List.filled_by(game.season.planet_count(), planet => suggested_hour(planet))
+
+  live chosen = @hours.filter_map(hour => hour)
+  live is_complete = @chosen.size == @hours.size
+
+  fn send() {
+    if not @is_complete { return }
+    game.announce(@chosen)
+    on.close()
+  }
+
+  <dialog.Dialog aria-labelledby="announcement-title" on.close={on.close()}>
+    <form on.submit={send()}>
+      <h2 id="announcement-title">"Tell the world when to look"</h2>
+      <p>
+        "It's {hour_name(game.season.now())}. Name the very next crossing from now on, by day or by "
+        "night, since it's always dark somewhere. You get one announcement, and it ends the season."
+      </p>
+      for planet in 0..@hours.size { <HourField planet={planet} hour={edit @hours[planet]}/> }
+      <footer>
+        <button type="button" on.click={on.close()}>"Not yet"</button>
+        <button class="primary" disabled={not @is_complete}>"Send the announcement"</button>
+      </footer>
+    </form>
+  </dialog.Dialog>
+}
+
+view HourField(planet: PlanetId, edit hour: Hour?) {
+  live now = game.season.now()
+
+  <label class="planet-{letter(planet)}">
+    <span><b class="letter">{letter(planet)}</b> " will next cross on"</span>
+    <select aria-label="Next crossing of {letter(planet)}" value={edit @hour}>
+      <option value="">"Choose an hour"</option>
+      for choice in @now..@now + longest_period {
+        <option value="{choice}">{hour_name(choice)}</option>
+      }
+    </select>
+    <small class="support">{support(planet, @hour)}</small>
+  </label>
+}
+
+fn support(planet: PlanetId, chosen: Hour?) -> Text {
+  hour = chosen else return "Leave the fold on a standing orbit, and its hour is filled in here."
+  standing = game.notebooks[planet].standing
+  agreeing = outlook.crossing_next_at(standing, game.season.now(), hour)
+  if agreeing == standing.size { return "Certain: every standing orbit agrees." }
+  if agreeing == 0 { return "Hopeless: no standing orbit agrees." }
+  "A gamble: {agreeing} of the {standing.size.with_commas()} standing orbits would bear it out."
+}

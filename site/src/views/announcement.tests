@@ -1,0 +1,92 @@
+import test_tabs { BrowserTab, css, role, wait }
+import ../playing { auriga_after, watch }
+
+with test_tabs
+
+// Both planets are pinned down by dawn on Dec 13. b next crosses at hour 296, and c at 304.
+fn pinned_down() -> BrowserTab { auriga_after(["Dec 1", "Dec 7", "Dec 12"]) }
+
+fn announce(tab: BrowserTab, for_b: Str, for_c: Str) {
+  tab.click("Announce…")
+  tab.type("Next crossing of b", for_b)
+  tab.type("Next crossing of c", for_c)
+  tab.click("Send the announcement")
+}
+
+test "folding to each planet's last orbit fills in the form, and wins" {
+  tab = pinned_down()
+  expect tab.texts(css(".booking .primary")) == ["Announce…"]
+  tab.click("Next standing orbit")
+  tab.click("c Pinned down")
+  tab.click("Next standing orbit")
+  tab.click("Announce…")
+  expect tab.count(css(".support", text: "Certain: every standing orbit agrees.")) == 2
+  tab.click("Send the announcement")
+  expect tab.is_focused(css(".finale"))
+  wait(6s)
+  expect tab.is_visible("Right on time. The discovery is yours.")
+  expect tab.texts(css(".score")) == [
+    "You watched 3 nights. The observatory's robot needs 6 to be sure of this star, so you beat it.",
+  ]
+  expect tab.texts(css(".results li p")) == [
+    "Crossed on Dec 14, 02:00, just as you said.",
+    "Crossed on Dec 14, 10:00, just as you said.",
+  ]
+}
+
+test "a later crossing doesn't count, and each result waits for its planet" {
+  tab = pinned_down()
+  announce(tab, "296", "343")
+  expect tab.is_visible("Telescopes turn to Auriga 2…") and tab.count(css(".right")) == 0
+  wait(2500ms)
+  expect tab.count(css(".right")) == 1 and tab.is_visible("Announced for Dec 16, 01:00.")
+  wait(4s)
+  expect tab.is_visible("Only 1 of 2 came on time.") and not tab.has_text(css(".score"), "beat")
+  expect tab.is_visible("Crossed on Dec 14, 10:00, but you said Dec 16, 01:00.")
+  expect tab.is_visible("Its period is 39 h, and its start is 31 h.")
+}
+
+test "an announcement can't be taken back by reloading, or followed by a booking" {
+  tab = pinned_down()
+  announce(tab, "280", "281")
+  tab.reload()
+  expect tab.is_visible("The star kept its secret.") and tab.is_visible("The season is over.")
+  expect tab.count(css(".booking button")) == 0 and tab.is_disabled("Dec 13, Overcast")
+}
+
+test "a half-filled form can't be sent, and closing it costs nothing" {
+  tab = pinned_down()
+  tab.click("Announce…")
+  tab.type("Next crossing of b", "296")
+  expect tab.is_disabled("Send the announcement")
+  tab.click("Not yet")
+  watch(tab, "Dec 13")
+  expect tab.is_visible("8 nights left")
+}
+
+test "the form offers the 72 hours from now, and says how many orbits bear one out" {
+  tab = auriga_after(["Dec 1", "Dec 6"])
+  tab.type("Trial period", "50")
+  tab.click("Announce…")
+  expect tab.value("Next crossing of b") == ""
+  choices = tab.texts(css(".planet-b option"))
+  expect choices.size == 73 and choices[1] == "Dec 7, 06:00" and choices[72] == "Dec 10, 05:00"
+  tab.type("Next crossing of b", "151")
+  expect tab.is_visible("A gamble: 1 of the 2 standing orbits would bear it out.")
+  tab.type("Next crossing of b", "152")
+  expect tab.is_visible("Hopeless: no standing orbit agrees.")
+}
+
+test "the form closes if another tab moves the season on" {
+  (first, second) = (auriga_after(["Dec 1"]), auriga_after([]))
+  first.click("Announce…")
+  expect first.count(role(:dialog)) == 1
+  watch(second, "Dec 6")
+  expect first.count(role(:dialog)) == 0
+}
+
+test "nothing can be announced while a night is being shown" {
+  tab = auriga_after([])
+  tab.click("Watch Dec 1")
+  expect tab.is_disabled("Announce…")
+}

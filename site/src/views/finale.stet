@@ -1,0 +1,59 @@
+// How the announcement turned out. Each planet's result is held back until it has crossed.
+import ../calendar { hour_name }
+import ../game
+import ../season { Outcome }
+import ../sky { PlanetId, letter }
+
+pub view Finale() {
+  <section class="panel finale" id="finale" tabindex="-1" aria-labelledby="finale-title">
+    <div class="results">
+      <div role="status">
+        <h2 id="finale-title">{headline()}</h2>
+        <p class="score">if game.is_revealed { {score()} }</p>
+      </div>
+      <ul>
+        for planet, outcome in game.season.outcomes() key planet {
+          <Result planet={planet} outcome={outcome}/>
+        }
+      </ul>
+    </div>
+  </section>
+}
+
+fn headline() -> Text {
+  if not game.is_revealed { return "Telescopes turn to {game.star.title()}…" }
+  if game.season.is_won() { return "Right on time. The discovery is yours." }
+  outcomes = game.season.outcomes()
+  right = outcomes.count(outcome => outcome.is_right())
+  if right == 0 { "The star kept its secret." } else { "Only {right} of {outcomes.size} came on time." }
+}
+
+fn score() -> Text {
+  (used, par) = (game.season.nights.size, game.puzzle.solution.size)
+  robot = "The observatory's robot needs {par} to be sure of this star"
+  beaten = if game.season.is_won() and used < par { ", so you beat it" } else { "" }
+  "You watched {used.with_noun("night", "nights")}. {robot}{beaten}."
+}
+
+view Result(planet: PlanetId, outcome: Outcome) {
+  <li class="planet-{letter(planet)}">
+    <b class="letter">{letter(planet)}</b>
+    <div>
+      if game.clock < F64(outcome.actual) {
+        <p>"Announced for {hour_name(outcome.announced)}."</p>
+        <small>"Waiting…"</small>
+      } else {
+        if outcome.is_right() {
+          <p class="right">"Crossed on {hour_name(outcome.actual)}, just as you said."</p>
+        } else {
+          <p class="wrong">
+            "Crossed on {hour_name(outcome.actual)}, but you said {hour_name(outcome.announced)}."
+          </p>
+        }
+        <small>
+          "Its period is {outcome.planet.orbit.period} h, and its start is {outcome.planet.orbit.start} h."
+        </small>
+      }
+    </div>
+  </li>
+}

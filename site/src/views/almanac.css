@@ -18,7 +18,7 @@
 .swatch.steady { background: var(--steady) }
 .swatch.cloud { background: var(--cloud) }
 
-.nights { display: grid; grid-template-columns: auto repeat(36, minmax(0, 1fr)); margin-top: 0.3rem }
+.nights { display: grid; grid-template-columns: auto repeat(36, minmax(0, 1fr)); margin-top: 0.45rem }
 
 .clock {
   display: flex;
@@ -53,7 +53,7 @@
 .night svg { overflow: visible }
 .gone .day, .gone .weather { opacity: 0.35 }
 
-.month { position: absolute; top: -0.85rem; color: var(--muted-foreground); font-size: 0.68rem }
+.month { position: absolute; top: -1.05rem; color: var(--muted-foreground); font-size: 0.68rem }
 
 .weather { display: flex; font-size: 0.95rem; color: var(--muted-foreground) }
 .weather.fine { color: var(--starlight) }
@@ -62,6 +62,7 @@
 
 .chance { fill: var(--planet); transition: opacity 0.2s }
 .foretold { fill: none; stroke: #fff; stroke-width: 1.2 }
+.revealed .foretold { fill: var(--planet); fill-opacity: 0.45 }
 .hour.absent { fill: var(--steady) }
 .hour.clouded { fill: var(--cloud) }
 .hour.crossed { fill: var(--planet) }

@@ -21,12 +21,12 @@ pub view Almanac() {
       <h2 id="almanac-title">"The season"</h2>
       <ul class="legend">
         <li><i class="swatch likely"></i>"Brighter hours are likelier to have a crossing"</li>
-        <li><i class="swatch tried"></i>"Trial orbit"</li>
+        <li><i class="swatch tried"></i>if game.is_revealed { "Real crossing" } else { "Trial orbit" }</li>
         <li><i class="swatch steady"></i>"No crossing"</li>
         <li><i class="swatch cloud"></i>"Clouded"</li>
       </ul>
     </header>
-    <div class="nights" role="radiogroup" aria-label="Nights of the season">
+    <div class="nights" class.revealed={game.is_revealed} role="radiogroup" aria-label="Nights of the season">
       <div class="clock" aria-hidden="true">
         <span>"18:00"</span>
         <span>"00:00"</span>
@@ -70,7 +70,10 @@ view NightTile(night: Night) {
             }
           } else if game.season.can_book(night) {
             <Chances night={night} planet={planet}/>
-            if planet == desk.planet and @is_trying { <Foretold night={night} orbit={desk.orbit}/> }
+            if planet == desk.planet and @is_trying { <Crossing night={night} orbit={desk.orbit}/> }
+          }
+          if game.is_revealed and game.season.outcomes().get(planet) is some(outcome) {
+            <Crossing night={night} orbit={outcome.planet.orbit}/>
           }
         </svg>
       }
@@ -107,7 +110,7 @@ view Chances(night: Night, planet: PlanetId) {
   }
 }
 
-view Foretold(night: Night, orbit: Orbit) {
+view Crossing(night: Night, orbit: Orbit) {
   hour = orbit.next_crossing(dusk(night))
   if hour < dawn(night) {
     <rect class="foretold" y={top_of(hour)} width="100%" height={hour_height - 1}/>

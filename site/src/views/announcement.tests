@@ -1,5 +1,5 @@
 import test_tabs { BrowserTab, css, role, wait }
-import ../playing { auriga_after, watch }
+import ../playing { auriga_after, read_attribute, watch }
 
 with test_tabs
 
@@ -89,4 +89,15 @@ test "nothing can be announced while a night is being shown" {
   tab = auriga_after([])
   tab.click("Watch Dec 1")
   expect tab.is_disabled("Announce…")
+}
+
+test "the orrery stops at the last crossing, and the calendar shows the ones that were missed" {
+  tab = auriga_after(["Dec 2"])
+  announce(tab, "64", "70")
+  expect tab.count(css(".night .foretold")) == 0
+  wait(6s)
+  expect tab.texts(css(".orrery .time")) == ["Dec 4, 16:00"]
+  expect tab.count(css(".orrery .planet-c .crossing")) == 1
+  expect tab.count(css(".orrery .planet-b .crossing")) == 0
+  expect read_attribute(tab, "[data-night='Dec 2'] .planet-c .foretold", "y") == "56"
 }

@@ -1,6 +1,15 @@
-.finale { grid-column: 1 / -1; scroll-margin-top: 6rem; outline: none }
+.finale {
+  display: grid;
+  grid-column: 1 / -1;
+  grid-template-columns: repeat(auto-fit, minmax(min(26rem, 100%), 1fr));
+  align-items: center;
+  overflow: hidden;
+  background: linear-gradient(110deg, #090e2a, #161f52);
+  scroll-margin-top: 6rem;
+  outline: none;
+}
 
-.results { display: flex; flex-direction: column; justify-content: center; gap: 0.9rem; padding: 1.25rem }
+.results { display: flex; flex-direction: column; justify-content: center; gap: 0.9rem; padding: 0.5rem }
 .results h2 { font-size: 1.9rem; line-height: 1.15 }
 .results .score { min-height: 1.5em; margin-top: 0.3rem; color: var(--muted-foreground) }
 

@@ -3,9 +3,11 @@ import ../calendar { hour_name }
 import ../game
 import ../season { Outcome }
 import ../sky { PlanetId, letter }
+import ./orrery { Orrery }
 
 pub view Finale() {
   <section class="panel finale" id="finale" tabindex="-1" aria-labelledby="finale-title">
+    <Orrery/>
     <div class="results">
       <div role="status">
         <h2 id="finale-title">{headline()}</h2>

@@ -48,7 +48,7 @@ pub view Scene(seen: Observation?) {
   </svg>
 }
 
-pub view StarGradients() {
+view StarGradients() {
   <radialGradient id="glow">
     <stop offset="0.3" stop-color="#ffc766" stop-opacity="0.55"/>
     <stop offset="0.55" stop-color="#ff9d4d" stop-opacity="0.14"/>

@@ -1,8 +1,11 @@
+import icons { Icon }
 import site
+import widgets/toasts
 import widgets/tooltips
 import ./game
 import ./season { telescope_nights }
 import ./views/almanac { Almanac }
+import ./views/catalog { Catalog }
 import ./views/depths { Depths }
 import ./views/finale { Finale }
 import ./views/tonight { Tonight }
@@ -10,16 +13,20 @@ import ./views/workbench { Workbench }
 
 const config = site.Config { base: "./" }
 
+var is_choosing_star = false
+
 view Page() {
   <div class="observatory dark">
     <Masthead/>
     <main>
-      if game.season.is_over() { <Finale/> }
+      if game.season.is_over() { <Finale on.choose_star={@is_choosing_star = true}/> }
       <Tonight/>
       <Depths/>
       <Almanac/>
       <Workbench/>
     </main>
+    if @is_choosing_star { <Catalog on.close={@is_choosing_star = false}/> }
+    <toasts.ToastList/>
     <tooltips.Tooltips/>
   </div>
 }
@@ -37,6 +44,9 @@ view Masthead() {
         for lamp in 0..telescope_nights { <i class.lit={lamp < @left}></i> }
       </span>
       <span>"{@left.with_noun("night", "nights")} left"</span>
+    </div>
+    <div class="row">
+      <button on.click={@is_choosing_star = true}><Icon name={icons.orbit}/>"Other stars"</button>
     </div>
   </header>
 }

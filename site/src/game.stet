@@ -15,10 +15,15 @@ const first_star = Star { constellation: :taurus, number: 26 }
 
 live saved = storage.slot("logbook", Logbook {})
 
-pub live star = Star.from_code(router.query("star") else "") else first_star
+pub live logbook = @saved.value
+
+// This is read once, so that playing another star in another tab doesn't change this one.
+var star_at_opening = @logbook.entries.first()?.star else first_star
+
+pub live star = Star.from_code(router.query("star") else "") else @star_at_opening
 
 pub live puzzle = @star.puzzle()
-pub live season = @saved.value.season(@star, @puzzle.sky)
+pub live season = @logbook.season(@star, @puzzle.sky)
 
 // A night is saved whole as soon as it's booked, and then shown an hour at a time.
 data Playback { star: Star, until: Hour }

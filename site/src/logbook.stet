@@ -4,7 +4,7 @@ import json { Json }
 import ./calendar { Hour, Night }
 import ./season { Season }
 import ./sky { Sky }
-import ./stars { Star }
+import ./stars { Constellation, Star, StarNumber, stars_in_each }
 
 pub type Move = book(Night) | announce(List<Hour>)
 pub Move is Json
@@ -22,6 +22,16 @@ pub Logbook is Json
 
 pub fn Logbook.entry(self, star: Star) -> Entry {
   @entries.first_where(entry => entry.star == star) else Entry { star, moves: [] }
+}
+
+// The first star from this number on that hasn't been played, or this one if they all have.
+pub fn Logbook.unplayed_star(self, constellation: Constellation, from: StarNumber) -> Star {
+  for step in 0..stars_in_each {
+    star = Star { constellation, number: (from - 1 + step) % stars_in_each + 1 }
+    if @entry(star).moves.is_empty() { return star }
+  }
+
+  Star { constellation, number: from }
 }
 
 pub fn Logbook.season(self, star: Star, sky: Sky) -> Season {

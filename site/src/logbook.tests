@@ -15,6 +15,14 @@ test "each star keeps its own moves, and the latest is listed first" {
   expect logbook.season(second, example_sky()).nights == [5]
 }
 
+test "a new star is one that hasn't been played" {
+  var logbook = Logbook {}
+  expect logbook.play(Star { constellation: :taurus, number: 999 }, example_sky(), :book(0))
+  expect logbook.play(first, example_sky(), :book(0))
+  expect logbook.unplayed_star(:taurus, 999) == second
+  expect logbook.unplayed_star(:orion, 999).number == 999
+}
+
 test "a win is noted, and nothing can follow it" {
   var logbook = Logbook {}
   expect logbook.play(first, example_sky(), :book(0))

@@ -17,5 +17,6 @@ ul { display: grid; gap: 0.6rem; margin: 0; padding: 0; list-style: none }
 li { display: flex; align-items: baseline; gap: 0.6rem; margin: 0; font-size: 1rem }
 li .letter { flex: none }
 small { color: var(--muted-foreground) }
+.waiting { visibility: hidden }
 .right { color: var(--good) }
 .wrong { color: var(--bad) }

@@ -1,11 +1,24 @@
 // How the announcement turned out. Each planet's result is held back until it has crossed.
+import browser
+import widgets/toasts
 import ../calendar { hour_name }
 import ../game
 import ../season { Outcome }
 import ../sky { PlanetId, letter }
 import ./orrery { Orrery }
 
-pub view Finale() {
+action copy_link() {
+  skip if running
+
+  link = "{window.origin}{window.location.pathname}?star={game.star.code()}"
+  if await Clipboard.write(link) {
+    toasts.show("Link copied. A friend who opens it gets the same planets and weather.", kind: :success)
+  } else {
+    toasts.show("This browser wouldn't copy the link, which is {link}", kind: :error, duration: 0s)
+  }
+}
+
+pub view Finale(on.choose_star) {
   <section class="panel finale" id="finale" tabindex="-1" aria-labelledby="finale-title">
     <Orrery/>
     <div class="results">
@@ -18,6 +31,10 @@ pub view Finale() {
           <Result planet={planet} outcome={outcome}/>
         }
       </ul>
+      <div class="row" class.waiting={not game.is_revealed}>
+        <button class="primary" on.click={on.choose_star()}>"Find another star"</button>
+        <button on.click={copy_link()}>"Copy a link to this one"</button>
+      </div>
     </div>
   </section>
 }

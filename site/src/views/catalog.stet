@@ -1,0 +1,100 @@
+// Where to find a new star, or go back to one in the logbook.
+import fields
+import router
+import extra/data_table
+import widgets/dialog
+import ../game
+import ../logbook { Entry }
+import ../stars { Constellation, StarNumber, stars_in_each }
+
+fn open_new_star(constellation: Constellation) {
+  from = StarNumber(1 + Random.below(stars_in_each))
+  router.push("?star={game.logbook.unplayed_star(constellation, from).code()}")
+}
+
+pub view Catalog(on.close) {
+  <dialog.Dialog class="catalog" aria-labelledby="catalog-title" on.close={on.close()}>
+    <header>
+      <h2 id="catalog-title">"Choose a star"</h2>
+      <button class="ghost" on.click={on.close()}>"Close"</button>
+    </header>
+    <p>"Each has its own planets and weather. Your season at {game.star.title()} will be kept."</p>
+    <div class="constellations">
+      for constellation in Constellation.all {
+        <button
+          class="plain"
+          aria-label="A new star in {constellation.title}: {constellation.challenge}"
+          on.click={
+            open_new_star(constellation)
+            on.close()
+          }
+        >
+          <svg viewBox="0 0 100 70" aria-hidden="true"><Figure constellation={constellation}/></svg>
+          <b>{constellation.title}</b>
+          <small>{constellation.challenge}</small>
+        </button>
+      }
+    </div>
+    <h3>"Your logbook"</h3>
+    <Logbook on.open={on.close()}/>
+  </dialog.Dialog>
+}
+
+// Each constellation's stick figure, as lines through its brightest stars.
+table figure_of(constellation: Constellation) -> List<Str> {
+  :taurus => ["10,12 44,32 58,46 46,44 8,34", "58,46 72,52 92,58"]
+  :auriga => ["62,14 36,16 32,38 52,64 72,48 66,24 62,14"]
+  :orion  => ["50,5 34,14 43,39 38,65 66,61 57,33 62,17 50,5", "43,39 50,36 57,33"]
+  :gemini => ["22,10 48,20 72,30 88,30", "14,26 40,40 56,44 76,58", "48,20 40,40"]
+}
+
+view Figure(constellation: Constellation) {
+  for i, line in figure_of(constellation) key i {
+    <polyline points={line}/>
+    for j, point in line.split(' ').list() key j {
+      <circle r="1.8" transform="translate({point})"/>
+    }
+  }
+}
+
+data Row { code: Text, star: Text, nights: Int, result: Text }
+
+Row is fields.Fields
+
+fn row_of(entry: Entry) -> Row {
+  result = if not entry.is_over() {
+    "Under way"
+  } else if entry.is_won {
+    "Discovered"
+  } else {
+    "Missed"
+  }
+
+  Row { code: entry.star.code(), star: entry.star.title(), nights: entry.nights_used(), result }
+}
+
+view Logbook(on.open) {
+  live columns = [
+    data_table.column("star", "Star"),
+    data_table.column("nights", "Nights watched", numeric: true),
+    data_table.column("result", "Result"),
+  ]
+
+  live rows = game.logbook.entries.map(row_of)
+  live table = data_table.table(@rows, row => row.code, @columns, is_paged: false)
+
+  <data_table.Table
+    table={@table}
+    label="Your logbook"
+    empty="The stars that you watch will be listed here."
+    cards={false}
+    style.max-height="16rem"
+  >
+    view cell(row, field) {
+      match field {
+        "star" => <a class="row-link" href="?star={row.code}" on.click={on.open()}>{row.star}</a>
+        else => "{@table.cell_text(row, field)}"
+      }
+    }
+  </data_table.Table>
+}

@@ -1,0 +1,56 @@
+import test_tabs { css, open_tab, role, wait }
+import ../playing { auriga_after, star_after, watch }
+
+with test_tabs
+
+test "a new star begins afresh, and Back returns to the season that was left" {
+  tab = auriga_after(["Dec 1"])
+  tab.click("c 1,824 orbits")
+  tab.click("Other stars")
+  tab.click("A new star in Taurus: One planet")
+  expect tab.address().starts_with("/?star=taurus-") and tab.count(role(:dialog)) == 0
+  expect tab.is_visible("12 nights left") and tab.texts(role(:tab)) == ["b 2,508 orbits"]
+  tab.back()
+  expect tab.is_visible("Auriga 2 · Two planets") and tab.is_visible("11 nights left")
+}
+
+test "leaving a star partway through a night doesn't carry the night over" {
+  tab = auriga_after([])
+  tab.click("Watch Dec 1")
+  tab.click("Other stars")
+  tab.click("A new star in Orion: Three planets")
+  expect tab.is_visible("Watch Dec 1") and tab.count(css(".curve")) == 0
+  tab.click("Watch Dec 1")
+  wait(5s)
+  tab.back()
+  expect tab.is_visible("1 dip: b at 00:00.") and tab.is_visible("Watch Dec 2")
+}
+
+test "the logbook lists each star with its nights and its result, and reopens it" {
+  tab = star_after("taurus-26", ["Dec 1", "Dec 5"])
+  for (code, hour) in [("taurus-26", "139"), ("taurus-1", "0")] {
+    tab.visit("/?star={code}")
+    tab.click("Announce…")
+    tab.type("Next crossing of b", hour)
+    tab.click("Send the announcement")
+  }
+
+  tab.visit("/?star=auriga-2")
+  watch(tab, "Dec 1")
+  tab.click("Other stars")
+  expect tab.texts(css("td")).filter(cell => not cell.is_empty())
+    == ["Auriga 2", "1", "Under way", "Taurus 1", "0", "Missed", "Taurus 26", "2", "Discovered"]
+  tab.click("Taurus 26")
+  expect tab.is_visible("Right on time. The discovery is yours.") and tab.count(role(:dialog)) == 0
+  tab.click("Copy a link to this one")
+  expect (tab.copied() else "").ends_with("/?star=taurus-26")
+}
+
+test "the plain address opens the star that was played last, and then stays on it" {
+  other = auriga_after(["Dec 1"])
+  tab = open_tab("/")
+  expect tab.is_visible("Auriga 2 · Two planets")
+  other.visit("/?star=orion-4")
+  watch(other, "Dec 1")
+  expect tab.is_visible("Auriga 2 · Two planets")
+}

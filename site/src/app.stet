@@ -8,12 +8,14 @@ import ./views/almanac { Almanac }
 import ./views/catalog { Catalog }
 import ./views/depths { Depths }
 import ./views/finale { Finale }
+import ./views/help { Help }
 import ./views/tonight { Tonight }
 import ./views/workbench { Workbench }
 
 const config = site.Config { base: "./" }
 
 var is_choosing_star = false
+var is_reading_help = false
 
 view Page() {
   <div class="observatory dark">
@@ -26,6 +28,7 @@ view Page() {
       <Workbench/>
     </main>
     if @is_choosing_star { <Catalog on.close={@is_choosing_star = false}/> }
+    if @is_reading_help { <Help on.close={@is_reading_help = false}/> }
     <toasts.ToastList/>
     <tooltips.Tooltips/>
   </div>
@@ -46,6 +49,9 @@ view Masthead() {
       <span>"{@left.with_noun("night", "nights")} left"</span>
     </div>
     <div class="row">
+      <button on.click={@is_reading_help = true}>
+        <Icon name={icons.book_open}/>"How to play"
+      </button>
       <button on.click={@is_choosing_star = true}><Icon name={icons.orbit}/>"Other stars"</button>
     </div>
   </header>

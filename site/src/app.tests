@@ -1,5 +1,5 @@
-import test_tabs { css, open_tab, wait }
-import ./playing { auriga_after, pick, read_attribute, watch }
+import test_tabs { css, open_tab, role, wait }
+import ./playing { auriga_after, pick, read_attribute, star_after, watch }
 
 with test_tabs
 
@@ -96,4 +96,25 @@ test "an address that names no star, or a damaged logbook, opens a fresh season"
   tab.store(:local, "logbook", "not a logbook")
   tab.reload()
   expect tab.is_visible("Taurus 26 · One planet") and tab.is_visible("12 nights left")
+}
+
+test "the advice and the prospects follow the game" {
+  tab = auriga_after([])
+  expect tab.is_visible("Hunt for a first dip on a clear night.")
+  watch(tab, "Dec 1")
+  expect tab.is_visible("Watch a night on which the standing orbits disagree.")
+  for date in ["Dec 7", "Dec 12"] { watch(tab, date) }
+
+  expect tab.is_visible("No doubt is left. Find each orbit in the fold, and announce.")
+  pick(tab, "Dec 18")
+  expect tab.texts(css(".prospects li")) == ["b will cross that night", "c won't cross that night"]
+  expect star_after("orion-4", ["Jan 5"]).is_visible("Choose your best orbits, and announce.")
+}
+
+test "the instructions open and close" {
+  tab = auriga_after([])
+  tab.click("How to play")
+  expect tab.has_text(role(:dialog), "of 16 to 72 whole hours")
+  tab.click("To the telescope")
+  expect tab.count(role(:dialog)) == 0
 }

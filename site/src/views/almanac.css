@@ -1,5 +1,7 @@
 .almanac { grid-column: 1 / -1 }
 
+.almanac .advice { margin-inline-end: auto; color: var(--primary) }
+
 .legend {
   display: flex;
   flex-wrap: wrap;

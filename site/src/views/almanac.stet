@@ -8,6 +8,7 @@ import ../orbits { Orbit }
 import ../outlook
 import ../sky { Forecast, PlanetId, letter }
 import ./booking { Booking }
+import ./help { advice }
 
 const hour_height = 8
 
@@ -19,8 +20,9 @@ pub view Almanac() {
   <section class="panel almanac" aria-labelledby="almanac-title">
     <header>
       <h2 id="almanac-title">"The season"</h2>
+      <p class="advice">{advice()}</p>
       <ul class="legend">
-        <li><i class="swatch likely"></i>"Brighter hours are likelier to have a crossing"</li>
+        <li><i class="swatch likely"></i>"Chance of a crossing"</li>
         <li><i class="swatch tried"></i>if game.is_revealed { "Real crossing" } else { "Trial orbit" }</li>
         <li><i class="swatch steady"></i>"No crossing"</li>
         <li><i class="swatch cloud"></i>"Clouded"</li>

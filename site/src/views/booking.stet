@@ -3,6 +3,7 @@ import icons { Icon }
 import ../calendar { Hour, Night, dusk, night_name, season_nights }
 import ../desk
 import ../game
+import ../orbits { Orbit }
 import ../outlook
 import ../sky { letter }
 import ../stars { Star }
@@ -70,13 +71,18 @@ view Prospects(night: Night) {
     </p>
     <ul>
       for planet, notebook in game.notebooks key planet {
-        crossing = outlook.crossing_during(notebook.standing, night)
         <li class="planet-{letter(planet)}">
           <b class="letter">{letter(planet)}</b>
-          " crosses that night on {crossing.with_commas()} of {notebook.standing.size.with_commas()}"
-          if notebook.standing.size == 1 { " orbit" } else { " orbits" }
+          " {prospect(notebook.standing, night)}"
         </li>
       }
     </ul>
   </div>
+}
+
+fn prospect(standing: [Orbit], night: Night) -> Text {
+  crossing = outlook.crossing_during(standing, night)
+  if crossing == 0 { return "won't cross that night" }
+  if crossing == standing.size { return "will cross that night" }
+  "crosses that night on {crossing.with_commas()} of {standing.size.with_commas()} orbits"
 }

@@ -1,0 +1,51 @@
+// The instructions, and a line of advice that follows the game.
+import widgets/dialog
+import ../calendar { season_nights }
+import ../game
+import ../orbits { longest_period, shortest_period }
+
+pub fn advice() -> Text {
+  if game.season.is_over() { return "" }
+  if game.is_pinned_down { return "No doubt is left. Find each orbit in the fold, and announce." }
+  if not game.season.can_book(season_nights - 1) { return "Choose your best orbits, and announce." }
+  if game.dips.is_empty() { return "Hunt for a first dip on a clear night." }
+  "Watch a night on which the standing orbits disagree."
+}
+
+pub view Help(on.close) {
+  <dialog.Dialog class="help" aria-labelledby="help-title" on.close={on.close()}>
+    <h2 id="help-title">"How to play"</h2>
+    <ol>
+      <li>
+        <b>"Book a night."</b>
+        " You have twelve, each from 18:00 to 06:00. Time only moves forward, so the nights that "
+        "you skip are gone."
+      </li>
+      <li>
+        <b>"Compare the dips."</b>
+        " A planet dims the star for one hour as it crosses, always by about the same depth. Two "
+        "that cross together add up."
+      </li>
+      <li>
+        <b>"Fold the record."</b>
+        " An orbit has a period, of {shortest_period} to {longest_period} whole hours, and a start, "
+        "which is the hour of its first crossing, counted from dusk on Dec 1. Slide the period until "
+        "a planet's dips stack up in one column, with no clear, steady hour among them."
+      </li>
+      <li>
+        <b>"Settle the doubts."</b>
+        " Two dips could be one orbit apart or several. The calendar lights up where the standing "
+        "orbits would cross, so a night without a dip can tell you as much as a night with one."
+      </li>
+      <li>
+        <b>"Announce."</b>
+        " Name the hour of every planet's next crossing, and you win. You only get one try."
+      </li>
+    </ol>
+    <p>
+      "An orbit is crossed off only when it contradicts an hour that you saw. A clouded hour proves "
+      "nothing. Every star can be solved in ten nights or fewer, if they're the right ones."
+    </p>
+    <button class="primary" on.click={on.close()}>"To the telescope"</button>
+  </dialog.Dialog>
+}

@@ -118,3 +118,15 @@ test "the instructions open and close" {
   tab.click("To the telescope")
   expect tab.count(role(:dialog)) == 0
 }
+
+test "the page fits a phone, from the first night to the end" {
+  tab = star_after("orion-4", ["Dec 1", "Dec 5", "Dec 8", "Dec 10", "Dec 14", "Dec 16"])
+  tab.resize(each(360, 768), 740)
+  expect not tab.overflows_horizontally(css("html"))
+  tab.click("Announce…")
+  for planet in ["b", "c", "d"] { tab.type("Next crossing of {planet}", "400") }
+
+  tab.click("Send the announcement")
+  wait(9s)
+  expect tab.is_visible("Find another star") and not tab.overflows_horizontally(css("html"))
+}

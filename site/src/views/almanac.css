@@ -77,5 +77,6 @@
 
 @media (max-width: 36rem) {
   .nights { grid-template-columns: repeat(12, minmax(0, 1fr)) }
-  .night { padding-inline: 2px }
+  .night { gap: 1px; padding: 2px }
+  .night > svg { height: 60px }
 }

@@ -63,7 +63,7 @@ view NightTile(night: Night) {
       if @date.day == 1 { {@date.month} }
     </span>
     <span class="day">"{@date.day}"</span>
-    <svg height={dark_hours * hour_height} aria-hidden="true">
+    <svg viewBox="0 0 30 {dark_hours * hour_height}" preserveAspectRatio="none" aria-hidden="true">
       for planet, notebook in game.notebooks key planet {
         <svg class="planet-{letter(planet)}" x={lane_start(planet)} width={lane_start(1)}>
           if @is_watched {

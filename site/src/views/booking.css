@@ -22,3 +22,7 @@ ul {
 
 li { margin: 0 }
 button { min-width: 9.5rem; min-height: 2.6rem }
+
+@media (max-width: 36rem) {
+  button { flex: 1; min-width: 0 }
+}

@@ -41,3 +41,8 @@
 }
 
 .unsure i::after { background: var(--card) }
+
+/* In one column, the calendar stays next to the night that it plays. */
+@media (max-width: 60rem) {
+  .depths { order: 1 }
+}

@@ -96,9 +96,24 @@ body {
   gap: 0.25rem 1rem;
 }
 
-.observatory h2 { font-family: var(--font-heading) }
-.panel h2 { font-size: 1.25rem; font-weight: 500 }
+.observatory h2 { font-family: var(--font-heading); font-weight: 500 }
+.panel h2 { font-size: 1.25rem }
+dialog h2 { font-size: 1.4rem }
 .panel p { margin: 0 }
+
+.legend {
+  display: flex;
+  flex-wrap: wrap;
+  gap: 0.1rem 1rem;
+  margin: 0;
+  padding: 0;
+  list-style: none;
+  color: var(--muted-foreground);
+  font-size: 0.8rem;
+}
+
+.legend li { display: flex; align-items: center; margin: 0 }
+.swatch { display: inline-block; width: 1.1rem; height: 0.55rem; margin-inline-end: 0.35rem }
 
 /* Labels may stand outside a chart, in the padding round it. */
 .chart { display: block; flex: none; width: 100%; overflow: visible }

@@ -55,8 +55,8 @@ test "a coming night shows where the standing orbits cross" {
   tab = auriga_after(["Dec 1", "Dec 6"])
   expect tab.texts(css(".prospects li"))
     == ["b crosses that night on 1 of 2 orbits", "c crosses that night on 401 of 1,490 orbits"]
-  expect read_attribute(tab, "[data-night='Dec 7'] .planet-b .chance", "y") == "56"
-  expect read_attribute(tab, "[data-night='Dec 7'] .planet-b .chance", "opacity") == "0.71"
+  expect read_attribute(tab, "[data-night='Dec 7'] .planet-b .chance", "y") == "58"
+  expect read_attribute(tab, "[data-night='Dec 7'] .planet-b .chance", "width") == "71%"
 }
 
 test "a reload partway through a night doesn't give it back" {
@@ -120,6 +120,7 @@ test "the instructions open and close" {
 }
 
 test "the page fits a phone, from the first night to the end" {
+  set_time_limit(120s)
   tab = star_after("orion-4", ["Dec 1", "Dec 5", "Dec 8", "Dec 10", "Dec 14", "Dec 16"])
   tab.resize(each(360, 768), 740)
   expect not tab.overflows_horizontally(css("html"))

@@ -41,6 +41,7 @@ pub live shown_until: Hour = if @playback is some(playback) and playback.star ==
 pub live record = @season.record(@shown_until)
 
 pub live dips = dips_in(@record, @season.depths())
+
 pub live notebooks =
   List.filled_by(@season.planet_count(), planet => @season.notebook(planet, @shown_until))
 
@@ -55,6 +56,7 @@ var vigil: Vigil? = none
 live crossings = @season.outcomes().map(outcome => outcome.actual).sorted()
 
 pub live is_revealed = @season.is_over() and @vigil?.star != @star
+
 pub live clock = if @vigil is some(vigil) and vigil.star == @star {
   vigil.hour
 } else {

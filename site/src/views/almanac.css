@@ -2,20 +2,7 @@
 
 .almanac .advice { margin-inline-end: auto; color: var(--primary) }
 
-.legend {
-  display: flex;
-  flex-wrap: wrap;
-  gap: 0.1rem 1rem;
-  margin: 0;
-  padding: 0;
-  list-style: none;
-  color: var(--muted-foreground);
-  font-size: 0.8rem;
-}
-
-.legend li { margin: 0 }
-.swatch { display: inline-block; width: 1.1rem; height: 0.55rem; margin-inline-end: 0.35rem }
-.swatch.likely { width: 2rem; background: linear-gradient(to right, var(--well), #ffa463) }
+.swatch.likely { height: 3px; background: #ffa463 }
 .swatch.tried { border: 1px solid #fff }
 .swatch.steady { background: var(--steady) }
 .swatch.cloud { background: var(--cloud) }
@@ -53,6 +40,7 @@
 .night:has(:focus-visible) { outline: 2px solid var(--foreground); outline-offset: 2px }
 .night > svg { width: 100%; height: 96px; border-radius: 3px; background: var(--well) }
 .night svg { overflow: visible }
+.night:not(.gone, .watched) > svg { background: linear-gradient(#232a63, #0b1130 30% 70%, #1b2c5e) }
 .gone .day, .gone .weather { opacity: 0.35 }
 
 .month { position: absolute; top: -1.05rem; color: var(--muted-foreground); font-size: 0.68rem }
@@ -62,7 +50,7 @@
 .weather.overcast { color: var(--cloud) }
 .watched .weather { color: var(--primary) }
 
-.chance { fill: var(--planet); transition: opacity 0.2s }
+.chance { fill: var(--planet); opacity: 0.85 }
 .foretold { fill: none; stroke: #fff; stroke-width: 1.2 }
 .revealed .foretold { fill: var(--planet); fill-opacity: 0.45 }
 .hour.absent { fill: var(--steady) }

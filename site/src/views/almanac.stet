@@ -22,13 +22,20 @@ pub view Almanac() {
       <h2 id="almanac-title">"The season"</h2>
       <p class="advice">{advice()}</p>
       <ul class="legend">
-        <li><i class="swatch likely"></i>"Chance of a crossing"</li>
-        <li><i class="swatch tried"></i>if game.is_revealed { "Real crossing" } else { "Trial orbit" }</li>
+        <li><i class="swatch likely"></i>"Wider is likelier to cross"</li>
+        <li>
+          <i class="swatch tried"></i>if game.is_revealed { "Real crossing" } else { "Trial orbit" }
+        </li>
         <li><i class="swatch steady"></i>"No crossing"</li>
         <li><i class="swatch cloud"></i>"Clouded"</li>
       </ul>
     </header>
-    <div class="nights" class.revealed={game.is_revealed} role="radiogroup" aria-label="Nights of the season">
+    <div
+      class="nights"
+      class.revealed={game.is_revealed}
+      role="radiogroup"
+      aria-label="Nights of the season"
+    >
       <div class="clock" aria-hidden="true">
         <span>"18:00"</span>
         <span>"00:00"</span>
@@ -101,19 +108,21 @@ view Chances(night: Night, planet: PlanetId) {
 
   for hour in dusk(night)..dawn(night) if counts[hour] > 0 {
     // The square root keeps a small chance visible beside a large one.
-    share = F64(counts[hour]) / F64(notebook.standing.size)
+    width = 100.0 * (F64(counts[hour]) / F64(notebook.standing.size)).sqrt()
     <rect
       class="chance"
-      y={top_of(hour)}
-      width="100%"
-      height={hour_height - 1}
-      opacity={share.sqrt().to_fixed(2)}
+      x="{(50.0 - width / 2.0).to_fixed(0)}%"
+      y={top_of(hour) + 2}
+      width="{width.to_fixed(0)}%"
+      height={hour_height - 5}
+      rx="1.5"
     />
   }
 }
 
 view Crossing(night: Night, orbit: Orbit) {
   hour = orbit.next_crossing(dusk(night))
+
   if hour < dawn(night) {
     <rect class="foretold" y={top_of(hour)} width="100%" height={hour_height - 1}/>
   }

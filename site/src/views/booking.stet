@@ -26,7 +26,11 @@ pub view Booking() {
     if desk.night is some(night) and game.season.can_book(night) {
       <Prospects night={night}/>
       // The button isn't disabled while a night is shown, since it would lose the keyboard's focus.
-      <button class.primary={not @is_time_to_announce} aria-disabled={game.is_watching} on.click={watch(night)}>
+      <button
+        class.primary={not @is_time_to_announce}
+        aria-disabled={game.is_watching}
+        on.click={watch(night)}
+      >
         <Icon name={icons.telescope}/>
         if game.is_watching { "Watching…" } else { "Watch {night_name(night)}" }
       </button>

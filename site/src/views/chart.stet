@@ -6,18 +6,20 @@ import ../sky { PlanetId, letter, noise }
 // The left edge of one of `count` equal columns.
 pub fn column_edge(column: Int, count: Int) -> Text { percentage(F64(column) / F64(count)) }
 
-pub fn column_middle(column: Int, count: Int) -> Text { percentage((F64(column) + 0.5) / F64(count)) }
+pub fn column_middle(column: Int, count: Int) -> Text {
+  percentage((F64(column) + 0.5) / F64(count))
+}
 
 fn percentage(share: F64) -> Text { "{(100.0 * share).to_fixed(2)}%" }
 
 // Every chart of dimming has room for the deepest planet, and for the deepest dip so far.
-pub live deepest = max(
-  game.season.depths().max() else 0,
-  game.dips.map(dip => dip.dimming).max() else 0,
-) + noise
+pub live deepest =
+  max(game.season.depths().max() else 0, game.dips.map(dip => dip.dimming).max() else 0) + noise
 
 // How far down a reading goes, where the deepest goes down by `height`.
 pub fn drop(dimming: Int, height: Int) -> Int { dimming * height / @deepest }
 
 // The class that colors something for its planet, or white if it isn't one planet's alone.
-pub fn tint(planet: PlanetId?) -> HtmlName { "planet-{letter(planet else return "planet-unknown")}" }
+pub fn tint(planet: PlanetId?) -> HtmlName {
+  "planet-{letter(planet else return "planet-unknown")}"
+}

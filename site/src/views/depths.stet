@@ -42,6 +42,7 @@ pub view Depths() {
     <div class="gauge">
       <svg class="chart" height={height}>
         <line class="rule" x2="100%"/>
+        <text x="100%" dx="6" y="4">"Steady light"</text>
         for lineup in @bands { <Band lineup={lineup}/> }
       </svg>
       <div class="plumbs">

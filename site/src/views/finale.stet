@@ -12,7 +12,10 @@ action copy_link() {
 
   link = "{window.origin}{window.location.pathname}?star={game.star.code()}"
   if await Clipboard.write(link) {
-    toasts.show("Link copied. A friend who opens it gets the same planets and weather.", kind: :success)
+    toasts.show(
+      "Link copied. A friend who opens it gets the same planets and weather.",
+      kind: :success,
+    )
   } else {
     toasts.show("This browser wouldn't copy the link, which is {link}", kind: :error, duration: 0s)
   }
@@ -24,7 +27,9 @@ pub view Finale(on.choose_star) {
     <div class="results">
       <div role="status">
         <h2 id="finale-title">{headline()}</h2>
-        <p class="score">if game.is_revealed { {score()} }</p>
+        <p class="score">
+          if game.is_revealed { {score()} }
+        </p>
       </div>
       <ul>
         for planet, outcome in game.season.outcomes() key planet {
@@ -44,7 +49,11 @@ fn headline() -> Text {
   if game.season.is_won() { return "Right on time. The discovery is yours." }
   outcomes = game.season.outcomes()
   right = outcomes.count(outcome => outcome.is_right())
-  if right == 0 { "The star kept its secret." } else { "Only {right} of {outcomes.size} came on time." }
+  if right == 0 {
+    "The star kept its secret."
+  } else {
+    "Only {right} of {outcomes.size} came on time."
+  }
 }
 
 fn score() -> Text {

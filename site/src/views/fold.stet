@@ -60,7 +60,13 @@ view Tile(clue: Clue) {
   live height = if clue.sign is :crossed | :unsure { 14 } else { 6 }
 
   <g class="tile" data-hour={clue.hour} style.translate="{percent_across(clue.hour)}%">
-    <rect class={clue.sign.name} y={7 - @height / 2} width={column_edge(1, @period)} height={@height} rx="2"/>
+    <rect
+      class={clue.sign.name}
+      y={7 - @height / 2}
+      width={column_edge(1, @period)}
+      height={@height}
+      rx="2"
+    />
     if clue.contradicts(desk.orbit) {
       <circle class="objection" cx={column_middle(0, @period)} cy="7" r="10"/>
     }
@@ -73,7 +79,15 @@ view Starts() {
   for orbit in folding.with_period(@period) key orbit.start {
     x = column_middle(orbit.start, @period)
     is_standing = folding.objection(desk.notebook, orbit) is none
-    <circle class="start" class.standing={is_standing} cx={x} cy={starts_y + 5} r={if is_standing { 3.0 } else { 1.2 }}/>
-    if orbit.start % 10 == 0 { <text class="middle" x={x} y={starts_y + 26}>"{orbit.start} h"</text> }
+    <circle
+      class="start"
+      class.standing={is_standing}
+      cx={x}
+      cy={starts_y + 5}
+      r={if is_standing { 3.0 } else { 1.2 }}
+    />
+    if orbit.start % 10 == 0 {
+      <text class="middle" x={x} y={starts_y + 26}>"{orbit.start} h"</text>
+    }
   }
 }

@@ -6,7 +6,10 @@ import ../orbits { longest_period, shortest_period }
 
 pub fn advice() -> Text {
   if game.season.is_over() { return "" }
-  if game.is_pinned_down { return "No doubt is left. Find each orbit in the fold, and announce." }
+  if game.is_pinned_down {
+    return "No doubt is left. Find each orbit in the fold, and announce."
+  }
+
   if not game.season.can_book(season_nights - 1) { return "Choose your best orbits, and announce." }
   if game.dips.is_empty() { return "Hunt for a first dip on a clear night." }
   "Watch a night on which the standing orbits disagree."

@@ -31,7 +31,12 @@ pub view Orrery() {
   live longest = @planets.map(planet => Int(planet.orbit.period)).max() else 1
   live bodies = List.filled_by(@planets.size, id => body_of(id, @planets[id], @longest))
 
-  <svg class="orrery" viewBox="-260 -115 520 230" role="img" aria-label="The planets in their orbits">
+  <svg
+    class="orrery"
+    viewBox="-260 -115 520 230"
+    role="img"
+    aria-label="The planets in their orbits"
+  >
     <g transform="translate(-180 -115)"><Specks/></g>
     <circle r="125" fill="url(#glow)"/>
     for body in @bodies { <HalfOrbit body={body} is_near={false}/> }

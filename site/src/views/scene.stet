@@ -9,10 +9,11 @@ const specks = scatter_specks(90)
 
 fn scatter_specks(count: Size) -> List<Speck> {
   var rng = random.new(12)
-  List.filled_by(
-    count,
-    _ => Speck { x: rng.below(520) - 80, y: rng.below(220), radius: 0.3 + rng.float() * 0.9 },
-  )
+  List.filled_by(count, _ => Speck {
+    x: rng.below(520) - 80,
+    y: rng.below(220),
+    radius: 0.3 + rng.float() * 0.9,
+  })
 }
 
 // `seen` is the hour that's being watched, if there is one.
@@ -63,15 +64,30 @@ view StarGradients() {
 
 pub view Specks() {
   for i, speck in specks key i {
-    <circle class="speck" cx={speck.x} cy={speck.y} r={speck.radius} style.animation-delay="{-370 * i}ms"/>
+    <circle
+      class="speck"
+      cx={speck.x}
+      cy={speck.y}
+      r={speck.radius}
+      style.animation-delay="{-370 * i}ms"
+    />
   }
 }
 
 view Ground() {
-  <path fill="#1a1f4b" d="M -200 215 L -40 196 L 30 210 L 190 200 L 255 182 L 320 204 L 420 188 L 560 215 V 250 H -200 Z"/>
-  <path fill="#38437f" d="M -200 240 Q -20 235 50 212 Q 100 200 160 217 Q 260 243 560 228 V 250 H -200 Z"/>
+  <path
+    fill="#1a1f4b"
+    d="M -200 215 L -40 196 L 30 210 L 190 200 L 255 182 L 320 204 L 420 188 L 560 215 V 250 H -200 Z"
+  />
+  <path
+    fill="#38437f"
+    d="M -200 240 Q -20 235 50 212 Q 100 200 160 217 Q 260 243 560 228 V 250 H -200 Z"
+  />
   for x, height in [26, 36, 28] key x {
-    <path fill="#0b1030" d="M {262 + x * 19} {238 - height} l 7 {height / 2} h -3 l 7 {height / 2} h -22 l 7 -{height / 2} h -3 Z"/>
+    <path
+      fill="#0b1030"
+      d="M {262 + x * 19} {238 - height} l 7 {height / 2} h -3 l 7 {height / 2} h -22 l 7 -{height / 2} h -3 Z"
+    />
   }
   <path stroke="#c5cdf2" stroke-width="8" d="M 96 176 L 119 153"/>
   <path fill="#9aa6dc" d="M 66 186 a 28 28 0 0 1 36 -27 L 94 180 L 117 170 a 28 28 0 0 1 5 16 Z"/>

@@ -14,7 +14,7 @@
 .welcome { display: grid; gap: 0.7rem; margin-block: auto; font-size: 1rem }
 .welcome h2 { font-size: 1.7rem; line-height: 1.15 }
 
-.cloud { fill: var(--cloud); opacity: 0.35 }
+.cloud { fill: var(--cloud); opacity: 0.3; shape-rendering: crispEdges }
 .trace { stroke: var(--starlight); stroke-width: 1.5; opacity: 0.7 }
 .reading { fill: var(--starlight) }
 .dip circle { fill: var(--planet); filter: drop-shadow(0 0 5px var(--planet)) }

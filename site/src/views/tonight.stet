@@ -26,12 +26,17 @@ view Welcome() {
     <h2>"Something is circling {game.star.title()}."</h2>
     <p>
       "When a planet crosses its star, the light dips for one hour. You have the telescope for "
-      "twelve nights this winter. Catch a few dips, work out the rhythm, and announce "
-      if game.season.planet_count() == 1 { "the planet's" } else { "each planet's" }
-      " next crossing before it happens."
+      "twelve nights this winter. Catch a few dips, work out the rhythm, and announce the next "
+      "crossing of {planet_names(game.season.planet_count())} before it happens."
     </p>
     <p class="primary">"Choose a night in the calendar, and watch it."</p>
   </div>
+}
+
+table planet_names(count: Int) -> Str {
+  1    => "planet b"
+  2    => "planets b and c"
+  else => "planets b, c and d"
 }
 
 view Report(night: Night) {
@@ -49,13 +54,13 @@ fn summary(record: [Observation], dips: [Dip]) -> Text {
   sightings = dips.map(dip => "{dip.blame()} at {oclock(dip.hour)}").join(", ")
   clouded = record.count(seen => seen.reading is :clouded)
   light = if dips.is_empty() {
-    "No dip in {dark_hours - clouded} clear hours."
+    "No dip in {(dark_hours - clouded).with_noun("clear hour", "clear hours")}."
   } else {
     "{dips.size.with_noun("dip", "dips")}: {sightings}."
   }
 
   if clouded == 0 { return light }
-  "{light} Cloud hid {clouded.with_noun("hour", "hours")}, when anything may have happened."
+  "{light} Cloud hid {clouded.with_noun("hour", "hours")}."
 }
 
 view LightCurve(night: Night, record: [Observation], dips: [Dip]) {

@@ -5,8 +5,7 @@ with test_tabs
 
 test "the light curve has each dip at its hour and depth, and a gap for the cloud" {
   tab = auriga_after(["Dec 7"])
-  expect tab.texts(css(".summary"))
-    == ["2 dips: c at 22:00, b at 01:00. Cloud hid 1 hour, when anything may have happened."]
+  expect tab.texts(css(".summary")) == ["2 dips: c at 22:00, b at 01:00. Cloud hid 1 hour."]
   expect tab.texts(css(".curve .dip text")) == ["1.64%", "0.80%"]
   expect read_attribute(tab, ".curve .planet-c circle", "cx") == "37.50%"
   expect read_attribute(tab, ".curve .planet-c circle", "cy") == "110"

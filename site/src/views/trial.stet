@@ -59,7 +59,10 @@ pub view Verdict() {
 
 fn reason(clue: Clue) -> Text {
   (name, when) = (letter(desk.planet), watched_hour_name(clue.hour))
-  if clue.sign is :crossed { return "You saw {name} cross at {when}, and this orbit misses that." }
+  if clue.sign is :crossed {
+    return "You saw {name} cross at {when}, and this orbit misses that."
+  }
+
   "It would cross at {when}, but that hour was clear and had no dip of {name}'s."
 }
 
@@ -69,8 +72,10 @@ pub view Gap() {
 
   <div class="gap">
     match folding.sightings(desk.notebook) {
-      [] => <span>"No sure dip of {@name}'s yet. Every clear hour without one still crosses orbits off."</span>
-      [_] => <span>"One sure dip of {@name}'s so far. It takes another to measure the time between them."</span>
+      [] => <span>"No sure dip of {@name}'s yet. Steady hours can cross orbits off too."</span>
+      [_] => <span>
+        "One sure dip of {@name}'s so far. It takes another to measure the time between them."
+      </span>
       [.., earlier, later] => {
         <span>"The last two sure dips are {later - earlier} hours apart. That could be"</span>
         for division in folding.divisions(later - earlier) {

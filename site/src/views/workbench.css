@@ -2,6 +2,12 @@
 .workbench > header { justify-content: start; column-gap: 1.5rem }
 .workbench :global([role=tabpanel]) { margin: 0; padding: 0 }
 
+.legend { margin-inline-start: auto }
+.swatch.dip { width: 0.8rem; height: 0.8rem; border-radius: 2px; background: var(--planet) }
+.swatch.steady { height: 5px; background: #5572c0 }
+.swatch.cloud { height: 6px; border: 1px dotted var(--cloud) }
+.swatch.ring { width: 0.9rem; height: 0.9rem; border: 1.5px solid var(--bad); border-radius: 50% }
+
 .pages { display: grid; grid-template-columns: minmax(0, 7fr) minmax(0, 4fr); gap: 1rem 2.5rem }
 .folding { display: flex; flex-direction: column; gap: 0.5rem }
 

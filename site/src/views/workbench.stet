@@ -22,6 +22,12 @@ pub view Workbench() {
       >
         view label(planet) { <Tally planet={planet}/> }
       </tabs.Tabs>
+      <ul class="legend planet-{letter(desk.planet)}">
+        <li><i class="swatch dip"></i>"This planet's dip"</li>
+        <li><i class="swatch steady"></i>"No crossing"</li>
+        <li><i class="swatch cloud"></i>"Clouded"</li>
+        <li><i class="swatch ring"></i>"Contradicts the trial"</li>
+      </ul>
     </header>
     <tabs.Panel id="planets">
       <div class="pages planet-{letter(desk.planet)}">

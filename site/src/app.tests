@@ -131,3 +131,9 @@ test "the page fits a phone, from the first night to the end" {
   wait(9s)
   expect tab.is_visible("Find another star") and not tab.overflows_horizontally(css("html"))
 }
+
+test "no run of random clicks, keys and reloads breaks the page" {
+  set_time_limit(120s)
+  tab = star_after(each("taurus-26", "orion-4", "gemini-4"), ["Dec 1", "Dec 5"])
+  tab.run_random_steps(60)
+}

@@ -33,6 +33,8 @@ pub fn Season.is_over(self) -> Bool { @announced is not none }
 // Time stands still at the dawn after the last night that was watched.
 pub fn Season.now(self) -> Hour {
   claim result <= season_hours
+  claim @nights.all(night => dawn(night) <= result)
+  claim if @nights.is_empty() { result == 0 } else { @nights.any(night => dawn(night) == result) }
 
   dawn(@nights.last() else return 0)
 }

@@ -35,6 +35,43 @@ test "each planet's notebook goes by its own dips" {
   expect season.notebook(1, season.now()).standing.all(orbit => orbit.start == 7)
 }
 
+// With depths this far apart, every clear hour shows exactly which planets crossed.
+test "just the orbits that match the real one in every clear hour are left standing" (
+  real: [Orbit; 3],
+  gaps: [u8; 12],
+  clouded: List<u8>,
+  flicker: sky.Flicker,
+) {
+  var above = steady_sky([
+    Planet { depth: 55, orbit: real[0] },
+    Planet { depth: 115, orbit: real[1] },
+    Planet { depth: 225, orbit: real[2] },
+  ])
+  above.air = List.filled_by(season_hours, hour => if clouded.has(u8.wrap(hour)) {
+    sky.Air.cloud
+  } else {
+    sky.Air.clear(flicker)
+  })
+
+  var season = Season(above), clear_hours = List<Int>(), night = -1
+  for gap in gaps[..1 + gaps[0] % 12] {
+    night += 1 + gap % 3
+    season.book(night)
+    for hour in night * 24..night * 24 + 12 {
+      if not clouded.has(u8.wrap(hour)) { clear_hours.push(hour) }
+    }
+  }
+
+  for id, truth in real {
+    matching = orbits.all().filter(
+      orbit => clear_hours.all(
+        hour => (hour % orbit.period == orbit.start) == (hour % truth.period == truth.start)
+      )
+    )
+    expect season.notebook(id, season.now()).standing == matching
+  }
+}
+
 test "the next crossing of every planet wins" {
   var season = pair_after([0, 3])
   expect not season.is_won() and season.outcomes().is_empty()

@@ -101,3 +101,19 @@ test "the orrery stops at the last crossing, and the calendar shows the ones tha
   expect tab.count(css(".orrery .planet-b .crossing")) == 0
   expect read_attribute(tab, "[data-night='Dec 2'] .planet-c .foretold", "y") == "56"
 }
+
+test "a crossing that's due at this very dawn is the next one" {
+  tab = auriga_after(["Dec 1", "Dec 6", "Dec 8"])
+  tab.click("4 × 29 h")
+  tab.click("Announce…")
+  expect tab.value("Next crossing of b") == "180"
+}
+
+test "a tie with the robot doesn't beat it" {
+  tab = auriga_after(["Dec 1", "Dec 4", "Dec 8", "Dec 9", "Dec 10", "Dec 12"])
+  announce(tab, "296", "304")
+  wait(6s)
+  expect tab.is_visible("Right on time. The discovery is yours.")
+  expect tab.texts(css(".score"))
+    == ["You watched 6 nights. The observatory's robot needs 6 to be sure of this star."]
+}

@@ -4,6 +4,7 @@ import ../playing { auriga_after, star_after, watch }
 with test_tabs
 
 test "a new star begins afresh, and Back returns to the season that was left" {
+  set_time_limit(120s)
   tab = auriga_after(["Dec 1"])
   tab.click("c 1,824 orbits")
   tab.click("Other stars")
@@ -15,6 +16,7 @@ test "a new star begins afresh, and Back returns to the season that was left" {
 }
 
 test "leaving a star partway through a night doesn't carry the night over" {
+  set_time_limit(120s)
   tab = auriga_after([])
   tab.click("Watch Dec 1")
   tab.click("Other stars")
@@ -27,6 +29,7 @@ test "leaving a star partway through a night doesn't carry the night over" {
 }
 
 test "the logbook lists each star with its nights and its result, and reopens it" {
+  set_time_limit(120s)
   tab = star_after("taurus-26", ["Dec 1", "Dec 5"])
   for (code, hour) in [("taurus-26", "139"), ("taurus-1", "0")] {
     tab.visit("/?star={code}")

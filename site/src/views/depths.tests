@@ -31,3 +31,9 @@ test "a dip that fits either twin isn't given to one, and still leaves orbits th
   tab.click("1.12% at 18:00 on the night of Dec 5: b or c")
   expect tab.has_text(css(".verdict"), "Still standing.")
 }
+
+test "two planets that cross together get a band of their own" {
+  tab = star_after("orion-3", ["Dec 19"])
+  expect tab.texts(css(".band text")) == ["b 0.55%", "c 1.15%", "d 2.25%", "b + d 2.80%"]
+  expect tab.has_text(css(".summary"), "b + d at 00:00")
+}

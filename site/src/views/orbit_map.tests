@@ -23,6 +23,7 @@ test "the buttons step through the standing orbits" {
   expect trial(tab) == "58/6"
   tab.click("Next standing orbit")
   expect trial(tab) == "29/6" and read_attribute(tab, ".map .tried", "cx") == "23.68%"
+  expect read_attribute(tab, ".map .tried", "cy") == "196.5"
   tab.click("Previous standing orbit")
   expect trial(tab) == "58/6"
 }

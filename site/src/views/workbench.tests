@@ -80,3 +80,20 @@ test "a click on the fold tries the start in that column" {
   tab.pointer_up()
   expect tab.value("Trial period") == "40" and tab.value("Trial start") == "25"
 }
+
+test "a period that fits the gap is struck out by a steady hour, but not by a clouded one" {
+  // Periods 17 and 51 would cross at hour 54, which is clouded, and 17 at hour 122, which is
+  // steady.
+  tab = star_after("taurus-26", ["Dec 1", "Dec 3", "Dec 5"])
+  expect tab.count(css(".gap .refuted")) == 0
+  watch(tab, "Dec 6")
+  expect tab.texts(css(".gap .refuted")) == ["6 × 17 h"]
+}
+
+test "each row of the fold has its own night's hours" {
+  tab = auriga_after(["Dec 1", "Dec 2"])
+  row = ".fold > g[transform='translate(0 15)']"
+  expect tab.texts(css("{row} text")) == ["Dec 2"] and tab.count(css("{row} .tile")) == 12
+  expect tab.count(css("{row} .clouded")) == 4
+  expect tab.count(css("{row} [data-hour='35'] .crossed")) == 1
+}

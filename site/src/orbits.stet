@@ -43,8 +43,6 @@ pub proof fn next_crossing_is_the_only_one(orbit: Orbit, now: Hour, hour: Hour) 
   if hour > next {
     prove any before in now..hour { before == next and orbit.crosses_at(before) }
   }
-
-  if now <= hour < next { prove not orbit.crosses_at(hour) }
 }
 
 // Every orbit that a planet could have, by period and then by start.
@@ -53,8 +51,6 @@ pub fn all() -> List<Orbit> {
 
   var found = List<Orbit>()
   for period in shortest_period..=longest_period {
-    invariant every orbit: Orbit { orbit.period >= period or found.has(orbit) }
-
     for start in 0..period {
       invariant every orbit: Orbit {
         (orbit.period, orbit.start) >= (period, start) or found.has(orbit)

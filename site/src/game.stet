@@ -22,7 +22,10 @@ var star_at_opening = @logbook.entries.first()?.star else first_star
 
 pub live star = Star.from_code(router.query("star") else "") else @star_at_opening
 
-pub live puzzle = @star.puzzle()
+// The views get no sight of the sky, except through the season.
+live puzzle = @star.puzzle()
+
+pub live robot_nights = @puzzle.solution.size
 pub live season = @logbook.season(@star, @puzzle.sky)
 
 // A night is saved whole as soon as it's booked, and then shown an hour at a time.

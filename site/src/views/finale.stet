@@ -57,7 +57,7 @@ fn headline() -> Text {
 }
 
 fn score() -> Text {
-  (used, par) = (game.season.nights.size, game.puzzle.solution.size)
+  (used, par) = (game.season.nights.size, game.robot_nights)
   robot = "The observatory's robot needs {par} to be sure of this star"
   beaten = if game.season.is_won() and used < par { ", so you beat it" } else { "" }
   "You watched {used.with_noun("night", "nights")}. {robot}{beaten}."

@@ -6,7 +6,7 @@ import ./calendar { Night, dark_hours, dusk, season_hours, season_nights }
 import ./orbits { Orbit, Period, longest_period }
 import ./robot
 import ./season { Season }
-import ./sky { Air, Depth, Forecast, Planet, Sky, noise }
+import ./sky { Air, Depth, Forecast, Planet, Sky, most_planets, noise }
 
 pub table Constellation | title: Str | challenge: Str {
   taurus                | "Taurus"   | "One planet"
@@ -50,6 +50,11 @@ const most_nights = 10
 
 // Draws skies until the robot finds one fair.
 pub fn Star.puzzle(self) -> Puzzle {
+  claim result.sky.depths() == depths_in(@constellation)
+
+  // The shorter periods that a player can try are all decoys.
+  claim result.sky.planets.all(planet => planet.orbit.period >= 26)
+
   var rng = random.stream(@number, Int(@constellation))
   loop {
     sky = draw_sky(edit rng, depths_in(@constellation))
@@ -59,6 +64,9 @@ pub fn Star.puzzle(self) -> Puzzle {
 }
 
 fn draw_sky(edit rng: Rng, depths: [Depth]) -> Sky {
+  require depths.size <= most_planets
+  claim result.depths() == depths
+
   periods = rng.sample(real_periods(), depths.size)
   var planets = List<Planet>()
   for i, period in periods {

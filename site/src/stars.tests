@@ -1,3 +1,5 @@
+import fnv
+
 test "a star's code names it" (star: Star) { expect Star.from_code(star.code()) == star }
 
 test "a code that isn't in the catalog names no star" {
@@ -43,4 +45,31 @@ test "a star keeps its sky" {
   expect puzzle.sky.planets.map(planet => planet.orbit)
     == [Orbit { period: 29, start: 6 }, Orbit { period: 39, start: 31 }]
   expect puzzle.solution == [0, 3, 7, 8, 9, 11]
+}
+
+// These were taken from the catalog as it was first published. If one changes, then so have the
+// skies under saved games and shared links, so undo the change and leave the number alone.
+test "every star keeps its planets, its weather and its robot's nights" {
+  set_time_limit(5m)
+  (name, published) = each(
+    ("taurus", "943a8de3c1b9fe34"),
+    ("auriga", "38bbf136a9d5b0ea"),
+    ("orion", "42571efea3cf5526"),
+    ("gemini", "d1d3da04e420064a"),
+  )
+  var fingerprint = fnv.hash_64("")
+  for number in 1..=999 {
+    star = Star.from_code("{name}-{number}") else panic("{name}-{number} has left the catalog")
+    fingerprint = fnv.hash_64(spelled_out(star.puzzle()), earlier: fingerprint)
+  }
+
+  expect fingerprint.hex(16) == published
+}
+
+fn spelled_out(puzzle: Puzzle) -> Text {
+  planets = puzzle.sky.planets.map(it => "{it.depth}/{it.orbit.period}/{it.orbit.start}")
+  forecasts = puzzle.sky.forecasts.map(forecast => "{forecast.name}")
+  air = puzzle.sky.air.map(hour => if hour is :clear(flicker) { "{flicker}" } else { "cloud" })
+  nights = puzzle.solution.map(night => "{night}")
+  (planets + forecasts + air + nights).join(" ") + "\n"
 }

@@ -18,6 +18,11 @@ pub fn dusk(night: Night) -> Hour { night * 24 }
 // The first hour that's too light to watch.
 pub fn dawn(night: Night) -> Hour { night * 24 + dark_hours }
 
+// A night is the twelve hours from 18:00, and the next begins a day later.
+pub proof fn night_is_twelve_hours(night: Night, hour: Hour) {
+  claim (dusk(night) <= hour < dawn(night)) == (hour / 24 == night and hour % 24 < 12)
+}
+
 // The night that began at the last dusk before this hour.
 pub fn night_of(hour: Hour) -> Int { hour / 24 }
 

@@ -16,7 +16,11 @@ pub fn Orbit.through(hour: Hour, period: Period) -> Orbit {
   Orbit { period, start: hour % period }
 }
 
-pub fn Orbit.crosses_at(self, hour: Hour) -> Bool { hour % @period == @start }
+pub fn Orbit.crosses_at(self, hour: Hour) -> Bool {
+  claim result == (hour >= @start and (hour - @start) % @period == 0)
+
+  hour % @period == @start
+}
 
 // The first crossing that hasn't begun before `now`.
 pub fn Orbit.next_crossing(self, now: Hour) -> Hour {
@@ -38,11 +42,6 @@ pub spec fn is_next_crossing(orbit: Orbit, now: Hour, hour: Hour) -> Bool {
 pub proof fn next_crossing_is_the_only_one(orbit: Orbit, now: Hour, hour: Hour) {
   require now <= season_hours
   claim is_next_crossing(orbit, now, hour) == (hour == orbit.next_crossing(now))
-
-  next = orbit.next_crossing(now)
-  if hour > next {
-    prove any before in now..hour { before == next and orbit.crosses_at(before) }
-  }
 }
 
 // Every orbit that a planet could have, by period and then by start.

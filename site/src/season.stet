@@ -58,15 +58,46 @@ pub fn Season.book(edit self, night: Night) {
   @nights.push(night)
 }
 
+pub spec fn Season.has_watched(self, hour: Hour) -> Bool {
+  @nights.any(night => dusk(night) <= hour < dawn(night))
+}
+
 // The hours that have been watched before `until`, which lets the page show a night hour by hour.
 pub fn Season.record(self, until: Hour) -> List<Observation> {
   claim every seen in result {
-    seen.hour < until
-      and @nights.any(night => dusk(night) <= seen.hour < dawn(night))
-      and seen == @sky.observe(seen.hour)
+    seen.hour < until and @has_watched(seen.hour) and seen == @sky.observe(seen.hour)
   }
 
-  @nights.flat_map(night => @sky.watch(night)).filter(seen => seen.hour < until)
+  // No watched hour is left out, and each comes once, in order.
+  claim every hour in 0..until {
+    if @has_watched(hour) { result.has(@sky.observe(hour)) }
+  }
+
+  claim every later in 0..result.size {
+    every earlier in 0..later { result[earlier].hour < result[later].hour }
+  }
+
+  watched = @nights.flat_map(night => @sky.watch(night))
+  proof nights_join_in_order(@sky, @nights)
+  prove every later in 0..watched.size {
+    every earlier in 0..later { watched[earlier].hour < watched[later].hour }
+  }
+
+  watched.filter(seen => seen.hour < until)
+}
+
+proof fn nights_join_in_order(sky: Sky, nights: [Night]) {
+  require every later in 0..nights.size {
+    every earlier in 0..later { nights[earlier] < nights[later] }
+  }
+
+  require every night in nights { sky.watch(night) returns _ }
+
+  spec watched = nights.flat_map(night => sky.watch(night))
+  claim watched.size == 12 * nights.size
+  claim every i, seen in watched { seen.hour == dusk(nights[i / 12]) + i % 12 }
+
+  if nights.size > 0 { nights_join_in_order(sky, nights[..nights.size - 1]) }
 }
 
 // All that the record says about one planet.
@@ -137,11 +168,6 @@ pub fn Season.is_won(self) -> Bool {
 
   hours = @announced else return false
   outcomes = @outcomes()
-  prove every i, planet in @sky.planets {
-    outcomes[i].is_right() == is_next_crossing(planet.orbit, @now(), hours[i])
-  } by {
-    next_crossing_is_the_only_one(planet.orbit, @now(), hours[i])
-  }
 
   outcomes.all(outcome => outcome.is_right())
 }

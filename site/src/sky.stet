@@ -34,7 +34,11 @@ pub data Sky { planets: List<Planet>, forecasts: List<Forecast>, air: List<Air> 
     and forecasts.size == season_nights
     and air.size == season_hours
 
-pub fn Sky.depths(self) -> List<Depth> { @planets.map(planet => planet.depth) }
+pub fn Sky.depths(self) -> List<Depth> {
+  claim result.size == @planets.size and every i, planet in @planets { result[i] == planet.depth }
+
+  @planets.map(planet => planet.depth)
+}
 
 // Planets that cross in the same hour add their depths together.
 pub fn Sky.dimming_at(self, hour: Hour) -> Int {
@@ -45,6 +49,12 @@ pub fn Sky.observe(self, hour: Hour) -> Observation {
   require hour < season_hours
   claim result.hour == hour
   claim (result.reading is :clouded) == (@air[hour] is :cloud)
+
+  // A clear hour reads the depths of the planets that cross in it, give or take 0.12%.
+  spec crossing = @planets.filter(planet => planet.orbit.crosses_at(hour))
+  claim if result.reading is :clear(dimming) {
+    (dimming - crossing.sum(planet => Int(planet.depth))).abs() <= 12
+  }
 
   reading: Reading = match @air[hour] {
     :cloud => :clouded

@@ -1,7 +1,7 @@
 // What an observed hour says about a planet, and which orbits it rules out. This knows how deep
 // each planet's dips are, but not when they come.
 import ./calendar { Hour, season_hours }
-import ./orbits { Orbit }
+import ./orbits { Orbit, are_in_order }
 import ./sky { Depth, Observation, PlanetId, Reading, Sky, noise }
 
 // Which planets are in front of the star at one time, with a bit for each.
@@ -32,7 +32,30 @@ pub fn explanations(dimming: Int, depths: [Depth]) -> List<Lineup> {
 // What one hour says about one planet. `unsure` is a dip that may be this planet's or another's.
 pub type Sign = crossed | absent | unsure | clouded
 
+// The star could give this reading with this planet crossing it, or with it not crossing. Either of
+// the other planets may be crossing too, or both, or neither.
+pub spec fn could_read(dimming: Int, depths: [Depth], planet: PlanetId, is_crossing: Bool) -> Bool {
+  rest = dimming - (if is_crossing { depth_of(depths, planet) } else { 0 })
+  (one, other) = (depth_of(depths, (planet + 1) % 3), depth_of(depths, (planet + 2) % 3))
+  is_noise(rest) or is_noise(rest - one) or is_noise(rest - other) or is_noise(rest - one - other)
+}
+
+// A planet that the star doesn't have dims it by nothing.
+spec fn depth_of(depths: [Depth], planet: PlanetId) -> Int {
+  if planet < depths.size { depths[planet] } else { 0 }
+}
+
+spec fn is_noise(dimming: Int) -> Bool { -12 <= dimming <= 12 }
+
 pub fn sign_of(reading: Reading, depths: [Depth], planet: PlanetId) -> Sign {
+  claim (result is :clouded) == (reading is :clouded)
+  claim if reading is :clear(dimming) and planet < depths.size {
+    with_it = could_read(dimming, depths, planet, true)
+    without_it = could_read(dimming, depths, planet, false)
+    (result is :crossed) == (with_it and not without_it)
+      and (result is :absent) == (without_it and not with_it)
+  }
+
   :clear(dimming) = reading else return :clouded
   fitting = explanations(dimming, depths)
   may_have_crossed = fitting.any(lineup => includes(lineup, planet))
@@ -62,12 +85,57 @@ pub fn standing(candidates: [Orbit], clues: [Clue]) -> List<Orbit> {
     result.has(orbit) == (candidates.has(orbit) and not clues.any(clue => clue.contradicts(orbit)))
   }
 
+  claim if are_in_order(candidates) { are_in_order(result) }
+
   candidates.filter(orbit => not clues.any(clue => clue.contradicts(orbit)))
 }
 
 // A clouded hour is evidence against no orbit, for any planet.
 pub proof fn clouds_rule_out_nothing(hour: Hour, depths: [Depth], planet: PlanetId, orbit: Orbit) {
   claim not clue_from(Observation { hour, reading: :clouded }, depths, planet).contradicts(orbit)
+}
+
+// This hour could have read as it did if the planet had this orbit, whatever the others' are.
+pub spec fn allows(seen: Observation, depths: [Depth], planet: PlanetId, orbit: Orbit) -> Bool {
+  :clear(dimming) = seen.reading else return true
+  could_read(dimming, depths, planet, orbit.crosses_at(seen.hour))
+}
+
+// An hour counts against just the orbits that it doesn't allow.
+pub proof fn contradicted_unless_allowed(sky: Sky, planet: PlanetId, hour: Hour, orbit: Orbit) {
+  require planet < sky.planets.size and hour < season_hours
+  claim clue_from(sky.observe(hour), sky.depths(), planet).contradicts(orbit)
+    == not allows(sky.observe(hour), sky.depths(), planet, orbit)
+}
+
+// A clear hour in which nothing crossed is held against every orbit that has a crossing in it.
+pub proof fn steady_hour_rules_out(sky: Sky, planet: PlanetId, hour: Hour, orbit: Orbit) {
+  require planet < sky.planets.size and hour < season_hours
+  require sky.air[hour] is :clear(_) and not sky.planets.any(it => it.orbit.crosses_at(hour))
+  claim clue_from(sky.observe(hour), sky.depths(), planet).contradicts(orbit)
+    == orbit.crosses_at(hour)
+}
+
+// Noise can't make a dip that has this planet in it look like one that hasn't.
+pub spec fn stands_out(depths: [Depth], planet: PlanetId) -> Bool {
+  (one, other) = (depth_of(depths, (planet + 1) % 3), depth_of(depths, (planet + 2) % 3))
+  every by_one in [0, one, 0 - one] {
+    every by_other in [0, other, 0 - other] {
+      (depth_of(depths, planet) + by_one + by_other).abs() > 24
+    }
+  }
+}
+
+// For such a planet, a clear hour is held against every orbit that differs from the real one in it.
+pub proof fn clear_hour_settles(sky: Sky, planet: PlanetId, hour: Hour, orbit: Orbit) {
+  require planet < sky.planets.size and hour < season_hours
+  require sky.air[hour] is :clear(_) and stands_out(sky.depths(), planet)
+  claim clue_from(sky.observe(hour), sky.depths(), planet).contradicts(orbit)
+    == (orbit.crosses_at(hour) != sky.planets[planet].orbit.crosses_at(hour))
+
+  contradicted_unless_allowed(sky, planet, hour, orbit)
+  contradicted_unless_allowed(sky, planet, hour, sky.planets[planet].orbit)
+  truth_is_never_contradicted(sky, planet, hour)
 }
 
 // Whatever the planets, the weather and the noise, no hour is held against a planet's real orbit.

@@ -44,13 +44,26 @@ pub proof fn next_crossing_is_the_only_one(orbit: Orbit, now: Hour, hour: Hour) 
   claim is_next_crossing(orbit, now, hour) == (hour == orbit.next_crossing(now))
 }
 
-// Every orbit that a planet could have, by period and then by start.
+// By period and then by start, with none twice, so that the list's size counts orbits.
+pub spec fn are_in_order(listed: [Orbit]) -> Bool {
+  every later in 0..listed.size {
+    every earlier in 0..later {
+      (listed[earlier].period, listed[earlier].start) < (listed[later].period, listed[later].start)
+    }
+  }
+}
+
+// Every orbit that a planet could have.
 pub fn all() -> List<Orbit> {
   claim every orbit: Orbit { result.has(orbit) }
+  claim are_in_order(result)
 
   var found = List<Orbit>()
   for period in shortest_period..=longest_period {
+    invariant are_in_order(found) and found.all(orbit => orbit.period < period)
+
     for start in 0..period {
+      invariant are_in_order(found)
       invariant every orbit: Orbit {
         (orbit.period, orbit.start) >= (period, start) or found.has(orbit)
       }

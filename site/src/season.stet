@@ -1,6 +1,6 @@
 // One game: the nights that have been booked, what they showed, and the announcement that ends it.
 import ./calendar { Hour, Night, dawn, dusk, season_hours }
-import ./evidence { Clue, clue_from, truth_is_never_contradicted }
+import ./evidence { Clue, allows, clue_from, truth_is_never_contradicted }
 import ./orbits { Orbit, is_next_crossing, next_crossing_is_the_only_one }
 import ./sky { Depth, Forecast, Observation, Planet, PlanetId, Sky }
 
@@ -110,6 +110,14 @@ pub fn Season.notebook(self, planet: PlanetId, until: Hour) -> Notebook {
     result.standing.has(orbit) == not result.clues.any(clue => clue.contradicts(orbit))
   }
 
+  // The orbits that stand are just those that every hour in the record allows, each listed once.
+  claim every orbit: Orbit {
+    result.standing.has(orbit)
+      == every seen in @record(until) { allows(seen, @depths(), planet, orbit) }
+  }
+
+  claim orbits.are_in_order(result.standing)
+
   // The player is never steered away from the right answer.
   claim result.standing.has(@sky.planets[planet].orbit)
 
@@ -120,6 +128,14 @@ pub fn Season.notebook(self, planet: PlanetId, until: Hour) -> Notebook {
     not clue_from(seen, depths, planet).contradicts(@sky.planets[planet].orbit)
   } by {
     truth_is_never_contradicted(@sky, planet, seen.hour)
+  }
+
+  prove every orbit: Orbit {
+    every seen in record {
+      clue_from(seen, depths, planet).contradicts(orbit) == not allows(seen, depths, planet, orbit)
+    }
+  } by {
+    evidence.contradicted_unless_allowed(@sky, planet, seen.hour, orbit)
   }
 
   Notebook { clues, standing: evidence.standing(orbits.all(), clues) }

@@ -3,10 +3,11 @@
 import json { Json }
 import random { Rng }
 import ./calendar { Night, dark_hours, dusk, season_hours, season_nights }
+import ./evidence { stands_out }
 import ./orbits { Orbit, Period, longest_period }
 import ./robot
 import ./season { Season }
-import ./sky { Air, Depth, Forecast, Planet, Sky, most_planets, noise }
+import ./sky { Air, Depth, Forecast, Planet, PlanetId, Sky, most_planets, noise }
 
 pub table Constellation | title: Str | challenge: Str {
   taurus                | "Taurus"   | "One planet"
@@ -20,6 +21,12 @@ table depths_in(constellation: Constellation) -> List<Depth> {
   :auriga => [70, 170]
   :orion  => [55, 115, 225]
   :gemini => [100, 116]
+}
+
+// Only in Gemini can a clear hour leave it in doubt whether a planet crossed.
+pub proof fn only_twins_are_confused(constellation: Constellation, planet: PlanetId) {
+  require planet < depths_in(constellation).size
+  claim stands_out(depths_in(constellation), planet) == (constellation is not :gemini)
 }
 
 pub const stars_in_each = 999

@@ -63,7 +63,6 @@ pub fn all() -> List<Orbit> {
     invariant are_in_order(found) and found.all(orbit => orbit.period < period)
 
     for start in 0..period {
-      invariant are_in_order(found)
       invariant every orbit: Orbit {
         (orbit.period, orbit.start) >= (period, start) or found.has(orbit)
       }

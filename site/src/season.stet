@@ -22,7 +22,14 @@ pub type Season { sky: Sky, pub readonly nights: List<Night>, pub readonly annou
     }
   }
 
-pub fn Season.new(take sky: Sky) -> Season { Season { sky, nights: [], announced: none } }
+pub fn Season.new(take sky: Sky) -> Season {
+  claim result.is_under(old sky) and result.nights.is_empty() and result.announced is none
+
+  Season { sky, nights: [], announced: none }
+}
+
+// This lets other files' claims name the sky, which their code can't read.
+pub spec fn Season.is_under(self, sky: Sky) -> Bool { identical(@sky, sky) }
 
 pub fn Season.depths(self) -> List<Depth> { @sky.depths() }
 pub fn Season.planet_count(self) -> Size { @sky.planets.size }

@@ -25,8 +25,10 @@ pub live star = Star.from_code(router.query("star") else "") else @star_at_openi
 // The views get no sight of the sky, except through the season.
 live puzzle = @star.puzzle()
 
-pub live robot_nights = @puzzle.solution.size
 pub live season = @logbook.season(@star, @puzzle.sky)
+
+// Even this count depends on the sky, so it's held back until the announcement.
+pub live robot_nights: Size? = if @season.is_over() { @puzzle.solution.size } else { none }
 
 // A night is saved whole as soon as it's booked, and then shown an hour at a time.
 data Playback { star: Star, until: Hour }

@@ -4,6 +4,8 @@ import ./evidence { Clue, allows, clue_from, truth_is_never_contradicted }
 import ./orbits { Orbit, is_next_crossing, next_crossing_is_the_only_one }
 import ./sky { Depth, Forecast, Observation, Planet, PlanetId, Sky }
 
+part secret
+
 pub const telescope_nights = 12
 
 pub type Refusal = already_announced | no_nights_left | already_past | not_one_for_each_planet

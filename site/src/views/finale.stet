@@ -57,7 +57,8 @@ fn headline() -> Text {
 }
 
 fn score() -> Text {
-  (used, par) = (game.season.nights.size, game.robot_nights)
+  used = game.season.nights.size
+  par = game.robot_nights else return ""
   robot = "The observatory's robot needs {par} to be sure of this star"
   beaten = if game.season.is_won() and used < par { ", so you beat it" } else { "" }
   "You watched {used.with_noun("night", "nights")}. {robot}{beaten}."

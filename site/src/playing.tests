@@ -8,7 +8,7 @@
 //     Dec 6    b at 20:00 (0.79%), and cloud from 21:00 to 00:00
 //     Dec 7    c at 22:00 (1.64%), b at 01:00 (0.80%), and cloud at 05:00
 //     Dec 12   c at 19:00 (1.66%), b at 21:00 (0.64%), and cloud from 00:00 to 02:00
-import test_tabs { BrowserTab, css, open_tab, wait }
+import test_tabs { BrowserTab, becomes_true, css, open_tab, wait }
 
 pub fn pick(tab: BrowserTab, date: Str) { tab.click(css("[data-night='{date}'] input")) }
 
@@ -26,6 +26,15 @@ pub fn star_after(code: Str, dates: [Str]) -> BrowserTab {
 }
 
 pub fn auriga_after(dates: [Str]) -> BrowserTab { star_after("auriga-2", dates) }
+
+// How many hours of the night that's on show have been drawn.
+pub fn hours_shown(tab: BrowserTab) -> Int { tab.count(css(".curve .reading, .curve .cloud")) }
+
+// Lets the night play on until just this many of its hours have been drawn.
+pub fn wait_for_hours(tab: BrowserTab, count: Int) {
+  expect becomes_true(5s, () => hours_shown(tab) >= count)
+  expect hours_shown(tab) == count
+}
 
 // One attribute of the only element that matches.
 pub fn read_attribute(tab: BrowserTab, selector: Str, name: Str) -> Text {

@@ -1,5 +1,5 @@
 import test_tabs { BrowserTab, css, role }
-import ../playing { auriga_after, read_attribute, star_after, watch }
+import ../playing { auriga_after, pick, read_attribute, star_after, wait_for_hours, watch }
 
 with test_tabs
 
@@ -96,4 +96,16 @@ test "each row of the fold has its own night's hours" {
   expect tab.texts(css("{row} text")) == ["Dec 2"] and tab.count(css("{row} .tile")) == 12
   expect tab.count(css("{row} .clouded")) == 4
   expect tab.count(css("{row} [data-hour='35'] .crossed")) == 1
+}
+
+test "while a night plays out, the verdict counts from the hour that's been shown" {
+  tab = auriga_after(["Dec 1", "Dec 6"])
+  tab.click("4 × 29 h")
+  pick(tab, "Dec 7")
+  tab.click("Watch Dec 7")
+  expect verdict(tab) == "Still standing. It next crosses on Dec 8, 01:00."
+  wait_for_hours(tab, 7)
+  expect verdict(tab) == "Still standing. It next crosses on Dec 8, 01:00."
+  wait_for_hours(tab, 8)
+  expect verdict(tab) == "The only orbit left. It next crosses on Dec 9, 06:00."
 }

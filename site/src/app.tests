@@ -83,6 +83,36 @@ test "a tab that hasn't heard of a later booking can't book an earlier night" {
   expect tab.is_visible("11 nights left") and tab.is_disabled("Dec 1, Mostly clear")
 }
 
+test "a tab that hasn't heard of a later booking can't announce an hour that has passed" {
+  tab = auriga_after([])
+  tab.click("Announce…")
+  tab.type("Next crossing of b", "6")
+  tab.type("Next crossing of c", "31")
+  saved = `{"entries":[{"star":{"constellation":"auriga","number":2},"moves":[{"book":3}]}]}`
+  tab.store(:local, "logbook", saved, is_heard: false)
+  tab.click("Send the announcement")
+  expect tab.count(css(".finale")) == 0 and tab.is_visible("Watch Dec 5")
+}
+
+test "a tab that hasn't heard of another star's booking doesn't save over it" {
+  tab = auriga_after([])
+  saved = `{"entries":[{"star":{"constellation":"orion","number":4},"moves":[{"book":3}]}]}`
+  tab.store(:local, "logbook", saved, is_heard: false)
+  watch(tab, "Dec 1")
+  tab.visit("/?star=orion-4")
+  expect tab.is_visible("The night of Dec 4") and tab.is_visible("11 nights left")
+}
+
+test "a finished season that the first release saved opens as it was left" {
+  tab = auriga_after([])
+  star = `"star":{"constellation":"auriga","number":2}`
+  moves = `"moves":[{"book":0},{"announce":[35,31]}],"is_won":true`
+  tab.store(:local, "logbook", `{"entries":[{` + "{star},{moves}" + "}]}")
+  tab.reload()
+  expect tab.is_visible("Right on time. The discovery is yours.")
+  expect tab.is_visible("1 dip: b at 00:00.") and tab.is_visible("11 nights left")
+}
+
 test "the game goes on when the browser can't save it" {
   tab = auriga_after([])
   tab.set_storage_full(true)

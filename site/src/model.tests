@@ -1,0 +1,167 @@
+// Plays games on the page, and checks its figures against a slow, plain model. The model
+// takes a star's sky from the catalog, and shares none of the rules' code.
+import random
+import test_tabs { BrowserTab, css, open_tab, role, wait }
+import ./calendar { hour_name, night_name }
+import ./playing { pick, read_attribute, wait_for_hours }
+import ./sky { Sky }
+import ./stars { Constellation, Star }
+
+with test_tabs
+
+const letters = ["b", "c", "d"]
+
+data Path { period: Int, start: Int }
+
+fn Path.crosses(self, hour: Int) -> Bool { (hour - @start) % @period == 0 }
+
+fn Path.next(self, now: Int) -> Int {
+  var hour = @start
+  while hour < now { hour += @period }
+
+  hour
+}
+
+fn real_path(above: Sky, planet: Int) -> Path {
+  orbit = above.planets[planet].orbit
+  Path { period: orbit.period, start: orbit.start }
+}
+
+// A clear hour, and each group of planets that could have dimmed the star as much as it read.
+data Sight { hour: Int, dimming: Int, groups: List<List<Int>> }
+
+fn sight_at(above: Sky, hour: Int) -> Sight? {
+  :clear(flicker) = above.air[hour] else return none
+  var dimming: Int = flicker, groups: List<List<Int>> = [[]]
+  for id, planet in above.planets {
+    if real_path(above, id).crosses(hour) { dimming += planet.depth }
+    groups = groups + groups.map(group => group + [id])
+  }
+
+  groups.retain(group => (group.sum(id => Int(above.planets[id].depth)) - dimming).abs() <= 12)
+  Sight { hour, dimming, groups }
+}
+
+fn standing(sights: [Sight], planet: Int) -> List<Path> {
+  var found = List<Path>()
+  for period in 16..=72 {
+    for start in 0..period {
+      path = Path { period, start }
+      fits = sights.all(
+        sight => sight.groups.any(group => group.has(planet) == path.crosses(sight.hour))
+      )
+      if fits { found.push(path) }
+    }
+  }
+
+  found
+}
+
+fn tally(left: [Path]) -> Text {
+  if left.size == 1 { "Pinned down" } else { "{left.size.with_commas()} orbits" }
+}
+
+fn prospect(left: [Path], night: Int) -> Text {
+  crossing = left.count(path => path.next(night * 24) < night * 24 + 12)
+  if crossing == 0 { return "won't cross that night" }
+  if crossing == left.size { return "will cross that night" }
+  "crosses that night on {crossing.with_commas()} of {left.size.with_commas()} orbits"
+}
+
+fn verdict(left: [Path], tried: Path, now: Int) -> Text {
+  if not left.has(tried) { return "Crossed off." }
+  opening = if left.size == 1 { "The only orbit left." } else { "Still standing." }
+  "{opening} It next crosses on {hour_name(tried.next(now))}."
+}
+
+fn support(left: [Path], hour: Int, now: Int) -> Text {
+  agreeing = left.count(path => path.next(now) == hour)
+  if agreeing == 0 { return "Hopeless: no standing orbit agrees." }
+  if agreeing == left.size { return "Certain: every standing orbit agrees." }
+  "A gamble: {agreeing} of the {left.size.with_commas()} standing orbits would bear it out."
+}
+
+fn slider(tab: BrowserTab, name: Str) -> Int { tab.value(name).to_int() else panic("no {name}") }
+
+// The page has this planet's notebook open, and has the calendar on the night after this hour's.
+fn expect_figures(tab: BrowserTab, above: Sky, sights: [Sight], open: Int, now: Int) {
+  left = List.filled_by(above.planets.size, planet => standing(sights, planet))
+  expect tab.texts(role(:tab)) == List.filled_by(left.size, id => "{letters[id]} {tally(left[id])}")
+  expect tab.texts(css(".prospects li"))
+    == List.filled_by(left.size, id => "{letters[id]} {prospect(left[id], now / 24 + 1)}")
+  expect tab.count(css(".plumb")) == sights.count(sight => sight.dimming > 12)
+  expect tab.count(css(".plumb.unsure")) == sights.count(sight => sight.groups.size > 1)
+  expect tab.has_text(css(".advice"), "No doubt") == left.all(paths => paths.size == 1)
+  expect read_attribute(tab, ".dots.standing", "d")
+    == left[open].map(path => "M{path.period} {72 - path.start}h0").join("")
+
+  tried = Path { period: slider(tab, "Trial period"), start: slider(tab, "Trial start") }
+  expect tab.texts(css(".verdict"))[0].starts_with(verdict(left[open], tried, now))
+  expect tab.count(css(".fold .refuted")) == (if left[open].has(tried) { 0 } else { 1 })
+  expect (tab.count(css(".fold .objection")) == 0) == left[open].has(tried)
+  expect tab.count(css(".start.standing")) == left[open].count(path => path.period == tried.period)
+}
+
+// Opens a star with these nights already in the logbook, written as the first release wrote them.
+fn resume(star: Star, nights: [Int]) -> BrowserTab {
+  tab = open_tab("/?star={star.code()}")
+  name = `{"constellation":"` + star.constellation.name + `","number":` + "{star.number}}"
+  moves = nights.map(night => `{"book":` + "{night}}").join(",")
+  tab.store(:local, "logbook", `{"entries":[{"star":` + name + `,"moves":[` + moves + "]}]}")
+  tab.reload()
+  tab
+}
+
+// A game takes seconds, so this plays a few for each constellation, from its first night to its
+// eleventh, and a seed chooses the rest.
+test "the page agrees with the model at each hour of a night, and on who wins" {
+  set_time_limit(120s)
+  constellation = each(Constellation.all)
+  nights_before = each(0, 2, 5, 10)
+  var rng = random.stream(nights_before, Int(constellation))
+  star = Star { constellation, number: 1 + rng.below(999) }
+  above = star.puzzle().sky
+  var earlier = List<Int>(), sights = List<Sight>(), tonight = 0
+  for _ in 0..nights_before {
+    earlier.push(tonight)
+    for hour in tonight * 24..tonight * 24 + 12 {
+      if sight_at(above, hour) is some(sight) { sights.push(sight) }
+    }
+
+    tonight += 1 + rng.below(3)
+  }
+
+  tab = resume(star, earlier)
+  open = rng.below(above.planets.size)
+  tab.click(css("[role=tab] .planet-{letters[open]}"))
+  tab.type("Trial period", "{rng.between(16, 72)}")
+  pick(tab, night_name(tonight))
+  tab.click("Watch {night_name(tonight)}")
+  for shown in 0..12 {
+    wait_for_hours(tab, shown)
+    expect_figures(tab, above, sights, open, tonight * 24 + shown)
+    if sight_at(above, tonight * 24 + shown) is some(sight) { sights.push(sight) }
+  }
+
+  wait(2s)
+  now = tonight * 24 + 12
+  expect_figures(tab, above, sights, open, now)
+
+  is_right = List.filled_by(above.planets.size, _ => rng.chance(0.7))
+  tab.click("Announce…")
+  for planet in 0..above.planets.size {
+    next = real_path(above, planet).next(now)
+    hour = if is_right[planet] { next } else { now + (next - now + 1) % 72 }
+    tab.type("Next crossing of {letters[planet]}", "{hour}")
+    expect tab.texts(css(".planet-{letters[planet]} .support"))
+      == [support(standing(sights, planet), hour, now)]
+  }
+
+  tab.set_frame_rate(2)
+  tab.click("Send the announcement")
+  wait(15s)
+  right = is_right.count(it => it)
+  expect tab.count(css(".results .right")) == right
+  expect tab.count(css(".results .wrong")) == above.planets.size - right
+  expect tab.is_visible("Right on time. The discovery is yours.") == (right == above.planets.size)
+}

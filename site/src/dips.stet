@@ -6,6 +6,14 @@ import ./sky { Depth, Observation, PlanetId, letter, most_planets, noise }
 pub data Dip { key hour: Hour, dimming: Int, suspects: List<Lineup> }
 
 pub fn dips_in(record: [Observation], depths: [Depth]) -> List<Dip> {
+  claim every dip in result {
+    dip.dimming > 12 and record.has(Observation { hour: dip.hour, reading: :clear(dip.dimming) })
+  }
+
+  claim every seen in record {
+    if seen.reading is :clear(dimming) and dimming > 12 { result.any(dip => dip.hour == seen.hour) }
+  }
+
   record.filter_map(seen => {
     :clear(dimming) = seen.reading else return none
     if dimming <= noise { return none }

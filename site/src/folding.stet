@@ -17,6 +17,10 @@ pub fn objection(notebook: Notebook, orbit: Orbit) -> Clue? {
 
 // The hours at which the planet certainly crossed.
 pub fn sightings(notebook: Notebook) -> List<Hour> {
+  claim every orbit: Orbit {
+    if objection(notebook, orbit) is none { result.all(hour => orbit.crosses_at(hour)) }
+  }
+
   notebook.clues.filter(clue => clue.sign is :crossed).map(clue => clue.hour)
 }
 
@@ -26,11 +30,21 @@ pub fn dips_lined_up(notebook: Notebook, orbit: Orbit) -> Size {
 }
 
 pub fn with_period(period: Period) -> List<Orbit> {
+  claim result.all(orbit => orbit.period == period)
+  claim every orbit: Orbit { orbit.period != period or result[orbit.start] == orbit }
+
   List.filled_by(period, start => Orbit { period, start })
 }
 
 // The start to try first for a period: one that still stands, and then the one with most dips.
 pub fn best_fit(notebook: Notebook, period: Period) -> Orbit {
+  claim result.period == period
+  claim every orbit: Orbit {
+    if orbit.period == period and objection(notebook, orbit) is none {
+      objection(notebook, result) is none
+    }
+  }
+
   with_period(period)
       .min_by(orbit => (objection(notebook, orbit) is not none, 0 - dips_lined_up(notebook, orbit)))
     else panic("every period has a start")
@@ -40,8 +54,15 @@ pub fn best_fit(notebook: Notebook, period: Period) -> Orbit {
 pub data Division { orbit_count: Int, key period: Period }
 
 pub fn divisions(gap: Int) -> List<Division> {
+  claim every division in result { division.orbit_count * division.period == gap }
+  claim every period: Period { gap % period != 0 or result.any(it => it.period == period) }
+
   var found = List<Division>()
   for period in reverse orbits.shortest_period..=orbits.longest_period {
+    invariant every done in period + 1..=orbits.longest_period {
+      gap % done != 0 or found.any(it => it.period == done)
+    }
+
     if gap % period == 0 { found.push(Division { orbit_count: gap / period, period }) }
   }
 

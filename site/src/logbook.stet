@@ -74,6 +74,7 @@ pub proof fn entry_sums_up_its_season(entry: Entry, season: Season) {
 }
 
 pub fn Logbook.season(self, star: Star, sky: Sky) -> Season {
+  claim never panics
   claim result.is_under(sky)
   claim moves_in(result) == lawful(@entry(star).moves, sky.planets.size)
 

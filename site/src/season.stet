@@ -114,6 +114,7 @@ pub data Notebook { clues: List<Clue>, standing: List<Orbit> }
 
 pub fn Season.notebook(self, planet: PlanetId, until: Hour) -> Notebook {
   require planet < @planet_count()
+  claim never panics
   claim result.clues == @record(until).map(seen => clue_from(seen, @depths(), planet))
   claim every orbit: Orbit {
     result.standing.has(orbit) == not result.clues.any(clue => clue.contradicts(orbit))
@@ -187,6 +188,7 @@ pub fn Season.outcomes(self) -> List<Outcome> {
 }
 
 pub fn Season.is_won(self) -> Bool {
+  claim never panics
   claim result
     == (@announced is some(hours)
       and every i, planet in @sky.planets { is_next_crossing(planet.orbit, @now(), hours[i]) })

@@ -56,6 +56,9 @@ pub fn Sky.observe(self, hour: Hour) -> Observation {
     (dimming - crossing.sum(planet => Int(planet.depth))).abs() <= 12
   }
 
+  // So noise never makes a dip, and never hides one.
+  claim if result.reading is :clear(dimming) { (dimming > 12) == not crossing.is_empty() }
+
   reading: Reading = match @air[hour] {
     :cloud => :clouded
     :clear(flicker) => :clear(@dimming_at(hour) + flicker)

@@ -10,6 +10,13 @@ pub fn dips_in(record: [Observation], depths: [Depth]) -> List<Dip> {
     dip.dimming > 12 and record.has(Observation { hour: dip.hour, reading: :clear(dip.dimming) })
   }
 
+  claim every dip in result {
+    every lineup in evidence.lineups(depths.size) {
+      dip.suspects.has(lineup)
+        == ((evidence.lineup_depth(lineup, depths) - dip.dimming).abs() <= 12)
+    }
+  }
+
   claim every seen in record {
     if seen.reading is :clear(dimming) and dimming > 12 { result.any(dip => dip.hour == seen.hour) }
   }

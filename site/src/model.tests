@@ -2,7 +2,7 @@
 // takes a star's sky from the catalog, and shares none of the rules' code.
 import random
 import test_tabs { BrowserTab, css, open_tab, role, wait }
-import ./calendar { hour_name, night_name }
+import ./calendar { hour_name, night_name, oclock }
 import ./playing { pick, read_attribute, wait_for_hours }
 import ./sky { Sky }
 import ./stars { Constellation, Star }
@@ -81,6 +81,31 @@ fn support(left: [Path], hour: Int, now: Int) -> Text {
   "A gamble: {agreeing} of the {left.size.with_commas()} standing orbits would bear it out."
 }
 
+fn summary(sights: [Sight], night: Int) -> Text {
+  clear = sights.filter(sight => sight.hour / 24 == night)
+  dips = clear.filter(sight => sight.dimming > 12).map(sight => {
+    suspects = sight.groups.map(group => group.map(id => "{letters[id]}").join(" + "))
+    "{suspects.join(" or ")} at {oclock(sight.hour)}"
+  })
+
+  light = if dips.is_empty() {
+    "No dip in {clear.size.with_noun("clear hour", "clear hours")}."
+  } else {
+    "{dips.size.with_noun("dip", "dips")}: {dips.join(", ")}."
+  }
+
+  if clear.size == 12 { return light }
+  "{light} Cloud hid {(12 - clear.size).with_noun("hour", "hours")}."
+}
+
+fn gap(sights: [Sight], planet: Int) -> Text {
+  match sights.filter(sight => sight.groups.all(group => group.has(planet))) {
+    [] => "No sure dip"
+    [_] => "One sure dip"
+    [.., earlier, later] => "The last two sure dips are {later.hour - earlier.hour} hours apart."
+  }
+}
+
 fn slider(tab: BrowserTab, name: Str) -> Int { tab.value(name).to_int() else panic("no {name}") }
 
 // The page has this planet's notebook open, and has the calendar on the night after this hour's.
@@ -94,12 +119,28 @@ fn expect_figures(tab: BrowserTab, above: Sky, sights: [Sight], open: Int, now: 
   expect tab.has_text(css(".advice"), "No doubt") == left.all(paths => paths.size == 1)
   expect read_attribute(tab, ".dots.standing", "d")
     == left[open].map(path => "M{path.period} {72 - path.start}h0").join("")
+  expect tab.texts(css(".gap"))[0].starts_with(gap(sights, open))
 
   tried = Path { period: slider(tab, "Trial period"), start: slider(tab, "Trial start") }
   expect tab.texts(css(".verdict"))[0].starts_with(verdict(left[open], tried, now))
   expect tab.count(css(".fold .refuted")) == (if left[open].has(tried) { 0 } else { 1 })
   expect (tab.count(css(".fold .objection")) == 0) == left[open].has(tried)
   expect tab.count(css(".start.standing")) == left[open].count(path => path.period == tried.period)
+}
+
+fn expect_calendar(tab: BrowserTab, above: Sky, sights: [Sight], tonight: Int) {
+  for night in tonight + 1..36 {
+    expect tab.is_enabled("{night_name(night)}, {above.forecasts[night].label}")
+  }
+
+  for planet in 0..above.planets.size {
+    left = standing(sights, planet)
+    for night in tonight + 1..=tonight + 3 {
+      lit = List.filled_by(12, hour => left.any(path => path.crosses(night * 24 + hour)))
+      lane = "[data-night='{night_name(night)}'] .planet-{letters[planet]}"
+      expect tab.count(css("{lane} .chance")) == lit.count(it => it)
+    }
+  }
 }
 
 // Opens a star with these nights already in the logbook, written as the first release wrote them.
@@ -146,6 +187,8 @@ test "the page agrees with the model at each hour of a night, and on who wins" {
   wait(2s)
   now = tonight * 24 + 12
   expect_figures(tab, above, sights, open, now)
+  expect_calendar(tab, above, sights, tonight)
+  expect tab.texts(css(".summary")) == [summary(sights, tonight)]
 
   is_right = List.filled_by(above.planets.size, _ => rng.chance(0.7))
   tab.click("Announce…")

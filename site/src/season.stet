@@ -36,8 +36,13 @@ pub spec fn Season.is_under(self, sky: Sky) -> Bool { identical(@sky, sky) }
 pub fn Season.depths(self) -> List<Depth> { @sky.depths() }
 pub fn Season.planet_count(self) -> Size { @sky.planets.size }
 pub fn Season.forecast(self, night: Night) -> Forecast { @sky.forecasts[night] }
-pub fn Season.nights_left(self) -> Int { telescope_nights - @nights.size }
 pub fn Season.is_over(self) -> Bool { @announced is not none }
+
+pub fn Season.nights_left(self) -> Int {
+  claim result >= 0 and result + @nights.size == 12
+
+  telescope_nights - @nights.size
+}
 
 // Time stands still at the dawn after the last night that was watched.
 pub fn Season.now(self) -> Hour {

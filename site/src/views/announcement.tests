@@ -1,5 +1,5 @@
 import test_tabs { BrowserTab, css, role, wait }
-import ../playing { auriga_after, read_attribute, watch }
+import ../playing { auriga_after, read_attribute, star_after, watch }
 
 with test_tabs
 
@@ -83,6 +83,38 @@ test "the form closes if another tab moves the season on" {
   expect first.count(role(:dialog)) == 1
   watch(second, "Dec 6")
   expect first.count(role(:dialog)) == 0
+}
+
+test "the form closes if Back goes to another star, even one at the same hour" {
+  tab = star_after("auriga-1", [])
+  tab.click("Other stars")
+  tab.click("A new star in Auriga: Two planets")
+  tab.click("Announce…")
+  expect tab.count(role(:dialog)) == 1
+  tab.back()
+  expect tab.is_visible("Auriga 1 · Two planets") and tab.count(role(:dialog)) == 0
+}
+
+test "waiting for one star's crossings doesn't hide another's result" {
+  tab = auriga_after([])
+  announce(tab, "6", "31")
+  wait(6s)
+  tab.click("Other stars")
+  tab.click("A new star in Auriga: Two planets")
+  announce(tab, "0", "0")
+  expect tab.has_text(css("#finale-title"), "Telescopes turn to")
+  tab.back()
+  expect tab.is_visible("Right on time. The discovery is yours.")
+}
+
+test "with reduced motion, the clock jumps from one crossing to the next" {
+  tab = auriga_after([])
+  tab.set_reduced_motion(true)
+  announce(tab, "6", "31")
+  wait(300ms)
+  expect tab.texts(css(".orrery .time")) == ["Dec 2, 00:00"]
+  wait(2s)
+  expect tab.is_visible("Right on time. The discovery is yours.")
 }
 
 test "nothing can be announced while a night is being shown" {

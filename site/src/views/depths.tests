@@ -32,6 +32,18 @@ test "a dip that fits either twin isn't given to one, and still leaves orbits th
   expect tab.has_text(css(".verdict"), "Still standing.")
 }
 
+test "a dip that fits either twin stays in the open notebook, and stands tall in its fold" {
+  tab = star_after("gemini-4", ["Dec 5"])
+  tab.click("c 1,881 orbits")
+  tab.click("1.12% at 18:00 on the night of Dec 5: b or c")
+  expect tab.texts(css("[role=tab][aria-selected=true] .letter")) == ["c"]
+  expect read_attribute(tab, ".fold .unsure", "height") == "14"
+
+  // A new period is tried through the dip, which is at hour 96.
+  tab.type("Trial period", "50")
+  expect tab.value("Trial start") == "46"
+}
+
 test "two planets that cross together get a band of their own" {
   tab = star_after("orion-3", ["Dec 19"])
   expect tab.texts(css(".band text")) == ["b 0.55%", "c 1.15%", "d 2.25%", "b + d 2.80%"]

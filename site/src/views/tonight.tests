@@ -1,5 +1,5 @@
 import test_tabs { css, wait }
-import ../playing { auriga_after, pick, read_attribute }
+import ../playing { auriga_after, pick, read_attribute, star_after }
 
 with test_tabs
 
@@ -18,6 +18,11 @@ test "no line is drawn through a cloud, and the crossing behind it isn't shown" 
   tab = auriga_after(["Dec 2"])
   expect tab.count(css(".curve .trace")) == 6 and tab.count(css(".curve .cloud")) == 4
   expect tab.texts(css(".curve .dip text")) == ["0.66%"]
+}
+
+test "clouded hours aren't counted among those without a dip" {
+  tab = star_after("auriga-11", ["Dec 1"])
+  expect tab.texts(css(".summary")) == ["No dip in 6 clear hours. Cloud hid 6 hours."]
 }
 
 test "a night is shown an hour at a time" {

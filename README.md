@@ -29,22 +29,56 @@ These are proved for any planets, clouds and noise that the types allow:
   begun.
 - **Bookings only move forward.** A night can be booked exactly when it's later than every night
   booked so far, fewer than twelve are booked, and nothing has been announced.
-- **An orbit is crossed off only when it contradicts an observed hour.** Every hour in the record is
-  from a booked night, an orbit stands unless one of them counts against it, and none ever counts
-  against the real orbit, even when planets overlap or their depths are alike.
+- **The record is just what was watched.** It has each hour of the booked nights, once and in order,
+  up to the hour that's asked for. A clear hour reads the depths of the planets that cross in it, to
+  within 0.12%, and is listed as a dip exactly when one does.
+- **An orbit is crossed off exactly when it contradicts an observed hour,** which is one that
+  couldn't have read as it did with the planet on that orbit, whatever the other planets were doing.
+  So the real orbit is never crossed off, even when planets overlap or their depths are alike.
+- **A clear hour does its work.** One with no dip crosses off every orbit that crosses in it. Outside
+  Gemini, any clear hour crosses off every orbit that differs from the real one in that hour.
 - **A clouded hour counts against no orbit.**
 - **You win exactly when every announced hour is that planet's next crossing.** An hour that has
   passed is refused, and so is a second announcement.
-- A move on one star leaves the logbook's other stars as they were.
+- **The logbook keeps your moves.** It accepts just the moves that these rules allow, gives back a
+  season with those moves in order, and leaves the other stars as they were. It reads back from its
+  saved text unchanged. If that text is edited by hand, the moves that break the rules are passed
+  over.
+- **A season keeps its sky secret until you announce.** Its answers depend only on your moves, the
+  depths, the forecasts, and the readings of the watched hours before the one that's asked for.
+- **The sums behind the hints are right.** No standing orbit is counted twice. Since the real orbit
+  is among them, the counts behind "will cross", "won't cross", "Certain" and "Hopeless" can't
+  mislead, and a sure dip is a real crossing. A gap offers every period that divides it, and a trial
+  period opens on a standing start if it has one.
+- **Every star in the catalog** has its constellation's depths, and periods of at least 26 hours.
 
-These are only tested:
+### Where the proofs stop
 
-- That the record leaves no watched hour out, and that a clear hour does cross off the orbits that
-  it should. Both are compared with a plain model on generated skies.
-- That each of the 3,996 stars can be pinned down in six to ten nights, by a robot that sees only
-  what a player does.
-- That a saved season comes back as it was, after a reload or in a second tab.
-- All that the page shows: the counts, the charts, the advice and the forms.
+- **No claim covers game.stet, desk.stet or the views.** That they ask about the right star, planet
+  and hour, and draw the answer faithfully, is only tested.
+- **The secret is proved of a season, and not of the screen.** The compiler holds the views to the
+  questions that secret.stet covers, by the `only` lines in package.stet, and stops them from drawing
+  a sky or making a move on a copy. But game.stet does hold the sky. It's only tested that game.stet
+  holds back the rest of a night that's playing out.
+- **Nothing stops a cheat.** A sky follows from its star's name, so a second browser gets another
+  twelve nights. The logbook's table takes a hand-edited entry's nights and result on trust, though
+  the season that it opens doesn't.
+- Most claims are about calls that return. Replaying a logbook, working out a notebook and judging a
+  win are also proved never to panic. Elsewhere, an index or a range that isn't proved is checked as
+  the page runs, and so are the ranges in a saved logbook and an address.
+
+### What's only tested
+
+- That each of the 3,996 stars can be pinned down in six to ten nights, by a robot that may ask a
+  season only what the page may. A star redraws its sky until the robot manages that, which isn't
+  proved to end, so a test plays every one.
+- That every star keeps the planets, weather, noise and robot's nights that it was published with,
+  both as native code and as JavaScript, and that the weather keeps to its forecast.
+- That the browser keeps the logbook through a reload, and that a second tab can't undo it. Two tabs
+  that save within a few milliseconds of each other can still lose a move.
+- All that the page shows. model.tests plays 16 games against a plain model, and compares the counts,
+  the map, the hints and the verdict at each hour of a night. secrecy.tests checks that two stars look
+  the same until their readings differ. The charts, the advice and the forms have worked examples.
 
 ## Where the brief was silent
 
@@ -56,12 +90,13 @@ These are only tested:
   doesn't reason from one planet's orbit to another's. That's left to you.
 - Trial periods run from 16 to 72 hours. Real ones are at least 26, so the shortest are decoys.
 - A saved game is just a star's name and its moves. Changing how stars are drawn, or how the robot
-  plays, changes the skies under those games.
+  plays, changes the skies under those games and under shared links, so a test refuses it.
 
 ## The code
 
 The rules are in site/src, in files with no vars or views. Start with orbits, sky, evidence and
-season. game.stet and desk.stet hold the page's state, and site/src/views draws it.
+season, whose part secret.stet proves that the sky stays hidden. game.stet and desk.stet hold the
+page's state, and site/src/views draws it.
 
 The page uses Stet's look, icons, dialog, tabs, toasts, tooltips and data_table. It leaves out
 zoomable, since the orbit map is always seen whole and a click snaps to the nearest dot. It leaves

@@ -201,5 +201,12 @@ pub fn Season.is_won(self) -> Bool {
   hours = @announced else return false
   outcomes = @outcomes()
 
+  // Just one hour is a planet's next crossing, so it's enough to compare with the actual one.
+  prove every i, planet in @sky.planets {
+    outcomes[i].is_right() == is_next_crossing(planet.orbit, @now(), hours[i])
+  } by {
+    next_crossing_is_the_only_one(planet.orbit, @now(), hours[i])
+  }
+
   outcomes.all(outcome => outcome.is_right())
 }

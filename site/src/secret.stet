@@ -25,6 +25,7 @@ pub proof fn answers_keep_the_secret(one: Season, other: Season, shown_until: Ho
   claim every night: Night {
     one.forecast(night) == other.forecast(night) and one.can_book(night) == other.can_book(night)
   }
+
   claim one.record(shown_until) == other.record(shown_until)
   claim every planet in 0..one.planet_count() {
     one.notebook(planet, shown_until) == other.notebook(planet, shown_until)

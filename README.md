@@ -35,8 +35,9 @@ These are proved for any planets, clouds and noise that the types allow:
 - **An orbit is crossed off exactly when it contradicts an observed hour,** which is one that
   couldn't have read as it did with the planet on that orbit, whatever the other planets were doing.
   So the real orbit is never crossed off, even when planets overlap or their depths are alike.
-- **A clear hour does its work.** One with no dip crosses off every orbit that crosses in it. Outside
-  Gemini, any clear hour crosses off every orbit that differs from the real one in that hour.
+- **A clear hour does its work.** One with no dip crosses off every orbit that crosses in it. For
+  the stars of Taurus, Auriga and Orion, any clear hour crosses off every orbit that differs from
+  the real one in that hour.
 - **A clouded hour counts against no orbit.**
 - **You win exactly when every announced hour is that planet's next crossing.** An hour that has
   passed is refused, and so is a second announcement.
@@ -56,10 +57,11 @@ These are proved for any planets, clouds and noise that the types allow:
 
 - **No claim covers game.stet, desk.stet or the views.** That they ask about the right star, planet
   and hour, and draw the answer faithfully, is only tested.
-- **The secret is proved of a season, and not of the screen.** The compiler holds the views to the
-  questions that secret.stet covers, by the `only` lines in package.stet, and stops them from drawing
-  a sky or making a move on a copy. But game.stet does hold the sky. It's only tested that game.stet
-  holds back the rest of a night that's playing out.
+- **The secret is proved of a season, and not of the screen.** While Season's `sky` field stays
+  private, the `only` lines in package.stet hold the views to the questions that secret.stet covers,
+  and stop them from looking up a star's sky or making a move on a copy. But game.stet holds the
+  sky, and nothing proves that it passes none of it on. That it holds back the rest of a night
+  that's playing out is only tested.
 - **Nothing stops a cheat.** A sky follows from its star's name, so a second browser gets another
   twelve nights. The logbook's table takes a hand-edited entry's nights and result on trust, though
   the season that it opens doesn't.
@@ -76,9 +78,10 @@ These are proved for any planets, clouds and noise that the types allow:
   both as native code and as JavaScript, and that the weather keeps to its forecast.
 - That the browser keeps the logbook through a reload, and that a second tab can't undo it. Two tabs
   that save within a few milliseconds of each other can still lose a move.
-- All that the page shows. model.tests plays 16 games against a plain model, and compares the counts,
-  the map, the hints and the verdict at each hour of a night. secrecy.tests checks that two stars look
-  the same until their readings differ. The charts, the advice and the forms have worked examples.
+- All that the page shows. model.tests plays 16 games against a plain model, and compares the
+  counts, the map, the hints and the verdict at each hour of a night. secrecy.tests checks that two
+  stars look the same until their readings differ. The charts, the advice and the forms have worked
+  examples.
 
 ## Where the brief was silent
 

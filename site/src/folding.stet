@@ -17,6 +17,7 @@ pub fn objection(notebook: Notebook, orbit: Orbit) -> Clue? {
 
 // The hours at which the planet certainly crossed.
 pub fn sightings(notebook: Notebook) -> List<Hour> {
+  claim every clue in notebook.clues { clue.sign is not :crossed or result.has(clue.hour) }
   claim every orbit: Orbit {
     if objection(notebook, orbit) is none { result.all(hour => orbit.crosses_at(hour)) }
   }

@@ -1,5 +1,5 @@
 import test_tabs { css, wait }
-import ../playing { auriga_after, pick, read_attribute, star_after }
+import ../playing { auriga_after, pick, read_attribute, star_after, wait_for_hours }
 
 with test_tabs
 
@@ -50,4 +50,17 @@ test "a cloud covers the star only in a clouded hour" {
   expect tab.count(css(".cloud.here")) == 1
   wait(4s)
   expect tab.count(css(".cloud.here")) == 0
+}
+
+test "a night doesn't open on the crossing or the cloud that ended the last one" {
+  (earlier, tonight, leftover) =
+    each(("Dec 2", "Dec 3", ".silhouette"), ("Dec 7", "Dec 8", ".cloud.here"))
+  tab = auriga_after([])
+  pick(tab, earlier)
+  tab.click("Watch {earlier}")
+  wait_for_hours(tab, 12)
+  expect tab.count(css(leftover)) == 1
+  wait(2s)
+  tab.click("Watch {tonight}")
+  expect tab.count(css(leftover)) == 0
 }

@@ -128,6 +128,20 @@ fn expect_figures(tab: BrowserTab, above: Sky, sights: [Sight], open: Int, now: 
   expect tab.count(css(".start.standing")) == left[open].count(path => path.period == tried.period)
 }
 
+// The scene has the latest hour of tonight that's been shown, and a bare star before the first.
+fn expect_scene(tab: BrowserTab, above: Sky, tonight: Int, shown: Int) {
+  var crossings = 0, clouds = 0
+  if shown > 0 {
+    match sight_at(above, tonight * 24 + shown - 1) {
+      some(sight) => if sight.dimming > 12 { crossings = 1 }
+      none => clouds = 1
+    }
+  }
+
+  expect tab.count(css(".silhouette")) == crossings and tab.count(css(".dimmed")) == crossings
+  expect tab.count(css(".cloud.here")) == clouds
+}
+
 fn expect_calendar(tab: BrowserTab, above: Sky, sights: [Sight], tonight: Int) {
   for night in tonight + 1..36 {
     expect tab.is_enabled("{night_name(night)}, {above.forecasts[night].label}")
@@ -181,6 +195,7 @@ test "the page agrees with the model at each hour of a night, and on who wins" {
   for shown in 0..12 {
     wait_for_hours(tab, shown)
     expect_figures(tab, above, sights, open, tonight * 24 + shown)
+    expect_scene(tab, above, tonight, shown)
     if sight_at(above, tonight * 24 + shown) is some(sight) { sights.push(sight) }
   }
 

@@ -11,7 +11,9 @@ const steady_y = 20
 const drop_height = 100
 
 pub view Tonight() {
-  live this_hour = if game.is_watching { game.record.last() } else { none }
+  // At dusk there's none, since the record still ends with an earlier night.
+  live this_hour =
+    game.record.last_where(seen => game.is_watching and seen.hour + 1 == game.shown_until)
 
   <section class="panel tonight" aria-label="At the telescope">
     <div class="window"><Scene seen={@this_hour}/></div>

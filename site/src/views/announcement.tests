@@ -149,3 +149,11 @@ test "a tie with the robot doesn't beat it" {
   expect tab.texts(css(".score"))
     == ["You watched 6 nights. The observatory's robot needs 6 to be sure of this star."]
 }
+
+// The fold opens on a period of 40 hours, which is Taurus 395's.
+test "the form is filled in when the fold opens on the only orbit left" {
+  tab = star_after("taurus-395", ["Dec 2", "Dec 6", "Dec 8", "Dec 11", "Dec 14", "Dec 15"])
+  expect tab.texts(css(".verdict")) == ["The only orbit left. It next crosses on Dec 16, 19:00."]
+  tab.click("Announce…")
+  expect tab.value("Next crossing of b") == "361"
+}

@@ -223,3 +223,35 @@ test "the page agrees with the model at each hour of a night, and on who wins" {
   expect tab.count(css(".results .wrong")) == above.planets.size - right
   expect tab.is_visible("Right on time. The discovery is yours.") == (right == above.planets.size)
 }
+
+type Touch = untouched | period | start | next_standing
+
+// Each of these stars has a planet whose period is 40 hours, which is where the fold opens.
+test "the form has the hour of the fold's orbit, if it was tried and stands, or is the last one" {
+  set_time_limit(120s)
+  star = Star.from_code(each("auriga-5", "orion-16", "gemini-2")) else panic("no such star")
+  puzzle = star.puzzle()
+  nights = puzzle.solution[..each(1, puzzle.solution.size)].map(night => Int(night))
+  now = nights[nights.size - 1] * 24 + 12
+  touch = each(Touch.all)
+  tab = resume(star, nights)
+  var hours = List<Text>()
+  for planet in 0..puzzle.sky.planets.size {
+    tab.click(css("[role=tab] .planet-{letters[planet]}"))
+    match touch {
+      :untouched => {}
+      :period => tab.type("Trial period", "{real_path(puzzle.sky, planet).period + 1}")
+      :start => tab.type("Trial start", "{(slider(tab, "Trial start") + 1) % 40}")
+      :next_standing => tab.click("Next standing orbit")
+    }
+
+    shown = Path { period: slider(tab, "Trial period"), start: slider(tab, "Trial start") }
+    is_last = tab.has_text(css(".verdict"), "The only orbit left.")
+    is_tried = touch is not :untouched and tab.has_text(css(".verdict"), "Still standing.")
+    hours.push(if is_last or is_tried { "{shown.next(now)}" } else { "" })
+  }
+
+  tab.click("Announce…")
+  expect List.filled_by(hours.size, planet => tab.value("Next crossing of {letters[planet]}"))
+    == hours
+}

@@ -36,7 +36,12 @@ pub live night_on_show: Night? = if @night is some(marked) and game.season.night
 // The planet whose notebook is open, and the orbit that's being tried for it.
 pub live planet = @desk.planet
 pub live notebook = game.notebooks[@planet]
-pub live orbit = tried_orbit(@planet) else folding.best_fit(@notebook, first_trial_period)
+pub live orbit = folded_orbit(@planet)
+
+// The orbit in this planet's fold, which has one before any has been tried.
+pub fn folded_orbit(planet: PlanetId) -> Orbit {
+  tried_orbit(planet) else folding.best_fit(game.notebooks[planet], first_trial_period)
+}
 
 pub fn tried_orbit(planet: PlanetId) -> Orbit? {
   match try @desk.trials.get(planet) {

@@ -2,16 +2,17 @@
 import widgets/dialog
 import ../calendar { Hour, hour_name }
 import ../desk
-import ../folding
 import ../game
 import ../orbits { longest_period }
 import ../outlook
 import ../sky { PlanetId, letter }
 
-// The next crossing of the orbit that the player has tried for this planet, if it still stands.
+// The next crossing of the orbit in this planet's fold, if it stands. There's only one announcement,
+// so the form offers no guess that the player didn't choose.
 fn suggested_hour(planet: PlanetId) -> Hour? {
-  orbit = try desk.tried_orbit(planet)
-  if folding.objection(game.notebooks[planet], orbit) is not none { return none }
+  (orbit, standing) = (desk.folded_orbit(planet), game.notebooks[planet].standing)
+  is_unchosen_guess = desk.tried_orbit(planet) is none and standing.size > 1
+  if is_unchosen_guess or not standing.has(orbit) { return none }
   orbit.next_crossing(game.season.now())
 }
 
@@ -59,7 +60,7 @@ view HourField(planet: PlanetId, edit hour: Hour?) {
 }
 
 fn support(planet: PlanetId, chosen: Hour?) -> Text {
-  hour = chosen else return "Leave the fold on a standing orbit, and its hour is filled in here."
+  hour = chosen else return "Try a standing orbit in the fold, and its hour is filled in here."
   standing = game.notebooks[planet].standing
   agreeing = outlook.crossing_next_at(standing, game.season.now(), hour)
   if agreeing == standing.size { return "Certain: every standing orbit agrees." }

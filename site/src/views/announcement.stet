@@ -7,8 +7,8 @@ import ../orbits { longest_period }
 import ../outlook
 import ../sky { PlanetId, letter }
 
-// The next crossing of the orbit in this planet's fold, if it stands. There's only one announcement,
-// so the form offers no guess that the player didn't choose.
+// The next crossing of the orbit in this planet's fold, if it stands. There's only one
+// announcement, so the form offers no guess that the player didn't choose.
 fn suggested_hour(planet: PlanetId) -> Hour? {
   (orbit, standing) = (desk.folded_orbit(planet), game.notebooks[planet].standing)
   is_unchosen_guess = desk.tried_orbit(planet) is none and standing.size > 1

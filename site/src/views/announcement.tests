@@ -95,6 +95,16 @@ test "the form closes if Back goes to another star, even one at the same hour" {
   expect tab.is_visible("Auriga 1 · Two planets") and tab.count(role(:dialog)) == 0
 }
 
+test "a form that Back closed stays closed when the player returns to its star" {
+  tab = star_after("auriga-1", [])
+  tab.click("Other stars")
+  tab.click("A new star in Orion: Three planets")
+  tab.click("Announce…")
+  tab.back()
+  tab.forward()
+  expect tab.has_text(css("hgroup p"), "Orion") and tab.count(role(:dialog)) == 0
+}
+
 test "waiting for one star's crossings doesn't hide another's result" {
   tab = auriga_after([])
   announce(tab, "6", "31")

@@ -1,12 +1,11 @@
 // What the marked night has to offer, and the button that spends one of the twelve on it.
 import icons { Icon }
-import ../calendar { Hour, Night, dusk, night_name, season_nights }
+import ../calendar { Night, dusk, night_name, season_nights }
 import ../desk
 import ../game
 import ../orbits { Orbit }
 import ../outlook
 import ../sky { letter }
-import ../stars { Star }
 import ./announcement { Announcement }
 
 fn watch(night: Night) {
@@ -16,10 +15,6 @@ fn watch(night: Night) {
 }
 
 pub view Booking() {
-  // The form is for one star at one moment, so it closes if Back or another tab changes either.
-  var announcing: (Star, Hour)? = none
-
-  live moment = (game.star, game.season.now())
   live is_time_to_announce = game.is_pinned_down or not game.season.can_book(season_nights - 1)
 
   <div class="booking">
@@ -38,17 +33,20 @@ pub view Booking() {
       <p class="closed">{why_closed()}</p>
     }
     if not game.season.is_over() {
-      <button
-        class.primary={@is_time_to_announce}
-        disabled={game.is_watching}
-        on.click={@announcing = @moment}
-      >
-        <Icon name={icons.megaphone}/>
-        "Announce…"
-      </button>
-      if @announcing == @moment { <Announcement on.close={@announcing = none}/> }
+      // The form is for one star at one moment, so it closes if Back or another tab changes either.
+      <AnnounceButton key={(game.star, game.season.now())} is_primary={@is_time_to_announce}/>
     }
   </div>
+}
+
+view AnnounceButton(is_primary: Bool) {
+  var is_open = false
+
+  <button class.primary={is_primary} disabled={game.is_watching} on.click={@is_open = true}>
+    <Icon name={icons.megaphone}/>
+    "Announce…"
+  </button>
+  if @is_open { <Announcement on.close={@is_open = false}/> }
 }
 
 fn why_closed() -> Text {

@@ -57,3 +57,11 @@ test "the plain address opens the star that was played last, and then stays on i
   watch(other, "Dec 1")
   expect tab.is_visible("Auriga 2 · Two planets")
 }
+
+test "a reload of the plain address stays on its star, whatever another tab has played" {
+  tab = open_tab("/")
+  watch(tab, "Dec 1")
+  _ = star_after("orion-4", ["Dec 1"])
+  tab.reload()
+  expect tab.texts(css("hgroup p")) == ["Taurus 26 · One planet"]
+}

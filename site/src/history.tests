@@ -22,7 +22,7 @@ fn long_walk() -> List<Step> {
 
 test "Back, Forward and a reload show the star that was there, and only a press opens the form" {
   set_time_limit(180s)
-  tab = open_tab("/?star=auriga-2")
+  tab = open_tab(each("/?star=auriga-2", "/", "/?star=lyra-0"))
   earlier = heading(tab)
   tab.click("Other stars")
   tab.click("A new star in Orion: Three planets")

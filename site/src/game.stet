@@ -20,7 +20,16 @@ pub live logbook = @saved.value
 // This is read once, so that playing another star in another tab doesn't change this one.
 var star_at_opening = @logbook.entries.first()?.star else first_star
 
-pub live star = Star.from_code(router.query("star") else "") else @star_at_opening
+live star_in_address = Star.from_code(router.query("star") else "")
+
+pub live star = @star_in_address else @star_at_opening
+
+// An address that names no star is given this one, so that a reload or Back comes to it again.
+task name_the_star {
+  run while @star_in_address is none
+
+  router.replace("?star={@star.code()}")
+}
 
 // The views get no sight of the sky, except through the season.
 live puzzle = @star.puzzle()

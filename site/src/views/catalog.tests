@@ -64,4 +64,5 @@ test "a reload of the plain address stays on its star, whatever another tab has 
   _ = star_after("orion-4", ["Dec 1"])
   tab.reload()
   expect tab.texts(css("hgroup p")) == ["Taurus 26 · One planet"]
+  expect tab.address() == "/?star=taurus-26"
 }

@@ -128,6 +128,18 @@ test "an address that names no star, or a damaged logbook, opens a fresh season"
   expect tab.is_visible("Taurus 26 · One planet") and tab.is_visible("12 nights left")
 }
 
+test "a saved night that isn't in the season costs no other move, on its star or another" {
+  tab = auriga_after([])
+  auriga = `{"star":{"constellation":"auriga","number":2},"moves":[{"book":3}]}`
+  orion = `{"star":{"constellation":"orion","number":4},"moves":[{"book":36},{"book":5}]}`
+  tab.store(:local, "logbook", `{"entries":[` + "{auriga},{orion}" + "]}")
+  tab.reload()
+  expect tab.texts(css(".allowance")) == ["11 nights left"]
+  watch(tab, "Dec 5")
+  tab.visit("/?star=orion-4")
+  expect tab.is_visible("The night of Dec 6") and tab.is_visible("11 nights left")
+}
+
 test "the advice and the prospects follow the game" {
   tab = auriga_after([])
   expect tab.is_visible("Hunt for a first dip on a clear night.")

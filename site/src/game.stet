@@ -13,7 +13,7 @@ const glide_ms = 2000.0
 // This one shows a dip on its first night, so that a newcomer has something to go on.
 const first_star = Star { constellation: :taurus, number: 26 }
 
-live saved = storage.slot("logbook", Logbook {})
+live saved = storage.slot("logbook", Logbook {}, from_text: Logbook.from_saved)
 
 pub live logbook = @saved.value
 

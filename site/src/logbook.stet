@@ -20,8 +20,10 @@ pub fn Entry.is_over(self) -> Bool { @moves.any(move => move is :announce(_)) }
 pub data Logbook { entries: List<Entry> = [] }
 pub Logbook is Json
 
+pub fn Logbook.from_saved(text: Str) -> Logbook? { json.try_decode<Logbook>(text) }
+
 pub proof fn reads_back_as_saved(logbook: Logbook) {
-  claim json.try_decode<Logbook>(json.encode(logbook)) == logbook
+  claim Logbook.from_saved(json.encode(logbook)) == logbook
 }
 
 pub fn Logbook.entry(self, star: Star) -> Entry {

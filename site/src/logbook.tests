@@ -45,3 +45,34 @@ test "a season is the same after it's been saved and read back" (moves: List<Mov
 
   expect json.decode<Logbook>(json.encode(logbook)).season(first, example_sky()) == season
 }
+
+// What a hand edit, or a later build, could leave among the entries or the moves.
+type Junk = value(json.Sample) | night(Int) | hour(Int) | star(Int)
+
+fn Junk.json(self) -> Text {
+  match self {
+    :value(sample) => sample.tree().json()
+    :night(night) => json.fill(`{"book":?}`, night)
+    :hour(hour) => json.fill(`{"announce":[38,?]}`, hour)
+    :star(number) => json.fill(`{"star":{"constellation":"lyra","number":?},"moves":[]}`, number)
+  }
+}
+
+fn list_with(take items: List<Text>, junk: Junk, place: u8) -> Text {
+  items.insert(place % (items.size + 1), junk.json())
+  "[{items.join(",")}]"
+}
+
+test "an entry or a move that can't be read costs no other" (
+  logbook: Logbook,
+  junk: Junk,
+  place: u8,
+) {
+  if json.try_decode<Move>(junk.json()) is not none { return }
+  entries = logbook.entries.map(entry => {
+    moves = list_with(entry.moves.map(move => json.encode(move)), junk, place)
+    "\{\"star\":{json.encode(entry.star)},\"moves\":{moves},\"is_won\":{entry.is_won}\}"
+  })
+
+  expect Logbook.from_saved("\{\"entries\":{list_with(entries, junk, place)}\}") == logbook
+}

@@ -136,6 +136,9 @@ test "a saved night that isn't in the season costs no other move, on its star or
   tab.reload()
   expect tab.texts(css(".allowance")) == ["11 nights left"]
   watch(tab, "Dec 5")
+
+  // What was passed over isn't destroyed by the next save.
+  expect (tab.stored(:local, "logbook.replaced") else "").contains(orion)
   tab.visit("/?star=orion-4")
   expect tab.is_visible("The night of Dec 6") and tab.is_visible("11 nights left")
 }

@@ -20,7 +20,18 @@ pub fn Entry.is_over(self) -> Bool { @moves.any(move => move is :announce(_)) }
 pub data Logbook { entries: List<Entry> = [] }
 pub Logbook is Json
 
-pub fn Logbook.from_saved(text: Str) -> Logbook? { json.try_decode<Logbook>(text) }
+// An entry or a move that can't be read is passed over, so that it doesn't cost all the others.
+pub fn Logbook.from_saved(text: Str) -> Logbook? {
+  if json.try_decode<Logbook>(text) is some(whole) { return whole }
+  saved = json.parse(text) catch _ { return none }
+  Logbook { entries: (try saved.at("entries").as_list()).filter_map(salvage_entry) }
+}
+
+fn salvage_entry(saved: json.Node) -> Entry? {
+  star = saved.at("star").decode<Star>() catch _ { return none }
+  moves = (try saved.at("moves").as_list()).filter_map(move => json.try_decode<Move>(move.json()))
+  Entry { star, moves, is_won: saved.at("is_won").as_bool() else false }
+}
 
 pub proof fn reads_back_as_saved(logbook: Logbook) {
   claim Logbook.from_saved(json.encode(logbook)) == logbook

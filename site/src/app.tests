@@ -121,6 +121,26 @@ test "the game goes on when the browser can't save it" {
   expect tab.is_visible("10 nights left")
 }
 
+test "a tab that has stopped saving says so, however long it's played" {
+  tab = auriga_after([])
+  tab.set_storage_full(true)
+  watch(tab, "Dec 1")
+  if tab.is_visible("Dismiss") { tab.click("Dismiss") }
+
+  // There's room again, but this tab's logbook is now behind the other's, and isn't saved over it.
+  tab.set_storage_full(false)
+  _ = star_after("orion-4", ["Dec 1"])
+  watch(tab, "Dec 2")
+  expect tab.count(role(:alert)) == 1 and tab.has_text(role(:alert), "saved")
+}
+
+test "a logbook that can't be read at all doesn't vanish without a word" {
+  tab = auriga_after(["Dec 1"])
+  tab.store(:local, "logbook", `{"entries":[{"star":{"constell`)
+  tab.reload()
+  expect tab.count(role(:alert)) == 1 and tab.has_text(role(:alert), "couldn't be read")
+}
+
 test "an address that names no star, or a damaged logbook, opens a fresh season" {
   tab = open_tab("/?star=lyra-0")
   tab.store(:local, "logbook", "not a logbook")

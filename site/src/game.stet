@@ -16,6 +16,8 @@ const first_star = Star { constellation: :taurus, number: 26 }
 live saved = storage.slot("logbook", Logbook {}, from_text: Logbook.from_saved)
 
 pub live logbook = @saved.value
+pub live has_unsaved_moves = @saved.has_failed
+pub live is_logbook_unreadable = @saved.is_unreadable
 
 // This is read once, so that playing another star in another tab doesn't change this one.
 var star_at_opening = @logbook.entries.first()?.star else first_star

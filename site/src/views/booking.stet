@@ -37,6 +37,21 @@ pub view Booking() {
       <AnnounceButton key={(game.star, game.season.now())} is_primary={@is_time_to_announce}/>
     }
   </div>
+  <LogbookWarning/>
+}
+
+// Stet's own notice comes only with the first save that fails. This stays for as long as it's true,
+// below the buttons, so that it doesn't move them from under the pointer.
+view LogbookWarning() {
+  if game.has_unsaved_moves {
+    <p class="alert warning" role="alert">
+      "Your latest moves aren't saved. You can play on, but they'll be lost if you reload or leave."
+    </p>
+  } else if game.is_logbook_unreadable {
+    <p class="alert warning" role="alert">
+      "Your logbook couldn't be read, so your next move will start a new one."
+    </p>
+  }
 }
 
 view AnnounceButton(is_primary: Bool) {

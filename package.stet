@@ -4,13 +4,17 @@ stet 56 sha384:658c0ceddce032c2ec93ad0d6c2df790ca35b82e3f3ce2910de0543e517042ed5
 limits site
   may connect to self
 
-  // The sky is the game's secret. Only game.stet may draw a star's sky, and play on it.
-  only site/src/game may use site/src/stars.Star.puzzle
-  only site/src/game may use site/src/logbook.Logbook.season, site/src/logbook.Logbook.play
+  // The sky is the game's secret. Only game.stet may draw a star's sky, and play on it. These name
+  // whole files, so that a function that's added to one is kept from the views too.
+  only site/src/game may use site/src/stars.stet except Star.title, Star.code
+  only site/src/game may use site/src/logbook.stet except Logbook.unplayed_star, Entry.nights_used, Entry.is_over
+
+  // A second way to the saved logbook could take a move back.
+  only site/src/game may use Storage
 
   // A view could otherwise look ahead, by making a move on a copy of the season, by asking the
   // robot, or by asking for hours that haven't been shown yet.
-  only site/src/stars may use site/src/robot.solve
+  only site/src/stars may use site/src/robot.stet
   only site/src/logbook, site/src/stars may use site/src/season.Season.new
   only site/src/logbook, site/src/robot may use site/src/season.Season.book
   only site/src/logbook may use site/src/season.Season.announce

@@ -25,6 +25,8 @@ pub spec fn crosses_during(orbit: Orbit, night: Night) -> Bool {
 
 // How many of these orbits have a crossing while this night is dark.
 pub fn crossing_during(standing: [Orbit], night: Night) -> Size {
+  claim result == standing.count(orbit => crosses_during(orbit, night))
+
   // The real orbit is always standing, so "won't cross" and "will cross" can be relied on.
   claim (result == 0) == every orbit in standing { not crosses_during(orbit, night) }
   claim (result == standing.size) == every orbit in standing { crosses_during(orbit, night) }
@@ -35,6 +37,7 @@ pub fn crossing_during(standing: [Orbit], night: Night) -> Size {
 // How many of these orbits would make an announcement of this hour right.
 pub fn crossing_next_at(standing: [Orbit], now: Hour, hour: Hour) -> Size {
   require now <= season_hours
+  claim result == standing.count(orbit => is_next_crossing(orbit, now, hour))
 
   // So an hour that's called hopeless can't be right, and one that's called certain can't be wrong.
   claim (result == 0) == every orbit in standing { not is_next_crossing(orbit, now, hour) }

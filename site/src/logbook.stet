@@ -1,6 +1,6 @@
 // What's kept between visits: the moves that have been made on each star. A season is rebuilt by
 // playing them again, so not even a logbook that's been edited by hand can break the rules.
-import json { Json }
+import json { Json, RawJson }
 import ./calendar { Hour, Night, dawn }
 import ./season { Season }
 import ./sky { Sky }
@@ -20,17 +20,21 @@ pub fn Entry.is_over(self) -> Bool { @moves.any(move => move is :announce(_)) }
 pub data Logbook { entries: List<Entry> = [] }
 pub Logbook is Json
 
+// The saved text, with its entries and their moves left unread.
+data RawLogbook is Json { entries: List<RawJson> }
+data RawEntry is Json { star: Star, moves: List<RawJson>, is_won: Bool = false }
+
 // An entry or a move that can't be read is passed over, so that it doesn't cost all the others.
 pub fn Logbook.from_saved(text: Str) -> Logbook? {
   if json.try_decode<Logbook>(text) is some(whole) { return whole }
-  saved = json.parse(text) catch _ { return none }
-  Logbook { entries: (try saved.at("entries").as_list()).filter_map(salvage_entry) }
+  saved = try json.try_decode<RawLogbook>(text)
+  Logbook { entries: saved.entries.filter_map(salvage_entry) }
 }
 
-fn salvage_entry(saved: json.Node) -> Entry? {
-  star = saved.at("star").decode<Star>() catch _ { return none }
-  moves = (try saved.at("moves").as_list()).filter_map(move => json.try_decode<Move>(move.json()))
-  Entry { star, moves, is_won: saved.at("is_won").as_bool() else false }
+fn salvage_entry(raw: RawJson) -> Entry? {
+  saved = try json.try_decode<RawEntry>(raw.text())
+  moves = saved.moves.filter_map(move => json.try_decode<Move>(move.text()))
+  Entry { star: saved.star, moves, is_won: saved.is_won }
 }
 
 pub proof fn reads_back_as_saved(logbook: Logbook) {

@@ -12,7 +12,8 @@ January 5, and a star whose light dips for an hour whenever a planet crosses it.
 
 There are 999 stars in each of four constellations: with one planet, two, three, or two so alike
 that some dips fit either. An address such as `?star=orion-4` gives everyone the same planets and
-weather. The browser keeps your bookings and announcements, but not your trial orbits.
+weather. One that names no star is replaced by that of the star you played last. The browser keeps
+your bookings and announcements, but not your trial orbits, and the page warns you while it can't.
 
 It's written in Stet, whose pages are experimental, and has only been tried in Chromium.
 
@@ -43,14 +44,15 @@ These are proved for any planets, clouds and noise that the types allow:
   passed is refused, and so is a second announcement.
 - **The logbook keeps your moves.** It accepts just the moves that these rules allow, gives back a
   season with those moves in order, and leaves the other stars as they were. It reads back from its
-  saved text unchanged. If that text is edited by hand, the moves that break the rules are passed
-  over.
+  saved text unchanged. Of the moves that are read from text that's been edited by hand, those that
+  break the rules are passed over. Reading such text is only tested.
 - **A season keeps its sky secret until you announce.** Its answers depend only on your moves, the
   depths, the forecasts, and the readings of the watched hours before the one that's asked for.
-- **The sums behind the hints are right.** No standing orbit is counted twice. Since the real orbit
-  is among them, the counts behind "will cross", "won't cross", "Certain" and "Hopeless" can't
-  mislead, and a sure dip is a real crossing. A gap offers every period that divides it, and a trial
-  period opens on a standing start if it has one.
+- **The sums behind the hints are right.** The counts of the standing orbits that cross on a night,
+  or next cross at an hour, are exact, with none counted twice. Since the real orbit is among them,
+  "will cross", "won't cross", "Certain" and "Hopeless" can't mislead, and a sure dip is a real
+  crossing. A gap offers every period that divides it, and a trial period opens on a standing start
+  if it has one.
 - **Every star in the catalog** has its constellation's depths, and periods of at least 26 hours.
 
 ### Where the proofs stop
@@ -59,9 +61,9 @@ These are proved for any planets, clouds and noise that the types allow:
   and hour, and draw the answer faithfully, is only tested.
 - **The secret is proved of a season, and not of the screen.** While Season's `sky` field stays
   private, the `only` lines in package.stet hold the views to the questions that secret.stet covers,
-  and stop them from looking up a star's sky or making a move on a copy. But game.stet holds the
-  sky, and nothing proves that it passes none of it on. That it holds back the rest of a night
-  that's playing out is only tested.
+  and stop them from looking up a star's sky, making a move on a copy or writing to the browser's
+  storage. But game.stet holds the sky, and nothing proves that it passes none of it on. That it
+  holds back the rest of a night that's playing out is only tested.
 - **Nothing stops a cheat.** A sky follows from its star's name, so a second browser gets another
   twelve nights. The logbook's table takes a hand-edited entry's nights and result on trust, though
   the season that it opens doesn't.
@@ -77,17 +79,25 @@ These are proved for any planets, clouds and noise that the types allow:
 - That every star keeps the planets, weather, noise and robot's nights that it was published with,
   both as native code and as JavaScript, and that the weather keeps to its forecast.
 - That the browser keeps the logbook through a reload, and that a second tab can't undo it. Two tabs
-  that save within a few milliseconds of each other can still lose a move.
-- All that the page shows. model.tests plays 16 games against a plain model, and compares the
-  counts, the map, the hints and the verdict at each hour of a night. secrecy.tests checks that two
-  stars look the same until their readings differ. The charts, the advice and the forms have worked
-  examples.
+  that save within a few milliseconds of each other can still lose a move, and a browser that's
+  killed can lose its last minute of them.
+- That a warning is up exactly while a tab has moves that aren't saved. If another tab saves
+  meanwhile, this one plays on by itself, and saves nothing more until it's reloaded.
+- That a saved entry or move that can't be read costs no other, and that the page says so if it can
+  read none of the logbook.
+- That Back, Forward and a reload show the star that was there.
+- All that the page shows, including each hour's name and which planet a dip is put down to.
+  model.tests plays 16 games against a plain model, and compares the counts, the map, the hints, the
+  scene and the verdict at each hour of a night. secrecy.tests checks that two stars look the same
+  until their readings differ. The charts, the advice and the forms have worked examples.
 
 ## Where the brief was silent
 
 - A night runs from 18:00 to 06:00. Time stops at the dawn after your latest night, and "next"
   counts from there, so the crossing to announce may be by day, or at that very hour.
 - All the planets are announced together, at any point, and that ends the season. A lucky guess wins.
+- The announcement's form is filled in from the orbit in each planet's fold, if you tried it and it
+  stands, or if it's the only one left.
 - Each planet's depth is known from the start. A reading is off by at most 0.12%, and planets that
   cross together add up. A dip that fits either of two planets is held against neither, and the page
   doesn't reason from one planet's orbit to another's. That's left to you.

@@ -22,6 +22,18 @@ It's written in Stet, whose pages are experimental, and has only been tried in C
     stet test --thorough --scripts   # runs the tests, some of them in Chromium
     stet release                     # writes the site to site/dist
 
+## Open questions for the owner
+
+The brief doesn't settle these. "Where the brief was silent" says what the page does today.
+
+- Should a reload keep the trial orbits? They'd have to be saved beside the logbook.
+- Should a lucky guess win, and "beat" the robot, even with no night watched?
+- Should a crossing that begins at the very hour of the announcement count as the next one?
+- Should the player be told that no real period is under 26 hours? A last rival below that keeps a
+  sure answer looking like a gamble.
+- In Gemini, once one planet is pinned down, should a dip that it can't have made be given to the
+  other? That would cross off more orbits, and leave less for the player to work out.
+
 ## The rules, and what's proved
 
 These are proved for any planets, clouds and noise that the types allow:

@@ -13,7 +13,7 @@ January 5, and a star whose light dips for an hour whenever a planet crosses it.
 There are 999 stars in each of four constellations: with one planet, two, three, or two so alike
 that some dips fit either. An address such as `?star=orion-4` gives everyone the same planets and
 weather. One that names no star is replaced by that of the star you played last. The browser keeps
-your bookings and announcements, but not your trial orbits, and the page warns you while it can't.
+your trial orbits, bookings and announcements, and the page warns you while it can't keep a move.
 
 It's written in Stet, whose pages are experimental, and has only been tried in Chromium.
 
@@ -22,17 +22,20 @@ It's written in Stet, whose pages are experimental, and has only been tried in C
     stet test --thorough --scripts   # runs the tests, some of them in Chromium
     stet release                     # writes the site to site/dist
 
-## Open questions for the owner
+## What the owner has decided
 
-The brief doesn't settle these. "Where the brief was silent" says what the page does today.
-
-- Should a reload keep the trial orbits? They'd have to be saved beside the logbook.
-- Should a lucky guess win, and "beat" the robot, even with no night watched?
-- Should a crossing that begins at the very hour of the announcement count as the next one?
-- Should the player be told that no real period is under 26 hours? A last rival below that keeps a
-  sure answer looking like a gamble.
-- In Gemini, once one planet is pinned down, should a dip that it can't have made be given to the
-  other? That would cross off more orbits, and leave less for the player to work out.
+- **A lucky guess wins, but doesn't beat the robot.** That takes a win in fewer nights than the
+  robot's, with every announced hour "Certain" in the form. A win with any gamble in it ends "Your
+  gamble paid off", however many nights it took, and the logbook still says "Discovered". This goes
+  for seasons that were saved earlier too.
+- **A reload keeps the trial orbits,** for each planet of each star. A trial with only a period goes
+  on following its best start, and an untouched fold stays untouched. If two tabs try orbits for one
+  planet, the later is kept. A trial is no move: it doesn't list a star in the logbook, or change
+  which was played last. One that can't be saved or read costs only itself, and gets no warning.
+- **A crossing at the very hour of the announcement is the next one.**
+- **The page doesn't reveal that real periods are at least 26 hours,** and doesn't reason from one
+  planet to another by itself.
+- **Hand edits, a second browser and saves within milliseconds remain limits,** as stated below.
 
 ## The rules, and what's proved
 
@@ -107,7 +110,7 @@ These are proved for any planets, clouds and noise that the types allow:
 
 - A night runs from 18:00 to 06:00. Time stops at the dawn after your latest night, and "next"
   counts from there, so the crossing to announce may be by day, or at that very hour.
-- All the planets are announced together, at any point, and that ends the season. A lucky guess wins.
+- All the planets are announced together, at any point, and that ends the season.
 - The announcement's form is filled in from the orbit in each planet's fold, if you tried it and it
   stands, or if it's the only one left.
 - Each planet's depth is known from the start. A reading is off by at most 0.12%, and planets that

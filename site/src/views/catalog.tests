@@ -66,3 +66,16 @@ test "a reload of the plain address stays on its star, whatever another tab has 
   expect tab.texts(css("hgroup p")) == ["Taurus 26 · One planet"]
   expect tab.address() == "/?star=taurus-26"
 }
+
+test "a link opens its star, whatever its capitals" {
+  tab = open_tab("/?star=Orion-4")
+  expect tab.is_visible("Orion 4 · Three planets") and tab.count(role(:alert)) == 0
+}
+
+test "a link to a star that isn't in the catalog says so, and an empty one doesn't" {
+  tab = open_tab("/?star=orion-1000")
+  expect tab.is_visible("Taurus 26 · One planet")
+  expect tab.is_visible(`There's no star called "orion-1000", so this is Taurus 26.`)
+  tab.visit("/?star=")
+  expect tab.is_visible("Taurus 26 · One planet") and tab.count(role(:alert)) == 0
+}

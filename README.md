@@ -12,8 +12,10 @@ January 5, and a star whose light dips for an hour whenever a planet crosses it.
 
 There are 999 stars in each of four constellations: with one planet, two, three, or two so alike
 that some dips fit either. An address such as `?star=orion-4` gives everyone the same planets and
-weather. One that names no star is replaced by that of the star you played last. The browser keeps
-your trial orbits, bookings and announcements, and the page warns you while it can't keep a move.
+weather, whatever its capitals. One that names no star is replaced by that of the star you played
+last. If it had a name that isn't in the catalog, a notice says so until you dismiss it, change star
+or reload. The browser keeps your trial orbits, bookings and announcements, and the page warns you
+while it can't keep a move.
 
 It's written in Stet, whose pages are experimental, and has only been tried in Chromium.
 
@@ -129,4 +131,5 @@ page's state, and site/src/views draws it.
 The page uses Stet's look, icons, dialog, tabs, toasts, tooltips and data_table. It leaves out
 zoomable, since the orbit map is always seen whole and a click snaps to the nearest dot. It leaves
 out range_slider, since each slider has one thumb, and list_keys and shortcuts, since the calendar's
-radio buttons and the sliders bring their own keys.
+radio buttons and the sliders bring their own keys. The notice of an unknown star isn't a toast,
+since it has to go when the star changes, and only a toast with a second button can be taken down.

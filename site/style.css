@@ -77,6 +77,9 @@ body {
 
 .lamps .lit { background: var(--primary) }
 
+.no-such-star { display: flex; align-items: center; gap: 1rem; margin-bottom: 0.75rem }
+.no-such-star p { flex: 1; margin: 0; overflow-wrap: anywhere }
+
 .panel {
   display: flex;
   flex-direction: column;

@@ -14,12 +14,15 @@ import ./views/workbench { Workbench }
 
 const config = site.Config { base: "./" }
 
+const longest_name_shown = 40
+
 var is_choosing_star = false
 var is_reading_help = false
 
 view Page() {
   <div class="observatory dark">
     <Masthead/>
+    if game.unknown_name is some(name) { <NoSuchStar name={name}/> }
     <main>
       if game.season.is_over() { <Finale on.choose_star={@is_choosing_star = true}/> }
       <Tonight/>
@@ -55,4 +58,14 @@ view Masthead() {
       <button on.click={@is_choosing_star = true}><Icon name={icons.orbit}/>"Other stars"</button>
     </div>
   </header>
+}
+
+view NoSuchStar(name: Str) {
+  live ellipsis = if name.char_count() > longest_name_shown { "…" } else { "" }
+  live shown = name.first_chars(longest_name_shown) + @ellipsis
+
+  <div class="alert warning no-such-star" role="alert">
+    <p>"There's no star called \"{@shown}\", so this is {game.star.title()}."</p>
+    <button class="small" on.click={game.forget_unknown_name()}>"Dismiss"</button>
+  </div>
 }

@@ -22,15 +22,28 @@ pub live is_logbook_unreadable = @saved.is_unreadable
 // This is read once, so that playing another star in another tab doesn't change this one.
 var star_at_opening = @logbook.entries.first()?.star else first_star
 
-live star_in_address = Star.from_code(router.query("star") else "")
+live name_in_address = router.query("star") else ""
+live star_in_address = Star.from_code(@name_in_address)
 
 pub live star = @star_in_address else @star_at_opening
+
+// A name that the address had and the catalog hasn't, for as long as the player is to be told of it.
+pub var unknown_name: Text? = none
 
 // An address that names no star is given this one, so that a reload or Back comes to it again.
 task name_the_star {
   run while @star_in_address is none
 
+  if not @name_in_address.is_empty() { @unknown_name = @name_in_address }
   router.replace("?star={@star.code()}")
+}
+
+pub fn forget_unknown_name() { @unknown_name = none }
+
+task forget_on_leaving {
+  run while @star != @star_at_opening
+
+  forget_unknown_name()
 }
 
 // The views get no sight of the sky, except through the season.

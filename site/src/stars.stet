@@ -42,10 +42,11 @@ pub fn Star.title(self) -> Text { "{@constellation.title} {@number}" }
 // How the star is written in an address, such as "orion-12".
 pub fn Star.code(self) -> Text { "{@constellation.name}-{@number}" }
 
+// Capitals don't matter.
 pub fn Star.from_code(code: Str) -> Star? {
   (name, some(digits)) = code.cut('-') else return none
   number = try StarNumber.of(try digits.to_int())
-  Star { constellation: try Constellation.from_name(name), number }
+  Star { constellation: try Constellation.from_name(name.lower_ascii()), number }
 }
 
 // A sky, and the nights in which the robot solved it.

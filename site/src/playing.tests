@@ -27,6 +27,19 @@ pub fn star_after(code: Str, dates: [Str]) -> BrowserTab {
 
 pub fn auriga_after(dates: [Str]) -> BrowserTab { star_after("auriga-2", dates) }
 
+// Announces an hour for each planet, from b on. Hours are counted from dusk on Dec 1.
+pub fn announce(tab: BrowserTab, hours: [Int]) {
+  tab.click("Announce…")
+  for planet, hour in hours { tab.type("Next crossing of {["b", "c", "d"][planet]}", "{hour}") }
+
+  tab.click("Send the announcement")
+}
+
+// The cells of the logbook's table, a row after a row. Other stars has to be open.
+pub fn logbook_cells(tab: BrowserTab) -> List<Text> {
+  tab.texts(css("td")).filter(cell => not cell.is_empty())
+}
+
 // How many hours of the night that's on show have been drawn.
 pub fn hours_shown(tab: BrowserTab) -> Int { tab.count(css(".curve .reading, .curve .cloud")) }
 

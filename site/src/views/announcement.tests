@@ -1,17 +1,10 @@
 import test_tabs { BrowserTab, css, role, wait }
-import ../playing { auriga_after, read_attribute, star_after, watch }
+import ../playing { announce, auriga_after, read_attribute, star_after, watch }
 
 with test_tabs
 
 // Both planets are pinned down by dawn on Dec 13. b next crosses at hour 296, and c at 304.
 fn pinned_down() -> BrowserTab { auriga_after(["Dec 1", "Dec 7", "Dec 12"]) }
-
-fn announce(tab: BrowserTab, for_b: Str, for_c: Str) {
-  tab.click("Announce…")
-  tab.type("Next crossing of b", for_b)
-  tab.type("Next crossing of c", for_c)
-  tab.click("Send the announcement")
-}
 
 test "folding to each planet's last orbit fills in the form, and wins" {
   tab = pinned_down()
@@ -36,7 +29,7 @@ test "folding to each planet's last orbit fills in the form, and wins" {
 
 test "a later crossing doesn't count, and each result waits for its planet" {
   tab = pinned_down()
-  announce(tab, "296", "343")
+  announce(tab, [296, 343])
   expect tab.is_visible("Telescopes turn to Auriga 2…") and tab.count(css(".right")) == 0
   wait(2500ms)
   expect tab.count(css(".right")) == 1 and tab.is_visible("Announced for Dec 16, 01:00.")
@@ -48,7 +41,7 @@ test "a later crossing doesn't count, and each result waits for its planet" {
 
 test "an announcement can't be taken back by reloading, or followed by a booking" {
   tab = pinned_down()
-  announce(tab, "280", "281")
+  announce(tab, [280, 281])
   tab.reload()
   expect tab.is_visible("The star kept its secret.") and tab.is_visible("The season is over.")
   expect tab.count(css(".booking button")) == 0 and tab.is_disabled("Dec 13, Overcast")
@@ -107,11 +100,11 @@ test "a form that Back closed stays closed when the player returns to its star" 
 
 test "waiting for one star's crossings doesn't hide another's result" {
   tab = auriga_after([])
-  announce(tab, "6", "31")
+  announce(tab, [6, 31])
   wait(6s)
   tab.click("Other stars")
   tab.click("A new star in Auriga: Two planets")
-  announce(tab, "0", "0")
+  announce(tab, [0, 0])
   expect tab.has_text(css("#finale-title"), "Telescopes turn to")
   tab.back()
   expect tab.is_visible("Right on time. The discovery is yours.")
@@ -120,7 +113,7 @@ test "waiting for one star's crossings doesn't hide another's result" {
 test "with reduced motion, the clock jumps from one crossing to the next" {
   tab = auriga_after([])
   tab.set_reduced_motion(true)
-  announce(tab, "6", "31")
+  announce(tab, [6, 31])
   wait(300ms)
   expect tab.texts(css(".orrery .time")) == ["Dec 2, 00:00"]
   wait(2s)
@@ -135,7 +128,7 @@ test "nothing can be announced while a night is being shown" {
 
 test "the orrery stops at the last crossing, and the calendar shows the ones that were missed" {
   tab = auriga_after(["Dec 2"])
-  announce(tab, "64", "70")
+  announce(tab, [64, 70])
   expect tab.count(css(".night .foretold")) == 0
   wait(6s)
   expect tab.texts(css(".orrery .time")) == ["Dec 4, 16:00"]
@@ -153,7 +146,7 @@ test "a crossing that's due at this very dawn is the next one" {
 
 test "a tie with the robot doesn't beat it" {
   tab = auriga_after(["Dec 1", "Dec 4", "Dec 8", "Dec 9", "Dec 10", "Dec 12"])
-  announce(tab, "296", "304")
+  announce(tab, [296, 304])
   wait(6s)
   expect tab.is_visible("Right on time. The discovery is yours.")
   expect tab.texts(css(".score"))

@@ -1,5 +1,5 @@
 import test_tabs { css, open_tab, role, wait }
-import ../playing { auriga_after, star_after, watch }
+import ../playing { announce, auriga_after, logbook_cells, star_after, watch }
 
 with test_tabs
 
@@ -31,17 +31,15 @@ test "leaving a star partway through a night doesn't carry the night over" {
 test "the logbook lists each star with its nights and its result, and reopens it" {
   set_time_limit(120s)
   tab = star_after("taurus-26", ["Dec 1", "Dec 5"])
-  for (code, hour) in [("taurus-26", "139"), ("taurus-1", "0")] {
+  for (code, hour) in [("taurus-26", 139), ("taurus-1", 0)] {
     tab.visit("/?star={code}")
-    tab.click("Announce…")
-    tab.type("Next crossing of b", hour)
-    tab.click("Send the announcement")
+    announce(tab, [hour])
   }
 
   tab.visit("/?star=auriga-2")
   watch(tab, "Dec 1")
   tab.click("Other stars")
-  expect tab.texts(css("td")).filter(cell => not cell.is_empty())
+  expect logbook_cells(tab)
     == ["Auriga 2", "1", "Under way", "Taurus 1", "0", "Missed", "Taurus 26", "2", "Discovered"]
   tab.click("Taurus 26")
   expect tab.is_visible("Right on time. The discovery is yours.") and tab.count(role(:dialog)) == 0

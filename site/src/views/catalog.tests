@@ -77,3 +77,13 @@ test "a link to a star that isn't in the catalog says so, and an empty one doesn
   tab.visit("/?star=")
   expect tab.is_visible("Taurus 26 · One planet") and tab.count(role(:alert)) == 0
 }
+
+test "the logbook says Announced until the finale gives its verdict" {
+  tab = star_after("taurus-26", [])
+  announce(tab, [3])
+  tab.click("Other stars")
+  expect tab.is_visible("Waiting…") and logbook_cells(tab) == ["Taurus 26", "0", "Announced"]
+  wait(3s)
+  expect tab.is_visible("Right on time. The discovery is yours.")
+  expect logbook_cells(tab) == ["Taurus 26", "0", "Discovered"]
+}

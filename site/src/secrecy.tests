@@ -1,7 +1,7 @@
 // secret.stet proves that a season's answers give nothing away. These tests check that the page
 // asks it only about the hours that have been shown.
 import test_tabs { BrowserTab, css, open_tab, wait }
-import ./playing { read_attribute, wait_for_hours }
+import ./playing { announce, logbook_cells, read_attribute, watch, wait_for_hours }
 
 with test_tabs
 
@@ -70,4 +70,46 @@ test "the announcement's form doesn't hint at which hour is right" {
   expect one.value("Next crossing of b") == "28" and other.value("Next crossing of b") == "28"
   expect one.texts(css("dialog")) == other.texts(css("dialog"))
   expect one.has_text(css("dialog"), "A gamble")
+}
+
+// Auriga 2's b crosses at hour 6, and its c at hour 31, which is 01:00 on Dec 3.
+fn announce_for_c(hour: Int) -> BrowserTab {
+  tab = open_tab("/?star=taurus-26", browser: "announces {hour}")
+  watch(tab, "Dec 1")
+  tab.visit("/?star=auriga-2")
+  tab.set_frame_rate(4)
+  announce(tab, [6, hour])
+  tab.click("Other stars")
+  tab
+}
+
+// All the words on the page, but for the hour that was announced and the finale's running clock.
+fn words(tab: BrowserTab) -> Text {
+  shown = tab.texts(css(".masthead, .results, .panel:not(.finale), dialog")).join("\n")
+  shown.replace("Dec 3, 01:00", "the hour").replace("Dec 4, 06:00", "the hour")
+}
+
+test "a win and a miss read the same, at their star or another, until the finale parts them" {
+  set_time_limit(120s)
+  (winner, loser) = (announce_for_c(31), announce_for_c(60))
+  for tab in [winner, loser] {
+    tab.click("Taurus 26")
+    tab.click("Other stars")
+  }
+
+  expect words(winner) == words(loser)
+  for tab in [winner, loser] {
+    tab.click("Auriga 2")
+    tab.click("Other stars")
+  }
+
+  expect winner.is_visible("Waiting…")
+  while winner.has_text(css("#finale-title"), "Telescopes turn to") {
+    if winner.is_visible("Waiting…") { expect words(winner) == words(loser) }
+    expect logbook_cells(winner) == ["Auriga 2", "0", "Announced", "Taurus 26", "1", "Under way"]
+    wait(300ms)
+  }
+
+  wait(300ms)
+  expect logbook_cells(winner)[2] == "Discovered" and logbook_cells(loser)[2] == "Missed"
 }

@@ -1,6 +1,7 @@
 // secret.stet proves that a season's answers give nothing away. These tests check that the page
 // asks it only about the hours that have been shown.
 import test_tabs { BrowserTab, css, open_tab, wait }
+import ./calendar { Hour, hour_name }
 import ./playing { announce, logbook_cells, read_attribute, watch, wait_for_hours }
 
 with test_tabs
@@ -72,44 +73,38 @@ test "the announcement's form doesn't hint at which hour is right" {
   expect one.has_text(css("dialog"), "A gamble")
 }
 
-// Auriga 2's b crosses at hour 6, and its c at hour 31, which is 01:00 on Dec 3.
-fn announce_for_c(hour: Int) -> BrowserTab {
-  tab = open_tab("/?star=taurus-26", browser: "announces {hour}")
-  watch(tab, "Dec 1")
-  tab.visit("/?star=auriga-2")
-  tab.set_frame_rate(4)
-  announce(tab, [6, hour])
-  tab.click("Other stars")
-  tab
+// All the words on the page, but for the finale's running clock.
+fn words(tab: BrowserTab) -> Text {
+  tab.texts(css(".masthead, .results, .panel:not(.finale), dialog")).join("\n")
 }
 
-// All the words on the page, but for the hour that was announced and the finale's running clock.
-fn words(tab: BrowserTab) -> Text {
-  shown = tab.texts(css(".masthead, .results, .panel:not(.finale), dialog")).join("\n")
-  shown.replace("Dec 3, 01:00", "the hour").replace("Dec 4, 06:00", "the hour")
+// Announces Auriga 2's b rightly, and gives each thing that the page says while it waits for c,
+// first at another star and then at this one.
+fn said_while_waiting(hour_for_c: Hour, result: Str) -> List<Text> {
+  tab = open_tab("/?star=taurus-26", browser: result)
+  watch(tab, "Dec 1")
+  tab.visit("/?star=auriga-2")
+  announce(tab, [6, hour_for_c])
+  var said = List<Text>()
+  tab.click("Other stars")
+  for star in ["Taurus 26", "Auriga 2"] {
+    tab.click(star)
+    tab.click("Other stars")
+    said.push(words(tab))
+  }
+
+  while tab.has_text(css("#finale-title"), "Telescopes turn to") {
+    if tab.is_visible("Waiting…") and not said.has(words(tab)) { said.push(words(tab)) }
+    expect logbook_cells(tab) == ["Auriga 2", "0", "Announced", "Taurus 26", "1", "Under way"]
+    wait(300ms)
+  }
+
+  expect logbook_cells(tab)[2] == result
+  said.map(text => text.replace(hour_name(hour_for_c), "the hour"))
 }
 
 test "a win and a miss read the same, at their star or another, until the finale parts them" {
   set_time_limit(120s)
-  (winner, loser) = (announce_for_c(31), announce_for_c(60))
-  for tab in [winner, loser] {
-    tab.click("Taurus 26")
-    tab.click("Other stars")
-  }
-
-  expect words(winner) == words(loser)
-  for tab in [winner, loser] {
-    tab.click("Auriga 2")
-    tab.click("Other stars")
-  }
-
-  expect winner.is_visible("Waiting…")
-  while winner.has_text(css("#finale-title"), "Telescopes turn to") {
-    if winner.is_visible("Waiting…") { expect words(winner) == words(loser) }
-    expect logbook_cells(winner) == ["Auriga 2", "0", "Announced", "Taurus 26", "1", "Under way"]
-    wait(300ms)
-  }
-
-  wait(300ms)
-  expect logbook_cells(winner)[2] == "Discovered" and logbook_cells(loser)[2] == "Missed"
+  before_a_win = said_while_waiting(31, "Discovered")
+  expect before_a_win.size == 3 and before_a_win == said_while_waiting(60, "Missed")
 }

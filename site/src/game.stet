@@ -84,7 +84,10 @@ var vigil: Vigil? = none
 
 live crossings = @season.outcomes().map(outcome => outcome.actual).sorted()
 
-pub live is_revealed = @season.is_over() and @vigil?.star != @star
+// The star whose verdict is being held back, even if the player has gone on to another.
+pub live star_in_suspense = @vigil?.star
+
+pub live is_revealed = @season.is_over() and @star_in_suspense != @star
 
 pub live clock = if @vigil is some(vigil) and vigil.star == @star {
   vigil.hour

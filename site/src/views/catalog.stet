@@ -64,6 +64,8 @@ Row is fields.Fields
 fn row_of(entry: Entry) -> Row {
   result = if not entry.is_over() {
     "Under way"
+  } else if entry.star == game.star_in_suspense {
+    "Announced"
   } else if entry.is_won {
     "Discovered"
   } else {

@@ -59,6 +59,9 @@ These are proved for any planets, clouds and noise that the types allow:
 - **A clouded hour counts against no orbit.**
 - **You win exactly when every announced hour is that planet's next crossing.** An hour that has
   passed is refused, and so is a second announcement.
+- **You beat the robot exactly when** you win in fewer nights than it took, and every standing orbit
+  agrees with your announcement. You'd then have won under any sky that read the same. A win is
+  scored as a gamble exactly when some standing orbit disagrees.
 - **The logbook keeps your moves.** It accepts just the moves that these rules allow, gives back a
   season with those moves in order, and leaves the other stars as they were. It reads back from its
   saved text unchanged. Of the moves that are read from text that's been edited by hand, those that

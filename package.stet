@@ -18,7 +18,8 @@ limits site
   only site/src/logbook, site/src/stars may use site/src/season.Season.new
   only site/src/logbook, site/src/robot may use site/src/season.Season.book
   only site/src/logbook may use site/src/season.Season.announce
-  only site/src/game, site/src/robot may use site/src/season.Season.record, site/src/season.Season.notebook
+  only site/src/game may use site/src/score.stet
+  only site/src/game, site/src/robot, site/src/score may use site/src/season.Season.record, site/src/season.Season.notebook
 
   // Before you add a question to this list, prove in secret.stet that it gives nothing away.
   only site/src/season may use site/src/season.stet except Season.new, Season.book, Season.announce, Season.record, Season.notebook, Season.depths, Season.planet_count, Season.forecast, Season.can_book, Season.now, Season.nights_left, Season.is_over, Season.is_won, Season.outcomes, Outcome.is_right

@@ -111,6 +111,7 @@ test "a finished season that the first release saved opens as it was left" {
   tab.reload()
   expect tab.is_visible("Right on time. The discovery is yours.")
   expect tab.is_visible("1 dip: b at 00:00.") and tab.is_visible("11 nights left")
+  expect tab.has_text(css(".score"), "to be sure of this star. Your gamble paid off.")
 }
 
 test "the game goes on when the browser can't save it" {

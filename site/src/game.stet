@@ -4,6 +4,7 @@ import storage
 import ./calendar { Hour, Night, dawn, dusk }
 import ./dips { dips_in }
 import ./logbook { Logbook, Move }
+import ./score { Score, score_of }
 import ./stars { Star }
 
 const time_for_each_hour = 180ms
@@ -53,6 +54,8 @@ pub live season = @logbook.season(@star, @puzzle.sky)
 
 // Even this count depends on the sky, so it's held back until the announcement.
 pub live robot_nights: Size? = if @season.is_over() { @puzzle.solution.size } else { none }
+
+pub live score: Score? = @robot_nights.map(nights => score_of(@season, nights))
 
 // A night is saved whole as soon as it's booked, and then shown an hour at a time.
 data Playback { star: Star, until: Hour }

@@ -81,6 +81,17 @@ fn support(left: [Path], hour: Int, now: Int) -> Text {
   "A gamble: {agreeing} of the {left.size.with_commas()} standing orbits would bear it out."
 }
 
+// Only a win has more to its score than the two counts.
+fn score(used: Int, robot: Int, is_won: Bool, is_certain: Bool) -> Text {
+  counts = "You watched {used.with_noun("night", "nights")}. The observatory's robot needs {robot}"
+  if is_won and not is_certain {
+    return "{counts} to be sure of this star. Your gamble paid off."
+  }
+
+  if is_won and used < robot { return "{counts} to be sure of this star, so you beat it." }
+  "{counts} to be sure of this star."
+}
+
 fn summary(sights: [Sight], night: Int) -> Text {
   clear = sights.filter(sight => sight.hour / 24 == night)
   dips = clear.filter(sight => sight.dimming > 12).map(sight => {
@@ -206,6 +217,7 @@ test "the page agrees with the model at each hour of a night, and on who wins" {
   expect tab.texts(css(".summary")) == [summary(sights, tonight)]
 
   is_right = List.filled_by(above.planets.size, _ => rng.chance(0.7))
+  var is_certain = true
   tab.click("Announce…")
   for planet in 0..above.planets.size {
     next = real_path(above, planet).next(now)
@@ -213,6 +225,7 @@ test "the page agrees with the model at each hour of a night, and on who wins" {
     tab.type("Next crossing of {letters[planet]}", "{hour}")
     expect tab.texts(css(".planet-{letters[planet]} .support"))
       == [support(standing(sights, planet), hour, now)]
+    if standing(sights, planet).any(path => path.next(now) != hour) { is_certain = false }
   }
 
   tab.set_frame_rate(2)
@@ -222,6 +235,8 @@ test "the page agrees with the model at each hour of a night, and on who wins" {
   expect tab.count(css(".results .right")) == right
   expect tab.count(css(".results .wrong")) == above.planets.size - right
   expect tab.is_visible("Right on time. The discovery is yours.") == (right == above.planets.size)
+  expect tab.texts(css(".score"))
+    == [score(nights_before + 1, star.puzzle().solution.size, is_right.all(it => it), is_certain)]
 }
 
 type Touch = untouched | period | start | next_standing

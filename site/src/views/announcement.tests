@@ -153,6 +153,36 @@ test "a tie with the robot doesn't beat it" {
     == ["You watched 6 nights. The observatory's robot needs 6 to be sure of this star."]
 }
 
+test "a win with one gamble in it doesn't beat the robot" {
+  set_time_limit(120s)
+  tab = star_after("orion-77", ["Dec 1", "Dec 3", "Dec 7", "Dec 9", "Dec 12", "Dec 15", "Dec 18"])
+  tab.click("Announce…")
+  for (planet, hour) in [("b", "Dec 20, 09:00"), ("c", "Dec 19, 12:00"), ("d", "Dec 19, 10:00")] {
+    tab.type("Next crossing of {planet}", hour)
+  }
+
+  expect tab.texts(css(".support")) == [
+    "Certain: every standing orbit agrees.",
+    "Certain: every standing orbit agrees.",
+    "A gamble: 1 of the 2 standing orbits would bear it out.",
+  ]
+  tab.click("Send the announcement")
+  wait(9s)
+  expect tab.is_visible("Right on time. The discovery is yours.")
+  expect tab.texts(css(".score")) == [
+    "You watched 7 nights. The observatory's robot needs 8 to be sure of this star. Your gamble paid off.",
+  ]
+}
+
+test "a gamble that took more nights than the robot's has still paid off" {
+  tab = auriga_after(["Dec 1", "Dec 2", "Dec 3", "Dec 4", "Dec 5", "Dec 6", "Jan 5"])
+  announce(tab, [876, 889])
+  wait(6s)
+  expect tab.texts(css(".score")) == [
+    "You watched 7 nights. The observatory's robot needs 6 to be sure of this star. Your gamble paid off.",
+  ]
+}
+
 // The fold opens on a period of 40 hours, which is Taurus 395's.
 test "the form is filled in when the fold opens on the only orbit left" {
   tab = star_after("taurus-395", ["Dec 2", "Dec 6", "Dec 8", "Dec 11", "Dec 14", "Dec 15"])

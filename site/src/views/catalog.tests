@@ -86,4 +86,7 @@ test "the logbook says Announced until the finale gives its verdict" {
   wait(3s)
   expect tab.is_visible("Right on time. The discovery is yours.")
   expect logbook_cells(tab) == ["Taurus 26", "0", "Discovered"]
+  expect tab.texts(css(".score")) == [
+    "You watched 0 nights. The observatory's robot needs 10 to be sure of this star. Your gamble paid off.",
+  ]
 }

@@ -3,6 +3,7 @@ import browser
 import widgets/toasts
 import ../calendar { hour_name }
 import ../game
+import ../score { Score }
 import ../season { Outcome }
 import ../sky { PlanetId, letter }
 import ./orrery { Orrery }
@@ -60,8 +61,14 @@ fn score() -> Text {
   used = game.season.nights.size
   par = game.robot_nights else return ""
   robot = "The observatory's robot needs {par} to be sure of this star"
-  beaten = if game.season.is_won() and used < par { ", so you beat it" } else { "" }
-  "You watched {used.with_noun("night", "nights")}. {robot}{beaten}."
+  ending = ending_for(game.score else return "")
+  "You watched {used.with_noun("night", "nights")}. {robot}{ending}"
+}
+
+table ending_for(score: Score) -> Str {
+  :beat_the_robot             => ", so you beat it."
+  :won_on_a_gamble            => ". Your gamble paid off."
+  :won_for_certain or :missed => "."
 }
 
 view Result(planet: PlanetId, outcome: Outcome) {

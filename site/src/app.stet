@@ -4,6 +4,7 @@ import widgets/toasts
 import widgets/tooltips
 import ./game
 import ./season { telescope_nights }
+import ./trials
 import ./views/almanac { Almanac }
 import ./views/catalog { Catalog }
 import ./views/depths { Depths }
@@ -15,6 +16,9 @@ import ./views/workbench { Workbench }
 const config = site.Config { base: "./" }
 
 const longest_name_shown = 40
+
+// Nothing is saved but a move or a trial.
+claim never uses Storage.set except [game.play, trials.set]
 
 var is_choosing_star = false
 var is_reading_help = false

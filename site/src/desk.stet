@@ -1,18 +1,16 @@
-// What the player is looking at and trying out. None of it is a move in the game, so it isn't
-// saved.
+// What the player is looking at and trying out. None of it is a move in the game, and only the
+// trials are saved.
 import ./calendar { Night, season_nights }
 import ./folding
 import ./game
 import ./orbits { Orbit, Period }
 import ./sky { PlanetId }
 import ./stars { Star }
+import ./trials
 
 const first_trial_period = 40
 
-// A trial that has only a period follows the best start for it, as new dips come in.
-type Trial = period(Period) | orbit(Orbit)
-
-data Desk { night: Night? = none, planet: PlanetId = 0, trials: Map<PlanetId, Trial> = Map() }
+data Desk { night: Night? = none, planet: PlanetId = 0 }
 
 // Each star has a desk of its own, so nothing that was chosen for one is applied to another.
 var desks = Map<Star, Desk>()
@@ -44,7 +42,7 @@ pub fn folded_orbit(planet: PlanetId) -> Orbit {
 }
 
 pub fn tried_orbit(planet: PlanetId) -> Orbit? {
-  match try @desk.trials.get(planet) {
+  match try trials.get(planet) {
     :period(period) => folding.best_fit(game.notebooks[planet], period)
     :orbit(orbit) => orbit
   }
@@ -64,10 +62,5 @@ fn first_free_night() -> Night? {
 
 pub fn pick_night(night: Night?) { @desks.get_or_insert(game.star, Desk {}).night = night }
 pub fn open_notebook(planet: PlanetId) { @desks.get_or_insert(game.star, Desk {}).planet = planet }
-pub fn try_period(period: Period) { set_trial(:period(period)) }
-pub fn try_orbit(orbit: Orbit) { set_trial(:orbit(orbit)) }
-
-fn set_trial(trial: Trial) {
-  edit open = @desks.get_or_insert(game.star, Desk {})
-  open.trials[open.planet] = trial
-}
+pub fn try_period(period: Period) { trials.set(@planet, :period(period)) }
+pub fn try_orbit(orbit: Orbit) { trials.set(@planet, :orbit(orbit)) }

@@ -28,7 +28,8 @@ live star_in_address = Star.from_code(@name_in_address)
 
 pub live star = @star_in_address else @star_at_opening
 
-// A name that the address had and the catalog hasn't, for as long as the player is to be told of it.
+// A name that the address had and the catalog hasn't, for as long as the player is to be told of
+// it.
 pub var unknown_name: Text? = none
 
 // An address that names no star is given this one, so that a reload or Back comes to it again.

@@ -1,4 +1,5 @@
 // An orbit says when a planet crosses its star. Each crossing fills one whole hour.
+import json { Json }
 import ./calendar { Hour, season_hours }
 
 pub const shortest_period = 16
@@ -8,6 +9,7 @@ pub type Period = Int where shortest_period <= it <= longest_period
 
 // `start` is the hour of the season's first crossing.
 pub data Orbit { period: Period, start: Int } where 0 <= start < period
+pub Orbit is Json
 
 // The orbit of this period that has a crossing at this hour.
 pub fn Orbit.through(hour: Hour, period: Period) -> Orbit {

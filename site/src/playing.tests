@@ -30,7 +30,9 @@ pub fn auriga_after(dates: [Str]) -> BrowserTab { star_after("auriga-2", dates) 
 // Announces an hour for each planet, from b on. Hours are counted from dusk on Dec 1.
 pub fn announce(tab: BrowserTab, hours: [Int]) {
   tab.click("Announce…")
-  for planet, hour in hours { tab.type("Next crossing of {["b", "c", "d"][planet]}", "{hour}") }
+  for planet, hour in hours {
+    tab.type("Next crossing of {["b", "c", "d"][planet]}", "{hour}")
+  }
 
   tab.click("Send the announcement")
 }

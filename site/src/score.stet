@@ -10,10 +10,9 @@ pub type Score = missed | won_on_a_gamble | won_for_certain | beat_the_robot
 pub spec fn left_no_doubt(season: Season) -> Bool {
   season.announced is some(hours) and every planet, hour in hours {
     every orbit: Orbit {
-      is_next_crossing(orbit, season.now(), hour)
-        or any seen in season.record(season.now()) {
-          not allows(seen, season.depths(), planet, orbit)
-        }
+      is_next_crossing(orbit, season.now(), hour) or any seen in season.record(season.now()) {
+        not allows(seen, season.depths(), planet, orbit)
+      }
     }
   }
 }

@@ -1,0 +1,101 @@
+import test_tabs { BrowserTab, css, open_tab, role, wait }
+import ./playing { auriga_after, logbook_cells, star_after, watch }
+
+with test_tabs
+
+fn open_notebook(tab: BrowserTab, planet: Str) { tab.click(css("[role=tab] .planet-{planet}")) }
+
+// The period and the start in a planet's fold. Only a trial is drawn in the calendar.
+fn fold_of(tab: BrowserTab, planet: Str) -> Text {
+  open_notebook(tab, planet)
+  if tab.count(css(".night .foretold")) == 0 { return "untouched" }
+  "{tab.value("Trial period")}/{tab.value("Trial start")}"
+}
+
+fn try_orbit(tab: BrowserTab, planet: Str, period: Int, start: Int) {
+  open_notebook(tab, planet)
+  tab.type("Trial period", "{period}")
+  tab.type("Trial start", "{start}")
+}
+
+test "a trial with only a period outlasts a reload, and goes on following its best start" {
+  set_time_limit(120s)
+  tab = star_after("taurus-26", [])
+  tab.type("Trial period", "34")
+  tab.reload()
+  tab.click("Other stars")
+  expect logbook_cells(tab).is_empty()
+  expect tab.is_visible("The stars that you watch will be listed here.")
+  tab.click("Close")
+  watch(tab, "Dec 1")
+  expect fold_of(tab, "b") == "34/3"
+  for date in ["Dec 5", "Dec 9"] { watch(tab, date) }
+
+  // Three orbits stand, but they agree on the next crossing, so it's no gamble.
+  expect tab.texts(role(:tab)) == ["b 3 orbits"]
+  tab.click("Announce…")
+  expect tab.texts(css("option:checked")) == ["Dec 10, 09:00"]
+  tab.click("Send the announcement")
+  wait(4s)
+  expect tab.texts(css(".score")) == [
+    "You watched 3 nights. The observatory's robot needs 10 to be sure of this star, so you beat it.",
+  ]
+}
+
+test "a reload fills in the form from each planet's trial, and leaves an untouched fold untouched" {
+  set_time_limit(120s)
+  dates = ["Dec 1", "Dec 3", "Dec 7", "Dec 9", "Dec 12", "Dec 15", "Dec 18", "Dec 20"]
+  tab = star_after("orion-77", dates)
+  try_orbit(tab, "b", 30, 27)
+  try_orbit(tab, "c", 42, 6)
+  tab.reload()
+  expect ["b", "c", "d"].map(planet => fold_of(tab, planet)) == ["30/27", "42/6", "untouched"]
+  tab.click("Announce…")
+  expect tab.texts(css("option:checked")) == ["Dec 21, 15:00", "Dec 21, 06:00", "Choose an hour"]
+}
+
+test "each star keeps its own trials, and a trial doesn't make it the star that was played last" {
+  set_time_limit(120s)
+  tab = auriga_after(["Dec 1"])
+  try_orbit(tab, "b", 70, 65)
+  tab.visit("/?star=auriga-3")
+  expect fold_of(tab, "b") == "untouched"
+  try_orbit(tab, "b", 50, 7)
+  tab.click("Other stars")
+  expect logbook_cells(tab) == ["Auriga 2", "1", "Under way"]
+  tab.click("Auriga 2")
+  expect fold_of(tab, "b") == "70/65"
+  tab.back()
+  expect fold_of(tab, "b") == "50/7"
+  tab.visit("/")
+  expect tab.address() == "/?star=auriga-2" and fold_of(tab, "b") == "70/65"
+}
+
+test "a trial that can't be read costs only itself" {
+  tab = auriga_after(["Dec 1"])
+  tab.store(:local, "trial/auriga-2/b", `{"orbit":{"period":29,"start":6}}`)
+  tab.store(
+    :local,
+    "trial/auriga-2/c",
+    each("", "[", `{"period":15}`, `{"period":73}`, `{"orbit":{"period":39,"start":39}}`),
+  )
+  tab.reload()
+  expect fold_of(tab, "b") == "29/6" and fold_of(tab, "c") == "untouched"
+  expect tab.is_visible("11 nights left") and tab.count(role(:alert)) == 0
+  try_orbit(tab, "c", 39, 31)
+  tab.reload()
+  expect fold_of(tab, "c") == "39/31"
+}
+
+test "a trial that can't be saved is still tried, and costs only itself" {
+  tab = auriga_after([])
+  try_orbit(tab, "b", 29, 6)
+  tab.set_storage_full(true)
+  try_orbit(tab, "c", 39, 31)
+  expect fold_of(tab, "c") == "39/31" and tab.count(role(:alert)) == 0
+  tab.set_storage_full(false)
+  watch(tab, "Dec 1")
+  tab.reload()
+  expect fold_of(tab, "b") == "29/6" and fold_of(tab, "c") == "untouched"
+  expect tab.is_visible("11 nights left")
+}

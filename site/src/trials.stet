@@ -1,6 +1,7 @@
 // The orbit that's being tried for each planet of each star. Each is saved under a key of its own,
 // so one that can't be saved or read costs no other, and none of them is ever in the logbook.
 import json { Json }
+import storage
 import ./game
 import ./orbits { Orbit, Period }
 import ./sky { PlanetId, letter, most_planets }
@@ -44,3 +45,5 @@ task follow_the_star {
 
   read_saved()
 }
+
+live other_tabs = storage.watch(key_prefix, on.outside_change: read_saved())

@@ -1,3 +1,4 @@
+import random
 import test_tabs { BrowserTab, css, open_tab, role, wait }
 import ./playing { auriga_after, logbook_cells, star_after, watch }
 
@@ -5,16 +6,21 @@ with test_tabs
 
 fn open_notebook(tab: BrowserTab, planet: Str) { tab.click(css("[role=tab] .planet-{planet}")) }
 
-// The period and the start in a planet's fold. Only a trial is drawn in the calendar.
+// The period and the start in a planet's fold. An untouched one is at 40 hours, and isn't drawn in
+// the calendar.
 fn fold_of(tab: BrowserTab, planet: Str) -> Text {
   open_notebook(tab, planet)
-  if tab.count(css(".night .foretold")) == 0 { return "untouched" }
-  "{tab.value("Trial period")}/{tab.value("Trial start")}"
+  period = tab.value("Trial period")
+  if period == "40" and tab.count(css(".night .foretold")) == 0 { return "untouched" }
+  "{period}/{tab.value("Trial start")}"
 }
 
 fn try_orbit(tab: BrowserTab, planet: Str, period: Int, start: Int) {
   open_notebook(tab, planet)
   tab.type("Trial period", "{period}")
+
+  // A slider that's already at this start has to be moved, or only the period would be tried.
+  if tab.value("Trial start") == "{start}" { tab.type("Trial start", "{(start + 1) % period}") }
   tab.type("Trial start", "{start}")
 }
 
@@ -72,6 +78,7 @@ test "each star keeps its own trials, and a trial doesn't make it the star that 
 }
 
 test "a trial that can't be read costs only itself" {
+  set_time_limit(120s)
   tab = auriga_after(["Dec 1"])
   tab.store(:local, "trial/auriga-2/b", `{"orbit":{"period":29,"start":6}}`)
   tab.store(
@@ -98,4 +105,73 @@ test "a trial that can't be saved is still tried, and costs only itself" {
   tab.reload()
   expect fold_of(tab, "b") == "29/6" and fold_of(tab, "c") == "untouched"
   expect tab.is_visible("11 nights left")
+}
+
+test "a tab that hasn't heard of another's moves and trials doesn't save over them" {
+  tab = auriga_after(["Dec 1"])
+  star = `"star":{"constellation":"auriga","number":2}`
+  moves = `"moves":[{"book":0},{"announce":[35,31]}],"is_won":true`
+  logbook = `{"entries":[{` + "{star},{moves}" + "}]}"
+  tab.store(:local, "logbook", logbook, is_heard: false)
+  tab.store(:local, "trial/auriga-2/b", `{"period":29}`, is_heard: false)
+  tab.store(:local, "trial/auriga-2/c", `{"period":60}`, is_heard: false)
+  try_orbit(tab, "c", 39, 31)
+  expect tab.stored(:local, "logbook") == logbook
+  tab.reload()
+  expect tab.is_visible("Right on time. The discovery is yours.")
+  expect tab.value("Trial period") == "29"
+  open_notebook(tab, "c")
+  expect tab.value("Trial period") == "39" and tab.value("Trial start") == "31"
+}
+
+type Step = try_it | try_in_both | try_with_storage_full | watch_a_night | reload
+
+// The model has each planet's latest trial that was saved, and what each tab should show.
+test "two tabs keep the later trial of each planet, and no trial touches the logbook" {
+  set_time_limit(120s)
+  var rng = random.new(each(0..3))
+  tabs = [auriga_after([]), auriga_after([])]
+  planets = ["b", "c"]
+  var saved: List<Text> = ["untouched", "untouched"]
+  var shown = List.filled(2, saved), nights = 0
+  for round in 0..15 {
+    (here, planet) = (rng.below(2), rng.below(2))
+    (tab, other) = (tabs[here], tabs[1 - here])
+    (period, start) = (41 + round, 1 + rng.below(40))
+    logbook = tab.stored(:local, "logbook")
+    step = Step.all[round % Step.all.size]
+    match step {
+      :try_it | :try_in_both => {
+        if step is :try_in_both { try_orbit(other, planets[planet], 72, 71) }
+        try_orbit(tab, planets[planet], period, start)
+        saved[planet] = "{period}/{start}"
+        for edit folds in shown { folds[planet] = saved[planet] }
+      }
+      :try_with_storage_full => {
+        tab.set_storage_full(true)
+        try_orbit(tab, planets[planet], period, start)
+        tab.set_storage_full(false)
+        shown[here][planet] = "{period}/{start}"
+
+        // Hearing of the other planet's trial mustn't undo this one.
+        try_orbit(other, planets[1 - planet], period, 0)
+        saved[1 - planet] = "{period}/0"
+        for edit folds in shown { folds[1 - planet] = saved[1 - planet] }
+      }
+      :watch_a_night => {
+        nights += 1
+        watch(tab, "Dec {nights}")
+      }
+      :reload => {
+        tab.reload()
+        shown[here] = saved
+      }
+    }
+
+    if step is not :watch_a_night { expect tab.stored(:local, "logbook") == logbook }
+    for i, each_tab in tabs {
+      expect planets.map(letter => fold_of(each_tab, letter)) == shown[i]
+      expect each_tab.count(css(".night.watched")) == nights and each_tab.count(role(:alert)) == 0
+    }
+  }
 }

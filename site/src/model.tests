@@ -1,9 +1,9 @@
 // Plays games on the page, and checks its figures against a slow, plain model. The model
 // takes a star's sky from the catalog, and shares none of the rules' code.
 import random
-import test_tabs { BrowserTab, css, open_tab, role, wait }
+import test_tabs { BrowserTab, css, role, wait }
 import ./calendar { hour_name, night_name, oclock }
-import ./playing { pick, read_attribute, wait_for_hours }
+import ./playing { pick, read_attribute, resume, wait_for_hours }
 import ./sky { Sky }
 import ./stars { Constellation, Star }
 
@@ -166,16 +166,6 @@ fn expect_calendar(tab: BrowserTab, above: Sky, sights: [Sight], tonight: Int) {
       expect tab.count(css("{lane} .chance")) == lit.count(it => it)
     }
   }
-}
-
-// Opens a star with these nights already in the logbook, written as the first release wrote them.
-fn resume(star: Star, nights: [Int]) -> BrowserTab {
-  tab = open_tab("/?star={star.code()}")
-  name = `{"constellation":"` + star.constellation.name + `","number":` + "{star.number}}"
-  moves = nights.map(night => `{"book":` + "{night}}").join(",")
-  tab.store(:local, "logbook", `{"entries":[{"star":` + name + `,"moves":[` + moves + "]}]}")
-  tab.reload()
-  tab
 }
 
 // A game takes seconds, so this plays a few for each constellation, from its first night to its

@@ -9,6 +9,7 @@
 //     Dec 7    c at 22:00 (1.64%), b at 01:00 (0.80%), and cloud at 05:00
 //     Dec 12   c at 19:00 (1.66%), b at 21:00 (0.64%), and cloud from 00:00 to 02:00
 import test_tabs { BrowserTab, becomes_true, css, open_tab, wait }
+import ./stars { Star }
 
 pub fn pick(tab: BrowserTab, date: Str) { tab.click(css("[data-night='{date}'] input")) }
 
@@ -26,6 +27,16 @@ pub fn star_after(code: Str, dates: [Str]) -> BrowserTab {
 }
 
 pub fn auriga_after(dates: [Str]) -> BrowserTab { star_after("auriga-2", dates) }
+
+// Opens a star with these nights already in the logbook, written as the first release wrote them.
+pub fn resume(star: Star, nights: [Int]) -> BrowserTab {
+  tab = open_tab("/?star={star.code()}")
+  name = `{"constellation":"` + star.constellation.name + `","number":` + "{star.number}}"
+  moves = nights.map(night => `{"book":` + "{night}}").join(",")
+  tab.store(:local, "logbook", `{"entries":[{"star":` + name + `,"moves":[` + moves + "]}]}")
+  tab.reload()
+  tab
+}
 
 // Announces an hour for each planet, from b on. Hours are counted from dusk on Dec 1.
 pub fn announce(tab: BrowserTab, hours: [Int]) {

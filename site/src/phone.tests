@@ -1,6 +1,7 @@
 // What a player can see on a small screen.
 import test_tabs { BrowserTab, css, role, wait }
-import ./playing { resume, star_after, wait_for_hours }
+import ./calendar { night_name }
+import ./playing { pick, resume, star_after, wait_for_hours }
 import ./stars { Star }
 
 with test_tabs
@@ -33,4 +34,38 @@ test "three planets that are pinned down can all be read on a phone" {
   tab.resize(390, 800)
   expect tab.texts(role(:tab)) == ["b Pinned down", "c Pinned down", "d Pinned down"]
   expect not tab.overflows_horizontally(css("[role=tablist], [role=tab]"))
+}
+
+// The Watch button goes away as the twelfth night begins, or the season's last.
+test "on any small screen, any night plays with its whole curve in view" {
+  set_time_limit(120s)
+  (width, height) = each((320, 568), (390, 800), (800, 390))
+  (nights_before, night) = each((0, 0), (11, 11), (2, 35))
+  tab = resume(orion, List.filled_by(nights_before, earlier => earlier))
+  tab.resize(width, height)
+  pick(tab, night_name(night))
+  tab.click("Watch {night_name(night)}")
+  for _ in 0..4 {
+    expect_whole_curve(tab, height)
+    wait(1s)
+  }
+}
+
+test "a wide window stays where it is, so that the fold can be watched as a night plays" {
+  tab = star_after("auriga-2", [])
+  tab.scroll_by(css(".masthead"), 0.0, 600.0)
+  top = tab.bounding_box(css(".tonight")).y
+  tab.click("Watch Dec 1")
+  expect top < 0.0 and tab.bounding_box(css(".tonight")).y == top
+}
+
+test "on any small screen, no tab, key, button or sentence is cut off" {
+  set_time_limit(120s)
+  tab = resume(orion, eight_nights[..each(0, 3, 8)])
+  for width in [320, 360, 390, 430, 600] {
+    tab.resize(width, 800)
+    expect not tab.overflows_horizontally(
+      css("html, .panel, header, ul, p, button, [role=tablist]")
+    )
+  }
 }

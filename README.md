@@ -116,6 +116,7 @@ These are proved for any planets, clouds and noise that the types allow:
 - A night runs from 18:00 to 06:00. Time stops at the dawn after your latest night, and "next"
   counts from there, so the crossing to announce may be by day, or at that very hour.
 - All the planets are announced together, at any point, and that ends the season.
+- Where the page is in one column, as on a phone, Watch scrolls the light curve into view.
 - A trial that's saved in one tab shows at once in any other that's at the same star.
 - While a star's finale plays, the logbook in that tab lists it as "Announced".
 - The announcement's form is filled in from the orbit in each planet's fold, if you tried it and it

@@ -12,6 +12,9 @@ fn watch(night: Night) {
   if game.is_watching { return }
   desk.pick_night(none)
   game.watch(night)
+
+  // In style.css's one-column layout, the light curve is about a screen above this button.
+  if Window.matches_media("(max-width: 60rem)") { Window.scroll_into_view("report") }
 }
 
 pub view Booking() {

@@ -17,7 +17,7 @@ pub view Tonight() {
 
   <section class="panel tonight" aria-label="At the telescope">
     <div class="window"><Scene seen={@this_hour}/></div>
-    <div class="report">
+    <div class="report" id="report">
       if desk.night_on_show is some(night) { <Report night={night}/> } else { <Welcome/> }
     </div>
   </section>

@@ -14,3 +14,8 @@
 @media (max-width: 60rem) {
   .pages { grid-template-columns: minmax(0, 1fr) }
 }
+
+/* Three tabs fit across most phones, and take a second row on the rest. */
+@media (max-width: 36rem) {
+  .workbench :global([role=tablist]) { flex-wrap: wrap; gap: 0 0.6rem }
+}

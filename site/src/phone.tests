@@ -62,7 +62,7 @@ test "a wide window stays where it is, so that the fold can be watched as a nigh
 test "on any small screen, no tab, key, button or sentence is cut off" {
   set_time_limit(120s)
   tab = resume(orion, eight_nights[..each(0, 3, 8)])
-  for width in [320, 360, 390, 430, 600] {
+  for width in [320, 360, 390, 412, 430, 500, 600] {
     tab.resize(width, 800)
     expect not tab.overflows_horizontally(
       css("html, .panel, header, ul, p, button, [role=tablist]")

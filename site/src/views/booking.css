@@ -24,5 +24,6 @@ li { margin: 0 }
 button { min-width: 9.5rem; min-height: 2.6rem }
 
 @media (max-width: 36rem) {
+  .prospects, .closed { flex-basis: 100% }
   button { flex: 1; min-width: 0 }
 }

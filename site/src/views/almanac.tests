@@ -1,5 +1,6 @@
 import test_tabs { BrowserTab, css }
-import ../playing { star_after }
+import ../evidence { Sign }
+import ../playing { star_after, wait_for_hours }
 
 with test_tabs
 
@@ -23,4 +24,29 @@ test "both keys name the mark of a dip that fits either twin, and the calendar's
     "Clouded",
     "Contradicts the trial",
   ]
+}
+
+// A new kind of mark won't compile until it has a row here.
+table swatch_for(sign: Sign) -> Str {
+  :crossed => "dip"
+  :unsure  => "either"
+  :absent  => "steady"
+  :clouded => "cloud"
+}
+
+// The entry for either planet comes only with its mark, or it would tell of a dip that's to come.
+test "at each hour of a night, every mark that's drawn is in its key" {
+  set_time_limit(120s)
+  tab = star_after(each("gemini-1", "auriga-2"), [])
+  tab.click("Watch Dec 1")
+  for shown in 0..=12 {
+    wait_for_hours(tab, shown)
+    for (panel, chart) in [(".almanac", ".night"), (".workbench", ".fold")] {
+      for sign in Sign.all {
+        is_drawn = tab.count(css("{chart} .{sign.name}")) > 0
+        is_named = tab.count(css("{panel} .swatch.{swatch_for(sign)}")) == 1
+        expect is_named == (is_drawn or sign is not :unsure)
+      }
+    }
+  }
 }

@@ -117,6 +117,7 @@ dialog h2 { font-size: 1.4rem }
 
 .legend li { display: flex; align-items: center; margin: 0 }
 .swatch { display: inline-block; width: 1.1rem; height: 0.55rem; margin-inline-end: 0.35rem }
+.swatch.either { border: 1px dashed var(--planet); background: color-mix(in srgb, var(--planet) 25%, transparent) }
 
 /* Labels may stand outside a chart, in the padding round it. */
 .chart { display: block; flex: none; width: 100%; overflow: visible }

@@ -75,6 +75,9 @@ pub live record = @season.record(@shown_until)
 
 pub live dips = dips_in(@record, @season.depths())
 
+// Some dip fits either of two planets.
+pub live has_unsure_dip = @dips.any(dip => dip.suspects.size > 1)
+
 pub live notebooks =
   List.filled_by(@season.planet_count(), planet => @season.notebook(planet, @shown_until))
 

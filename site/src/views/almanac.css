@@ -2,8 +2,9 @@
 
 .almanac .advice { margin-inline-end: auto; color: var(--primary) }
 
-.swatch.likely { height: 3px; background: #ffa463 }
+.swatch.likely { height: 3px; background: var(--planet) }
 .swatch.tried { border: 1px solid #fff }
+.swatch.dip { background: var(--planet) }
 .swatch.steady { background: var(--steady) }
 .swatch.cloud { background: var(--cloud) }
 

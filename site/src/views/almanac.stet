@@ -21,11 +21,13 @@ pub view Almanac() {
     <header>
       <h2 id="almanac-title">"The season"</h2>
       <p class="advice">{advice()}</p>
-      <ul class="legend">
+      <ul class="legend planet-b">
         <li><i class="swatch likely"></i>"Wider is likelier to cross"</li>
         <li>
           <i class="swatch tried"></i>if game.is_revealed { "Real crossing" } else { "Trial orbit" }
         </li>
+        <li><i class="swatch dip"></i>"Seen dip"</li>
+        if game.has_unsure_dip { <li><i class="swatch either"></i>"Either planet's dip"</li> }
         <li><i class="swatch steady"></i>"No crossing"</li>
         <li><i class="swatch cloud"></i>"Clouded"</li>
       </ul>

@@ -58,7 +58,7 @@ fn hint() -> Text {
     return "No dips yet. An old survey measured how deep they'll be."
   }
 
-  if game.dips.any(dip => dip.suspects.size > 1) {
+  if game.has_unsure_dip {
     return "A hollow dip fits either planet, so it's no proof of either."
   }
 

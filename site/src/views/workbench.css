@@ -3,7 +3,8 @@
 .workbench :global([role=tabpanel]) { margin: 0; padding: 0 }
 
 .legend { margin-inline-start: auto }
-.swatch.dip { width: 0.8rem; height: 0.8rem; border-radius: 2px; background: var(--planet) }
+.swatch.dip, .swatch.either { width: 0.8rem; height: 0.8rem; border-radius: 2px }
+.swatch.dip { background: var(--planet) }
 .swatch.steady { height: 5px; background: #5572c0 }
 .swatch.cloud { height: 6px; border: 1px dotted var(--cloud) }
 .swatch.ring { width: 0.9rem; height: 0.9rem; border: 1.5px solid var(--bad); border-radius: 50% }

@@ -24,6 +24,7 @@ pub view Workbench() {
       </tabs.Tabs>
       <ul class="legend planet-{letter(desk.planet)}">
         <li><i class="swatch dip"></i>"This planet's dip"</li>
+        if game.has_unsure_dip { <li><i class="swatch either"></i>"Either planet's dip"</li> }
         <li><i class="swatch steady"></i>"No crossing"</li>
         <li><i class="swatch cloud"></i>"Clouded"</li>
         <li><i class="swatch ring"></i>"Contradicts the trial"</li>

@@ -61,11 +61,14 @@ These are proved for any planets, clouds and noise that the types allow:
   passed is refused, and so is a second announcement.
 - **You beat the robot exactly when** you win in fewer nights than it took, and every standing orbit
   agrees with your announcement. You'd then have won under any sky that read the same. A win is
-  scored as a gamble exactly when some standing orbit disagrees.
+  scored as a gamble exactly when some standing orbit disagrees. The robot's count, and the sentence
+  that gives the score, are only tested.
 - **The logbook keeps your moves.** It accepts just the moves that these rules allow, gives back a
   season with those moves in order, and leaves the other stars as they were. It reads back from its
   saved text unchanged. Of the moves that are read from text that's been edited by hand, those that
   break the rules are passed over. Reading such text is only tested.
+- **Saving a trial never writes to the logbook.** It writes only to a key that begins `trial/`, and
+  only making a move writes to any other.
 - **A season keeps its sky secret until you announce.** Its answers depend only on your moves, the
   depths, the forecasts, and the readings of the watched hours before the one that's asked for.
 - **The sums behind the hints are right.** The counts of the standing orbits that cross on a night,
@@ -77,8 +80,8 @@ These are proved for any planets, clouds and noise that the types allow:
 
 ### Where the proofs stop
 
-- **No claim covers game.stet, desk.stet or the views.** That they ask about the right star, planet
-  and hour, and draw the answer faithfully, is only tested.
+- **No claim covers game.stet, desk.stet, trials.stet or the views,** but for where they save. That
+  they ask about the right star, planet and hour, and draw the answer faithfully, is only tested.
 - **The secret is proved of a season, and not of the screen.** While Season's `sky` field stays
   private, the `only` lines in package.stet hold the views to the questions that secret.stet covers,
   and stop them from looking up a star's sky, making a move on a copy or writing to the browser's
@@ -89,7 +92,7 @@ These are proved for any planets, clouds and noise that the types allow:
   the season that it opens doesn't.
 - Most claims are about calls that return. Replaying a logbook, working out a notebook and judging a
   win are also proved never to panic. Elsewhere, an index or a range that isn't proved is checked as
-  the page runs, and so are the ranges in a saved logbook and an address.
+  the page runs, and so are the ranges in a saved logbook, a saved trial and an address.
 
 ### What's only tested
 
@@ -105,7 +108,15 @@ These are proved for any planets, clouds and noise that the types allow:
   meanwhile, this one plays on by itself, and saves nothing more until it's reloaded.
 - That a saved entry or move that can't be read costs no other, and that the page says so if it can
   read none of the logbook.
-- That Back, Forward and a reload show the star that was there.
+- That trials outlast a reload, that the later of two tabs' is kept, and that one that can't be
+  saved or read costs no other. They share the browser's 5 MB with the logbook, and one for every
+  planet in the catalog would take under a fifth of it.
+- That a link opens its star or says that there's none, and that Back, Forward and a reload show the
+  star that was there.
+- That what's playing out at one star never changes what another shows, and that no words give away
+  a result before the finale does.
+- That a small screen shows a night's whole light curve and cuts off no tab or button, and that each
+  mark for a watched hour is in its chart's key.
 - All that the page shows, including each hour's name and which planet a dip is put down to.
   model.tests plays 16 games against a plain model, and compares the counts, the map, the hints, the
   scene and the verdict at each hour of a night. secrecy.tests checks that two stars look the same
@@ -114,7 +125,7 @@ These are proved for any planets, clouds and noise that the types allow:
 ## Where the brief was silent
 
 - A night runs from 18:00 to 06:00. Time stops at the dawn after your latest night, and "next"
-  counts from there, so the crossing to announce may be by day, or at that very hour.
+  counts from there, so the crossing to announce may be by day.
 - All the planets are announced together, at any point, and that ends the season.
 - Where the page is in one column, as on a phone, Watch scrolls the light curve into view.
 - A trial that's saved in one tab shows at once in any other that's at the same star.
@@ -122,8 +133,7 @@ These are proved for any planets, clouds and noise that the types allow:
 - The announcement's form is filled in from the orbit in each planet's fold, if you tried it and it
   stands, or if it's the only one left.
 - Each planet's depth is known from the start. A reading is off by at most 0.12%, and planets that
-  cross together add up. A dip that fits either of two planets is held against neither, and the page
-  doesn't reason from one planet's orbit to another's. That's left to you.
+  cross together add up. A dip that fits either of two planets is held against neither.
 - Trial periods run from 16 to 72 hours. Real ones are at least 26, so the shortest are decoys.
 - A saved game is just a star's name and its moves. Changing how stars are drawn, or how the robot
   plays, changes the skies under those games and under shared links, so a test refuses it.
@@ -131,8 +141,8 @@ These are proved for any planets, clouds and noise that the types allow:
 ## The code
 
 The rules are in site/src, in files with no vars or views. Start with orbits, sky, evidence and
-season, whose part secret.stet proves that the sky stays hidden. game.stet and desk.stet hold the
-page's state, and site/src/views draws it.
+season, whose part secret.stet proves that the sky stays hidden. game.stet, desk.stet and trials.stet
+hold the page's state, and site/src/views draws it.
 
 The page uses Stet's look, icons, dialog, tabs, toasts, tooltips and data_table. It leaves out
 zoomable, since the orbit map is always seen whole and a click snaps to the nearest dot. It leaves

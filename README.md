@@ -127,6 +127,8 @@ These are proved for any planets, clouds and noise that the types allow:
 - A night runs from 18:00 to 06:00. Time stops at the dawn after your latest night, and "next"
   counts from there, so the crossing to announce may be by day.
 - All the planets are announced together, at any point, and that ends the season.
+- A link needs the hyphen, so `?star=Orion 4` gets the notice of an unknown star. That notice cuts a
+  name short after 40 characters.
 - Where the page is in one column, as on a phone, Watch scrolls the light curve into view.
 - A trial that's saved in one tab shows at once in any other that's at the same star.
 - While a star's finale plays, the logbook in that tab lists it as "Announced".
@@ -141,8 +143,8 @@ These are proved for any planets, clouds and noise that the types allow:
 ## The code
 
 The rules are in site/src, in files with no vars or views. Start with orbits, sky, evidence and
-season, whose part secret.stet proves that the sky stays hidden. game.stet, desk.stet and trials.stet
-hold the page's state, and site/src/views draws it.
+season, whose part secret.stet proves that the sky stays hidden. game.stet, desk.stet and
+trials.stet hold the page's state, and site/src/views draws it.
 
 The page uses Stet's look, icons, dialog, tabs, toasts, tooltips and data_table. It leaves out
 zoomable, since the orbit map is always seen whole and a click snaps to the nearest dot. It leaves

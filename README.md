@@ -12,10 +12,10 @@ January 5, and a star whose light dips for an hour whenever a planet crosses it.
 
 There are 999 stars in each of four constellations: with one planet, two, three, or two so alike
 that some dips fit either. An address such as `?star=orion-4` gives everyone the same planets and
-weather, whatever its capitals. One that names no star is replaced by that of the star you played
-last. If it had a name that isn't in the catalog, a notice says so until you dismiss it, change star
-or reload. The browser keeps your trial orbits, bookings and announcements, and the page warns you
-while it can't keep a move.
+weather, whatever its capitals, and with a space or a hyphen. One that names no star is replaced by
+that of the star you played last. If it had a name that isn't in the catalog, a notice says so until
+you dismiss it, change star or reload. The browser keeps your trial orbits, bookings and
+announcements, and the page warns you while it can't keep a move.
 
 It's written in Stet, whose pages are experimental, and has only been tried in Chromium.
 
@@ -23,6 +23,41 @@ It's written in Stet, whose pages are experimental, and has only been tried in C
     stet prove --thorough            # proves the claims
     stet test --thorough --scripts   # runs the tests, some of them in Chromium
     stet release                     # writes the site to site/dist
+
+## Working a star out by hand
+
+Until a star's first move, a switch offers "Assisted", which is the game above, or "By hand", which
+a link can choose with `&by=hand`. A played star keeps its way, whatever the link says. By hand:
+
+- **You label the dips,** each with one or more planets, in "Compare the dips". They come unnamed
+  and uncoloured, wrong labels are accepted, and every chart follows your labels.
+- **The page doesn't search.** It shows no standing orbits, or anything drawn from them. The gap is
+  between the planet's last two labelled dips, and a trial with only a period runs through the
+  latest, or else starts at 0.
+- **A trial gets the first verdict that applies,** with the earliest hour against it. It's "Crossed
+  off" if it crosses in a clear hour with no dip. It "Doesn't fit your labels" if it misses a dip
+  that's labelled with its planet, or crosses at one that's labelled only with others. Otherwise it
+  "Fits so far".
+- **You keep a shortlist** of up to twelve different orbits for each planet, from trials that aren't
+  crossed off. Each stays until you drop it. The map shows them all, and the calendar counts those
+  that fit.
+- **The form** is filled in from your trial if it fits, or else from the only kept orbit that fits.
+- **Labels and shortlists are saved as trials are,** and are no moves.
+- **"Ask for help"** makes the season assisted for good, once you confirm. It's a move that costs no
+  night, and isn't offered after the announcement.
+- **Winning and the score go by the record,** and never by your labels. If you never asked for help,
+  a win is "Discovered by hand", and the verdict says how many dips you labelled with exactly the
+  planets that crossed. Labels are fixed once you announce, and after the verdict the page shows
+  everything.
+
+These must always hold:
+
+- Until you announce or ask for help, nothing in a by-hand season tells you whose a dip is, or
+  searches the orbits for you. No reload, link or second tab gets you help and leaves the season by
+  hand.
+- No label ever crosses an orbit off, and the real orbit is never crossed off.
+- Every star keeps its sky, and every logbook that was saved before there was a choice opens with
+  the same seasons, assisted.
 
 ## What the owner has decided
 
@@ -127,9 +162,9 @@ These are proved for any planets, clouds and noise that the types allow:
 - A night runs from 18:00 to 06:00. Time stops at the dawn after your latest night, and "next"
   counts from there, so the crossing to announce may be by day.
 - All the planets are announced together, at any point, and that ends the season.
-- A link needs the hyphen, so `?star=Orion 4` gets the notice of an unknown star. That notice cuts a
-  name short after 40 characters.
-- Where the page is in one column, as on a phone, Watch scrolls the light curve into view.
+- The notice of an unknown star cuts a name short after 40 characters.
+- Where the page is in one column, as on a phone, Watch scrolls the light curve into view, and
+  "Compare the dips" is between the calendar and the fold.
 - A trial that's saved in one tab shows at once in any other that's at the same star.
 - While a star's finale plays, the logbook in that tab lists it as "Announced".
 - The announcement's form is filled in from the orbit in each planet's fold, if you tried it and it

@@ -42,9 +42,10 @@ pub fn Star.title(self) -> Text { "{@constellation.title} {@number}" }
 // How the star is written in an address, such as "orion-12".
 pub fn Star.code(self) -> Text { "{@constellation.name}-{@number}" }
 
-// Capitals don't matter.
+// Capitals don't matter, and a space will do for the hyphen.
 pub fn Star.from_code(code: Str) -> Star? {
-  (name, some(digits)) = code.cut('-') else return none
+  hyphenated = code.replace(" ", "-")
+  (name, some(digits)) = hyphenated.cut('-') else return none
   number = try StarNumber.of(try digits.to_int())
   Star { constellation: try Constellation.from_name(name.lower_ascii()), number }
 }

@@ -2,6 +2,12 @@ import fnv
 
 test "a star's code names it" (star: Star) { expect Star.from_code(star.code()) == star }
 
+test "a star's title names it too" (star: Star) { expect Star.from_code(star.title()) == star }
+
+test "one space or one hyphen parts a name from its number" {
+  expect Star.from_code(each("orion4", "orion  4", "orion -4", "orion- 4", "ori on-4")) is none
+}
+
 test "a code that isn't in the catalog names no star" {
   expect Star.from_code(each("", "orion", "orion-", "orion-0", "orion-1000", "lyra-3")) is none
 }

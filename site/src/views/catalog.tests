@@ -70,6 +70,11 @@ test "a link opens its star, whatever its capitals" {
   expect tab.is_visible("Orion 4 · Three planets") and tab.count(role(:alert)) == 0
 }
 
+test "a link may have a space for its hyphen" {
+  tab = open_tab(each("/?star=Orion 4", "/?star=orion%204", "/?star=orion+4"))
+  expect tab.is_visible("Orion 4 · Three planets") and tab.count(role(:alert)) == 0
+}
+
 test "a link to a star that isn't in the catalog says so, and an empty one doesn't" {
   tab = open_tab("/?star=orion-1000")
   expect tab.is_visible("Taurus 26 · One planet")

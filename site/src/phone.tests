@@ -69,3 +69,11 @@ test "on any small screen, no tab, key, button or sentence is cut off" {
     )
   }
 }
+
+test "in one column, the dips are compared after the calendar and before the fold" {
+  tab = resume(orion, eight_nights[..3])
+  tab.resize(each(390, 900), 800)
+  tops =
+    [".tonight", ".almanac", ".depths", ".workbench"].map(panel => tab.bounding_box(css(panel)).y)
+  expect tops[0] < tops[1] < tops[2] < tops[3]
+}

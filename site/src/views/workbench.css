@@ -12,7 +12,9 @@
 .pages { display: grid; grid-template-columns: minmax(0, 7fr) minmax(0, 4fr); gap: 1rem 2.5rem }
 .folding { display: flex; flex-direction: column; gap: 0.5rem }
 
+/* In one column, the fold comes last, after the dips that it's worked out from. */
 @media (max-width: 60rem) {
+  .workbench { order: 2 }
   .pages { grid-template-columns: minmax(0, 1fr) }
 }
 

@@ -2,7 +2,7 @@
   display: grid;
   grid-template-columns: minmax(0, 2fr) minmax(0, 3fr);
   gap: 0;
-  min-height: 15.5rem;
+  min-height: 16.5rem;
   padding: 0;
   overflow: hidden;
 }
@@ -18,6 +18,7 @@
 .trace { stroke: var(--starlight); stroke-width: 1.5; opacity: 0.7 }
 .reading { fill: var(--starlight) }
 .dip circle { fill: var(--planet); filter: drop-shadow(0 0 5px var(--planet)) }
+.leader { stroke: var(--planet); stroke-dasharray: 1 3 }
 .dip text { fill: var(--planet); font-size: 0.8rem; font-weight: 600 }
 
 @media (max-width: 36rem) {

@@ -9,6 +9,8 @@ import ./scene { Scene }
 
 const steady_y = 20
 const drop_height = 100
+const text_height = 15
+const floor_y = steady_y + drop_height + 2 * text_height + 2
 
 pub view Tonight() {
   // At dusk there's none, since the record still ends with an earlier night.
@@ -66,10 +68,15 @@ fn summary(record: [Observation], dips: [Dip]) -> Text {
 }
 
 view LightCurve(night: Night, record: [Observation], dips: [Dip]) {
-  <svg class="chart curve" height="150" role="img" aria-label="The star's brightness, hour by hour">
+  <svg
+    class="chart curve"
+    height={floor_y + 16}
+    role="img"
+    aria-label="The star's brightness, hour by hour"
+  >
     <line class="rule" x2="100%" y1={steady_y} y2={steady_y}/>
     for column in 0..dark_hours by 2 {
-      <text class="middle" x={column_middle(column, dark_hours)} y="148">
+      <text class="middle" x={column_middle(column, dark_hours)} y={floor_y + 14}>
         {oclock(dusk(night) + column)}
       </text>
     }
@@ -79,7 +86,7 @@ view LightCurve(night: Night, record: [Observation], dips: [Dip]) {
           class="cloud"
           x={column_edge(column, dark_hours)}
           width={column_edge(1, dark_hours)}
-          height="132"
+          height={floor_y}
         />
         :clear(dimming) => {
           x = column_middle(column, dark_hours)
@@ -96,27 +103,30 @@ view LightCurve(night: Night, record: [Observation], dips: [Dip]) {
         }
       }
     }
-    for dip in dips { <DipMark dip={dip}/> }
+    for dip in dips { <DipMark dip={dip} text_y={depth_y(dip, dips)}/> }
   </svg>
 }
 
 fn y_of(dimming: Int) -> Int { steady_y + drop(dimming, drop_height) }
 
-view DipMark(dip: Dip) {
-  live column = dip.hour % 24
+// A depth is wider than its hour, so it's written below the dips on either side too, where the line
+// can't reach. Those of dips in a row take turns between two heights, to keep off each other.
+fn depth_y(dip: Dip, dips: [Dip]) -> Int {
+  var first: Int = dip.hour, last: Int = dip.hour
+  while dips.any(other => other.hour == first - 1) { first -= 1 }
+  while dips.any(other => other.hour == last + 1) { last += 1 }
 
-  // The label goes on the side that has room for it.
-  live is_late = @column >= dark_hours - 2
+  in_a_row = dips.filter(other => first <= other.hour <= last)
+  lowest = in_a_row.map(other => other.dimming).max() else panic("the dip is among them")
+  y_of(lowest) + 4 + text_height * (1 + (dip.hour - first) % 2)
+}
+
+view DipMark(dip: Dip, text_y: Int) {
+  live x = column_middle(dip.hour % 24, dark_hours)
 
   <g class="dip {tint(dip.sole_planet())}">
-    <circle cx={column_middle(@column, dark_hours)} cy={y_of(dip.dimming)} r="5.5"/>
-    <text
-      class.last={@is_late}
-      x={column_middle(@column, dark_hours)}
-      dx={if @is_late { -10 } else { 10 }}
-      y={y_of(dip.dimming) + 8}
-    >
-      {percent(dip.dimming)}
-    </text>
+    <line class="leader" x1={@x} x2={@x} y1={y_of(dip.dimming)} y2={text_y - text_height}/>
+    <circle cx={@x} cy={y_of(dip.dimming)} r="5.5"/>
+    <text class="middle" x={@x} y={text_y}>{percent(dip.dimming)}</text>
   </g>
 }

@@ -1,5 +1,6 @@
 import test_tabs { css, wait }
-import ../playing { auriga_after, pick, read_attribute, star_after, wait_for_hours }
+import ../playing { auriga_after, pick, read_attribute, resume, star_after, wait_for_hours }
+import ../stars { Star }
 
 with test_tabs
 
@@ -63,4 +64,28 @@ test "a night doesn't open on the crossing or the cloud that ended the last one"
   wait(2s)
   tab.click("Watch {tonight}")
   expect tab.count(css(leftover)) == 0
+}
+
+// Gemini 1 has two dips in a row. The others have three, in every kind of order and at either end
+// of the night, which is the most that a night can have.
+test "a dip's depth is clear of the line, the dots, the hours and the other depths" {
+  set_time_limit(120s)
+  (code, night, dip_count) = each(
+    ("gemini-1", 0, 2),
+    ("orion-697", 12, 3),
+    ("orion-193", 32, 3),
+    ("orion-544", 0, 3),
+    ("orion-588", 17, 3),
+  )
+  tab = resume(Star.from_code(code) else panic("no such star"), [night])
+  for width in [320, 390, 600, 970, 1280] {
+    tab.resize(width, 800)
+    depths = tab.bounding_boxes(css(".curve .dip text"))
+    marks = tab.bounding_boxes(css(".curve .trace, .curve circle, .curve > text"))
+    expect depths.size == dip_count
+    for depth in depths {
+      expect not marks.any(mark => mark.overlaps(depth))
+      expect depths.count(other => other.overlaps(depth)) == 1
+    }
+  }
 }

@@ -9,8 +9,17 @@ import ./stars { Constellation, Star, StarNumber, stars_in_each }
 pub type Move = book(Night) | announce(List<Hour>)
 pub Move is Json
 
-// `is_won` is noted so that the logbook can be listed without drawing each star's sky.
-pub data Entry { star: Star, moves: List<Move>, is_won: Bool = false }
+// Whether the page does the astronomy, or leaves it to the player.
+pub table Way | label: Str {
+  assisted    | "Assisted"
+  by_hand     | "By hand"
+}
+
+pub Way is Json
+
+// `is_won` is noted so that the logbook can be listed without drawing each star's sky. Asking for
+// help is noted in `way` and not among the moves, so it can't be passed over as one of those can.
+pub data Entry { star: Star, moves: List<Move>, is_won: Bool = false, way: Way = :assisted }
 pub Entry is Json
 
 pub fn Entry.nights_used(self) -> Size { @moves.count(move => move is :book(_)) }
@@ -22,7 +31,7 @@ pub Logbook is Json
 
 // The saved text, with its entries and their moves left unread.
 data RawLogbook is Json { entries: List<RawJson> }
-data RawEntry is Json { star: Star, moves: List<RawJson>, is_won: Bool = false }
+data RawEntry is Json { star: Star, moves: List<RawJson>, is_won: Bool = false, way: RawJson? }
 
 // An entry or a move that can't be read is passed over, so that it doesn't cost all the others.
 pub fn Logbook.from_saved(text: Str) -> Logbook? {
@@ -34,7 +43,8 @@ pub fn Logbook.from_saved(text: Str) -> Logbook? {
 fn salvage_entry(raw: RawJson) -> Entry? {
   saved = try json.try_decode<RawEntry>(raw.text())
   moves = saved.moves.filter_map(move => json.try_decode<Move>(move.text()))
-  Entry { star: saved.star, moves, is_won: saved.is_won }
+  way = json.try_decode<Way>(saved.way?.text() else "") else Way.assisted
+  Entry { star: saved.star, moves, is_won: saved.is_won, way }
 }
 
 pub proof fn reads_back_as_saved(logbook: Logbook) {
@@ -52,11 +62,20 @@ pub fn Logbook.entry(self, star: Star) -> Entry {
   @entries.first_where(entry => entry.star == star) else Entry { star, moves: [] }
 }
 
+pub fn Logbook.has_played(self, star: Star) -> Bool { @entries.any(entry => entry.star == star) }
+
+// The way that's chosen counts only until the star's first move.
+pub fn Logbook.way(self, star: Star, chosen: Way) -> Way {
+  claim result == (if @entries.any(it => it.star == star) { @entry(star).way } else { chosen })
+
+  if @has_played(star) { @entry(star).way } else { chosen }
+}
+
 // The first star from this number on that hasn't been played, or this one if they all have.
 pub fn Logbook.unplayed_star(self, constellation: Constellation, from: StarNumber) -> Star {
   for step in 0..stars_in_each {
     star = Star { constellation, number: (from - 1 + step) % stars_in_each + 1 }
-    if @entry(star).moves.is_empty() { return star }
+    if not @has_played(star) { return star }
   }
 
   Star { constellation, number: from }
@@ -107,7 +126,7 @@ pub fn Logbook.season(self, star: Star, sky: Sky) -> Season {
 }
 
 // Returns false, and notes nothing, if the rules refuse the move.
-pub fn Logbook.play(edit self, star: Star, sky: Sky, move: Move) -> Bool {
+pub fn Logbook.play(edit self, star: Star, sky: Sky, move: Move, chosen: Way = :assisted) -> Bool {
   spec made = moves_in(old @season(star, sky))
   claim result == may_follow(made, move, sky.planets.size)
   claim result or identical(self, old self)
@@ -123,16 +142,53 @@ pub fn Logbook.play(edit self, star: Star, sky: Sky, move: Move) -> Bool {
 
   claim if result { @entry(star).is_won == @season(star, sky).is_won() }
 
+  // The first move settles the star's way, and no later one changes it.
+  claim if result {
+    every later: Way { @way(star, later) == old @way(star, chosen) }
+  }
+
   // Playing one star never loses the work on another.
   claim every entry in old @entries { entry.star == star or @entries.has(entry) }
   claim every other: Star { other == star or @entry(other) == old @entry(other) }
+  claim every other: Star { other == star or @has_played(other) == old @has_played(other) }
 
   var season = @season(star, sky)
   if not make_move(edit season, move) { return false }
 
-  latest = Entry { star, moves: @entry(star).moves + [move], is_won: season.is_won() }
-  @entries = [latest] + @entries.filter(entry => entry.star != star)
+  moves = @entry(star).moves + [move]
+  @put_first(Entry { star, moves, is_won: season.is_won(), way: @way(star, chosen) })
   true
+}
+
+// Returns false, and notes nothing, unless the season is by hand and hasn't been announced.
+pub fn Logbook.ask_for_help(edit self, star: Star, sky: Sky, chosen: Way) -> Bool {
+  claim result == (old @way(star, chosen) is :by_hand and not old @season(star, sky).is_over())
+  claim result or identical(self, old self)
+
+  // The season is assisted whatever is chosen later, and it has cost no night.
+  claim if result {
+    every later: Way { @way(star, later) is :assisted }
+  }
+
+  claim @entry(star).moves == old @entry(star).moves
+  claim @entry(star).is_won == old @entry(star).is_won
+
+  // It's a move, so the star is then listed once, at the top.
+  claim if result {
+    @entries[0].star == star and @entries.count(entry => entry.star == star) == 1
+  }
+
+  claim every entry in old @entries { entry.star == star or @entries.has(entry) }
+  claim every other: Star { other == star or @entry(other) == old @entry(other) }
+  claim every other: Star { other == star or @has_played(other) == old @has_played(other) }
+
+  if @way(star, chosen) is :assisted or @season(star, sky).is_over() { return false }
+  @put_first(Entry { ..@entry(star), way: :assisted })
+  true
+}
+
+fn Logbook.put_first(edit self, latest: Entry) {
+  @entries = [latest] + @entries.filter(entry => entry.star != latest.star)
 }
 
 fn make_move(edit season: Season, move: Move) -> Bool {

@@ -32,6 +32,43 @@ test "a win is noted, and nothing can follow it" {
   expect entry.is_won and entry.is_over() and entry.nights_used() == 1
 }
 
+test "the first move settles a star's way, whatever is chosen later" {
+  (chosen, later) = (each(Way.all), each(Way.all))
+  var logbook = Logbook {}
+  expect not logbook.play(first, example_sky(), :announce([]), chosen: chosen)
+  expect logbook.way(first, later) == later
+  expect logbook.play(first, example_sky(), :book(0), chosen: chosen)
+  expect logbook.play(first, example_sky(), :book(1), chosen: later)
+  expect logbook.way(first, later) == chosen and logbook.way(second, later) == later
+}
+
+test "asking for help is a move that costs no night, and can't be undone" {
+  var logbook = Logbook {}
+  expect logbook.play(first, example_sky(), :book(0), chosen: :by_hand)
+  expect logbook.play(second, example_sky(), :book(0), chosen: :by_hand)
+  expect logbook.ask_for_help(first, example_sky(), :assisted)
+  expect logbook.entries.map(entry => (entry.star, entry.way, Int(entry.nights_used())))
+    == [(first, Way.assisted, 1), (second, Way.by_hand, 1)]
+  expect logbook.play(first, example_sky(), :book(1), chosen: :by_hand)
+  expect logbook.way(first, :by_hand) is :assisted
+}
+
+test "asking for help can be a star's first move, but can't follow its announcement" {
+  var logbook = Logbook {}
+  expect not logbook.ask_for_help(first, example_sky(), :assisted) and logbook.entries.is_empty()
+  expect logbook.ask_for_help(first, example_sky(), :by_hand)
+  expect logbook.way(first, :by_hand) is :assisted and logbook.unplayed_star(:taurus, 1) == second
+  expect logbook.play(second, example_sky(), :announce([2]), chosen: :by_hand)
+  expect not logbook.ask_for_help(second, example_sky(), :by_hand)
+}
+
+test "an entry with no way, or with one that can't be read, is assisted and keeps its moves" {
+  start = `{"entries":[{"star":{"constellation":"taurus","number":1},"moves":[{"book":3}]`
+  saved = start + each("", `,"way":"by_ear"`, `,"way":null`, `,"way":7`) + "}]}"
+  expect Logbook.from_saved(saved)
+    == Logbook { entries: [Entry { star: first, moves: [:book(3)], way: :assisted }] }
+}
+
 test "saved moves that break the rules are passed over" {
   logbook = Logbook { entries: [Entry { star: first, moves: [:book(4), :book(2), :book(6)] }] }
   expect logbook.season(first, example_sky()).nights == [4, 6]
@@ -71,7 +108,8 @@ test "an entry or a move that can't be read costs no other" (
   if json.try_decode<Move>(junk.json()) is not none { return }
   entries = logbook.entries.map(entry => {
     moves = list_with(entry.moves.map(move => json.encode(move)), junk, place)
-    "\{\"star\":{json.encode(entry.star)},\"moves\":{moves},\"is_won\":{entry.is_won}\}"
+    rest = json.fill(`{"is_won":?,"way":?}`, entry.is_won, entry.way)
+    "\{\"star\":{json.encode(entry.star)},\"moves\":{moves},{rest[1..]}"
   })
 
   expect Logbook.from_saved("\{\"entries\":{list_with(entries, junk, place)}\}") == logbook

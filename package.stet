@@ -9,8 +9,9 @@ limits site
   only site/src/game may use site/src/stars.stet except Star.title, Star.code
   only site/src/game may use site/src/logbook.stet except Logbook.unplayed_star, Entry.nights_used, Entry.is_over
 
-  // A second way to the saved logbook could take a move back. trials.stet is proved not to write it.
-  only site/src/game, site/src/trials may use Storage
+  // A second way to the saved logbook could take a move back. A jotter is proved not to write it.
+  only site/src/game, site/src/jotter may use Storage
+  only site/src/trials may use site/src/jotter.stet
 
   // A view could otherwise look ahead, by making a move on a copy of the season, by asking the
   // robot, or by asking for hours that haven't been shown yet.

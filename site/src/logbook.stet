@@ -150,7 +150,9 @@ pub fn Logbook.play(edit self, star: Star, sky: Sky, move: Move, chosen: Way = :
   // Playing one star never loses the work on another.
   claim every entry in old @entries { entry.star == star or @entries.has(entry) }
   claim every other: Star { other == star or @entry(other) == old @entry(other) }
-  claim every other: Star { other == star or @has_played(other) == old @has_played(other) }
+  claim every other: Star {
+    other == star or @has_played(other) == old @has_played(other)
+  }
 
   var season = @season(star, sky)
   if not make_move(edit season, move) { return false }
@@ -180,7 +182,9 @@ pub fn Logbook.ask_for_help(edit self, star: Star, sky: Sky, chosen: Way) -> Boo
 
   claim every entry in old @entries { entry.star == star or @entries.has(entry) }
   claim every other: Star { other == star or @entry(other) == old @entry(other) }
-  claim every other: Star { other == star or @has_played(other) == old @has_played(other) }
+  claim every other: Star {
+    other == star or @has_played(other) == old @has_played(other)
+  }
 
   if @way(star, chosen) is :assisted or @season(star, sky).is_over() { return false }
   @put_first(Entry { ..@entry(star), way: :assisted })

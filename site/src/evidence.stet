@@ -29,8 +29,9 @@ pub fn explanations(dimming: Int, depths: [Depth]) -> List<Lineup> {
   lineups(depths.size).filter(lineup => (lineup_depth(lineup, depths) - dimming).abs() <= noise)
 }
 
-// What one hour says about one planet. `unsure` is a dip that may be this planet's or another's.
-pub type Sign = crossed | absent | unsure | clouded
+// What one hour says about one planet. `unsure` is a dip that may be this planet's or another's,
+// and `unlabelled` is one that the player has yet to label, in a season that's worked out by hand.
+pub type Sign = crossed | absent | unsure | unlabelled | clouded
 
 // The star could give this reading with this planet crossing it, or with it not crossing. Either of
 // the other planets may be crossing too, or both, or neither.
@@ -75,7 +76,7 @@ pub fn Clue.contradicts(self, orbit: Orbit) -> Bool {
   match @sign {
     :crossed => not orbit.crosses_at(@hour)
     :absent => orbit.crosses_at(@hour)
-    :unsure | :clouded => false
+    :unsure | :unlabelled | :clouded => false
   }
 }
 

@@ -28,10 +28,11 @@ test "both keys name the mark of a dip that fits either twin, and the calendar's
 
 // A new kind of mark won't compile until it has a row here.
 table swatch_for(sign: Sign) -> Str {
-  :crossed => "dip"
-  :unsure  => "either"
-  :absent  => "steady"
-  :clouded => "cloud"
+  :crossed    => "dip"
+  :unsure     => "either"
+  :unlabelled => "unlabelled"
+  :absent     => "steady"
+  :clouded    => "cloud"
 }
 
 // The entry for either planet comes only with its mark, or it would tell of a dip that's to come.
@@ -45,7 +46,7 @@ test "at each hour of a night, every mark that's drawn is in its key" {
       for sign in Sign.all {
         is_drawn = tab.count(css("{chart} .{sign.name}")) > 0
         is_named = tab.count(css("{panel} .swatch.{swatch_for(sign)}")) == 1
-        expect is_named == (is_drawn or sign is not :unsure)
+        expect is_named == (is_drawn or sign is not :unsure | :unlabelled)
       }
     }
   }

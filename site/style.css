@@ -25,6 +25,7 @@
   --steady: #3d5596;
   --starlight: #cfdcff;
   --cloud: #737a8f;
+  --unlabelled: #d4d7e0;
   --good: #8fe3a8;
   --bad: #ff8f9a;
 }
@@ -118,6 +119,10 @@ dialog h2 { font-size: 1.4rem }
 .legend li { display: flex; align-items: center; margin: 0 }
 .swatch { display: inline-block; width: 1.1rem; height: 0.55rem; margin-inline-end: 0.35rem }
 .swatch.either { border: 1px dashed var(--planet); background: color-mix(in srgb, var(--planet) 25%, transparent) }
+.swatch.unlabelled { background: var(--unlabelled) }
+
+/* Where a dip is drawn as a dot, an unlabelled one is hollow. */
+.dotted .swatch.unlabelled { width: 10px; height: 10px; border: 2px solid var(--unlabelled); border-radius: 50%; background: none }
 
 /* Labels may stand outside a chart, in the padding round it. */
 .chart { display: block; flex: none; width: 100%; overflow: visible }

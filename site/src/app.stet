@@ -11,6 +11,7 @@ import ./views/depths { Depths }
 import ./views/finale { Finale }
 import ./views/help { Help }
 import ./views/tonight { Tonight }
+import ./views/way { WayOfPlaying }
 import ./views/workbench { Workbench }
 
 const config = site.Config { base: "./" }
@@ -49,6 +50,7 @@ view Masthead() {
       <h1>"Twelve Nights of Starlight"</h1>
       <p>"{game.star.title()} · {game.star.constellation.challenge}"</p>
     </hgroup>
+    <WayOfPlaying/>
     <div class="allowance">
       <span class="lamps" aria-hidden="true">
         for lamp in 0..telescope_nights { <i class.lit={lamp < @left}></i> }

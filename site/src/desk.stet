@@ -1,5 +1,6 @@
 // What the player is looking at and trying out. None of it is a move in the game, and only the
 // trials are saved.
+import ./by_hand
 import ./calendar { Night, season_nights }
 import ./folding
 import ./game
@@ -38,14 +39,26 @@ pub live orbit = folded_orbit(@planet)
 
 // The orbit in this planet's fold, which has one before any has been tried.
 pub fn folded_orbit(planet: PlanetId) -> Orbit {
-  tried_orbit(planet) else folding.best_fit(game.notebooks[planet], first_trial_period)
+  tried_orbit(planet) else opening_orbit(planet, first_trial_period)
 }
 
 pub fn tried_orbit(planet: PlanetId) -> Orbit? {
   match try trials.get(planet) {
-    :period(period) => folding.best_fit(game.notebooks[planet], period)
+    :period(period) => opening_orbit(planet, period)
     :orbit(orbit) => orbit
   }
+}
+
+// By hand, finding the best start would be a search.
+fn opening_orbit(planet: PlanetId, period: Period) -> Orbit {
+  page = game.notebooks[planet]
+  if game.is_by_hand { return by_hand.through_latest(folding.sightings(page), period) }
+  folding.best_fit(page, period)
+}
+
+// What the record and the labels say of an orbit, by hand, for the planet whose notebook is open.
+pub fn verdict_on(orbit: Orbit) -> by_hand.Verdict {
+  by_hand.verdict(game.record, by_hand.Labels {}, @planet, orbit)
 }
 
 pub fn can_pick(night: Night) -> Bool {

@@ -49,6 +49,9 @@ pub fn lineup_name(lineup: Lineup) -> Text {
 // Such as "b", "b + c" for two planets together, or "b or c" if the depth can't tell them apart.
 pub fn Dip.blame(self) -> Text { @suspects.map(lineup_name).join(" or ") }
 
+// Only by hand can a dip have no suspect.
+pub fn Dip.is_unlabelled(self) -> Bool { @suspects.is_empty() }
+
 // The planet that certainly made this dip by itself.
 pub fn Dip.sole_planet(self) -> PlanetId? {
   [lineup] = @suspects else return none

@@ -1,9 +1,10 @@
 // The game that's on the screen. The address names its star, and the logbook holds its moves.
 import router
 import storage
+import ./by_hand { Labels }
 import ./calendar { Hour, Night, dawn, dusk }
 import ./dips { dips_in }
-import ./logbook { Logbook, Move }
+import ./logbook { Logbook, Move, Way }
 import ./score { Score, score_of }
 import ./stars { Star }
 
@@ -28,6 +29,23 @@ live star_in_address = Star.from_code(@name_in_address)
 
 pub live star = @star_in_address else @star_at_opening
 
+live way_in_address: Way = if (router.query("by") else "").lower_ascii() == "hand" {
+  :by_hand
+} else {
+  :assisted
+}
+
+pub live way = @logbook.way(@star, @way_in_address)
+pub live can_choose_way = not @logbook.has_played(@star)
+
+// A choice is no move, so until there is one it's kept in the address.
+pub fn choose_way(chosen: Way) {
+  match chosen {
+    :assisted => router.replace("?star={@star.code()}")
+    :by_hand => router.replace("?star={@star.code()}&by=hand")
+  }
+}
+
 // A name that the address had and the catalog hasn't, for as long as the player is to be told of
 // it.
 pub var unknown_name: Text? = none
@@ -37,7 +55,7 @@ task name_the_star {
   run while @star_in_address is none
 
   if not @name_in_address.is_empty() { @unknown_name = @name_in_address }
-  router.replace("?star={@star.code()}")
+  choose_way(@way_in_address)
 }
 
 pub fn forget_unknown_name() { @unknown_name = none }
@@ -73,15 +91,25 @@ pub live shown_until: Hour = if @playback is some(playback) and playback.star ==
 
 pub live record = @season.record(@shown_until)
 
-pub live dips = dips_in(@record, @season.depths())
+// While this is true, the views get only what follows from the player's own work.
+pub live is_by_hand = @way is :by_hand and not @is_revealed
+
+pub live dips = if @is_by_hand {
+  by_hand.labelled_dips(@record, Labels {})
+} else {
+  dips_in(@record, @season.depths())
+}
 
 // Some dip fits either of two planets.
 pub live has_unsure_dip = @dips.any(dip => dip.suspects.size > 1)
 
-pub live notebooks =
-  List.filled_by(@season.planet_count(), planet => @season.notebook(planet, @shown_until))
+pub live notebooks = List.filled_by(@season.planet_count(), planet => if @is_by_hand {
+  by_hand.notebook(@record, Labels {}, planet, [])
+} else {
+  @season.notebook(planet, @shown_until)
+})
 
-pub live is_pinned_down = @notebooks.all(notebook => notebook.standing.size == 1)
+pub live is_pinned_down = not @is_by_hand and @notebooks.all(notebook => notebook.standing.size == 1)
 
 // After the announcement, time runs on to the last of the crossings. `clock` is the hour that it
 // has reached, with a fraction.
@@ -103,8 +131,8 @@ pub live clock = if @vigil is some(vigil) and vigil.star == @star {
 }
 
 fn play(move: Move) -> Bool {
-  (watched, sky) = (@star, @puzzle.sky)
-  @saved.change(it => it.play(watched, sky, move))
+  (watched, sky, chosen) = (@star, @puzzle.sky, @way_in_address)
+  @saved.change(it => it.play(watched, sky, move, chosen: chosen))
 }
 
 pub action watch(night: Night) {

@@ -26,6 +26,8 @@ pub fn star_after(code: Str, dates: [Str]) -> BrowserTab {
   tab
 }
 
+pub fn by_hand_after(code: Str, dates: [Str]) -> BrowserTab { star_after("{code}&by=hand", dates) }
+
 pub fn auriga_after(dates: [Str]) -> BrowserTab { star_after("auriga-2", dates) }
 
 // Opens a star with these nights already in the logbook, written as the first release wrote them.
@@ -47,6 +49,19 @@ pub fn announce(tab: BrowserTab, hours: [Int]) {
 
   tab.click("Send the announcement")
 }
+
+pub fn open_notebook(tab: BrowserTab, planet: Str) { tab.click(css("[role=tab] .planet-{planet}")) }
+
+pub fn try_orbit(tab: BrowserTab, planet: Str, period: Int, start: Int) {
+  open_notebook(tab, planet)
+  tab.type("Trial period", "{period}")
+
+  // A slider that's already at this start has to be moved, or only the period would be tried.
+  if tab.value("Trial start") == "{start}" { tab.type("Trial start", "{(start + 1) % period}") }
+  tab.type("Trial start", "{start}")
+}
+
+pub fn verdict(tab: BrowserTab) -> Text { tab.texts(css(".verdict")).join("") }
 
 // The cells of the logbook's table, a row after a row. Other stars has to be open.
 pub fn logbook_cells(tab: BrowserTab) -> List<Text> {

@@ -1,10 +1,8 @@
 import random
 import test_tabs { BrowserTab, css, open_tab, role, wait }
-import ./playing { auriga_after, logbook_cells, star_after, watch }
+import ./playing { auriga_after, logbook_cells, open_notebook, star_after, try_orbit, watch }
 
 with test_tabs
-
-fn open_notebook(tab: BrowserTab, planet: Str) { tab.click(css("[role=tab] .planet-{planet}")) }
 
 // The period and the start in a planet's fold. An untouched one is at 40 hours, and isn't drawn in
 // the calendar.
@@ -13,15 +11,6 @@ fn fold_of(tab: BrowserTab, planet: Str) -> Text {
   period = tab.value("Trial period")
   if period == "40" and tab.count(css(".night .foretold")) == 0 { return "untouched" }
   "{period}/{tab.value("Trial start")}"
-}
-
-fn try_orbit(tab: BrowserTab, planet: Str, period: Int, start: Int) {
-  open_notebook(tab, planet)
-  tab.type("Trial period", "{period}")
-
-  // A slider that's already at this start has to be moved, or only the period would be tried.
-  if tab.value("Trial start") == "{start}" { tab.type("Trial start", "{(start + 1) % period}") }
-  tab.type("Trial start", "{start}")
 }
 
 test "a trial with only a period outlasts a reload, and goes on following its best start" {

@@ -57,6 +57,7 @@
 .hour.absent { fill: var(--steady) }
 .hour.clouded { fill: var(--cloud) }
 .hour.crossed { fill: var(--planet) }
+.hour.unlabelled { fill: var(--unlabelled) }
 .hour.unsure { fill: var(--planet); fill-opacity: 0.2; stroke: var(--planet); stroke-dasharray: 2 2 }
 
 @media (max-width: 60rem) {

@@ -8,6 +8,7 @@ import ../orbits { Orbit }
 import ../outlook
 import ../sky { Forecast, PlanetId, letter }
 import ./booking { Booking }
+import ./chart { UnlabelledKey }
 import ./help { advice }
 
 const hour_height = 8
@@ -22,11 +23,21 @@ pub view Almanac() {
       <h2 id="almanac-title">"The season"</h2>
       <p class="advice">{advice()}</p>
       <ul class="legend planet-b">
-        <li><i class="swatch likely"></i>"Wider is likelier to cross"</li>
+        <li>
+          <i class="swatch likely"></i>
+          if game.is_by_hand {
+            "Wider is on more kept orbits"
+          } else {
+            "Wider is likelier to cross"
+          }
+        </li>
         <li>
           <i class="swatch tried"></i>if game.is_revealed { "Real crossing" } else { "Trial orbit" }
         </li>
-        <li><i class="swatch dip"></i>"Seen dip"</li>
+        <li>
+          <i class="swatch dip"></i>if game.is_by_hand { "Labelled dip" } else { "Seen dip" }
+        </li>
+        <UnlabelledKey/>
         if game.has_unsure_dip { <li><i class="swatch either"></i>"Either planet's dip"</li> }
         <li><i class="swatch steady"></i>"No crossing"</li>
         <li><i class="swatch cloud"></i>"Clouded"</li>

@@ -60,6 +60,7 @@ view HourField(planet: PlanetId, edit hour: Hour?) {
 }
 
 fn support(planet: PlanetId, chosen: Hour?) -> Text {
+  if game.is_by_hand { return "" }
   hour = chosen else return "Try a standing orbit in the fold, and its hour is filled in here."
   standing = game.notebooks[planet].standing
   agreeing = outlook.crossing_next_at(standing, game.season.now(), hour)

@@ -102,6 +102,11 @@ view Prospects(night: Night) {
 
 fn prospect(standing: [Orbit], night: Night) -> Text {
   crossing = outlook.crossing_during(standing, night)
+  if game.is_by_hand {
+    if standing.is_empty() { return "has no kept orbit that fits" }
+    return "crosses that night on {crossing} of {standing.size} kept orbits"
+  }
+
   if crossing == 0 { return "won't cross that night" }
   if crossing == standing.size { return "will cross that night" }
   "crosses that night on {crossing.with_commas()} of {standing.size.with_commas()} orbits"

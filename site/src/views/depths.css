@@ -40,7 +40,8 @@
   background: var(--planet);
 }
 
-.unsure i::after { background: var(--card) }
+.plumb.unlabelled { --planet: var(--unlabelled) }
+.unsure i::after, .unlabelled i::after { background: var(--card) }
 
 /* In one column, the calendar stays next to the night that it plays. */
 @media (max-width: 60rem) {

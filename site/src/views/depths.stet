@@ -6,7 +6,7 @@ import ../evidence { Lineup, lineup_depth, lineups }
 import ../game
 import ../orbits { Orbit }
 import ../sky { noise, percent }
-import ./chart { drop, tint }
+import ./chart { UnlabelledKey, drop, tint }
 
 const height = 140
 
@@ -18,7 +18,10 @@ live bands = lineups(game.season.planet_count()).filter(
 // Opens the notebook of a planet that may have made the dip, and runs the trial orbit through it.
 fn follow(dip: Dip) {
   suspects = dip.suspects.flat_map(planets_in)
-  if not suspects.has(desk.planet) { desk.open_notebook(suspects.first() else return) }
+  if not suspects.has(desk.planet) and suspects.first() is some(planet) {
+    desk.open_notebook(planet)
+  }
+
   desk.try_orbit(Orbit.through(dip.hour, desk.orbit.period))
 }
 
@@ -50,6 +53,7 @@ pub view Depths() {
       </div>
     </div>
     <p class="hint">{hint()}</p>
+    if game.is_by_hand { <ul class="legend dotted"><UnlabelledKey/></ul> }
   </section>
 }
 
@@ -81,11 +85,13 @@ view Band(lineup: Lineup) {
 }
 
 view Plumb(dip: Dip) {
-  live label = "{percent(dip.dimming)} at {watched_hour_name(dip.hour)}: {dip.blame()}"
+  live whose = if dip.is_unlabelled() { "unlabelled" } else { dip.blame() }
+  live label = "{percent(dip.dimming)} at {watched_hour_name(dip.hour)}: {@whose}"
 
   <button
     class="plain plumb {tint(dip.sole_planet())}"
     class.unsure={dip.suspects.size > 1}
+    class.unlabelled={dip.is_unlabelled()}
     aria-label={@label}
     data-tip={@label}
     on.click={follow(dip)}

@@ -11,6 +11,7 @@
 .absent { fill: #5572c0; stroke: var(--card) }
 .clouded { fill: var(--card); stroke: var(--cloud); stroke-dasharray: 1.5 2 }
 .crossed { fill: var(--planet); filter: drop-shadow(0 0 4px var(--planet)) }
+.unlabelled { fill: var(--unlabelled) }
 .unsure { fill: var(--planet); fill-opacity: 0.25; stroke: var(--planet); stroke-dasharray: 2 2 }
 .objection { fill: none; stroke: var(--bad); stroke-width: 1.5 }
 

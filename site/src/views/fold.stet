@@ -32,7 +32,7 @@ pub view Fold() {
   >
     <rect
       class="trial"
-      class.refuted={not desk.notebook.standing.has(desk.orbit)}
+      class.refuted={folding.objection(desk.notebook, desk.orbit) is not none}
       style.translate="{percent_across(desk.orbit.start)}%"
       y="-3"
       width={column_edge(1, @period)}
@@ -57,7 +57,7 @@ view NightRow(night: Night) {
 }
 
 view Tile(clue: Clue) {
-  live height = if clue.sign is :crossed | :unsure { 14 } else { 6 }
+  live height = if clue.sign is :crossed | :unsure | :unlabelled { 14 } else { 6 }
 
   <g class="tile" data-hour={clue.hour} style.translate="{percent_across(clue.hour)}%">
     <rect
@@ -73,12 +73,13 @@ view Tile(clue: Clue) {
   </g>
 }
 
-// Under each column, a lamp shows whether the orbit that starts there still stands.
+// Under each column, a lamp shows whether the orbit that starts there still stands. By hand, that
+// would be a search, so none is lit.
 view Starts() {
   <text class="last" x="-8" y={starts_y + 9}>"Starts"</text>
   for orbit in folding.with_period(@period) key orbit.start {
     x = column_middle(orbit.start, @period)
-    is_standing = folding.objection(desk.notebook, orbit) is none
+    is_standing = not game.is_by_hand and folding.objection(desk.notebook, orbit) is none
     <circle
       class="start"
       class.standing={is_standing}

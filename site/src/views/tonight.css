@@ -9,6 +9,7 @@
 
 .window { position: relative; mask-image: linear-gradient(to right, #000 82%, transparent) }
 .report { display: flex; flex-direction: column; gap: 0.4rem; padding: 0.8rem 1rem }
+.report header { display: flex; flex-wrap: wrap; align-items: baseline; justify-content: space-between; column-gap: 0.5rem }
 .summary { color: var(--muted-foreground) }
 
 .welcome { display: grid; gap: 0.7rem; margin-block: auto; font-size: 1rem }
@@ -18,6 +19,8 @@
 .trace { stroke: var(--starlight); stroke-width: 1.5; opacity: 0.7 }
 .reading { fill: var(--starlight) }
 .dip circle { fill: var(--planet); filter: drop-shadow(0 0 5px var(--planet)) }
+.dip.unlabelled { --planet: var(--unlabelled) }
+.dip.unlabelled circle { fill: var(--card); stroke: var(--planet); stroke-width: 2; filter: none }
 .leader { stroke: var(--planet); stroke-dasharray: 1 3 }
 .dip text { fill: var(--planet); font-size: 0.8rem; font-weight: 600 }
 

@@ -4,7 +4,7 @@ import ../desk
 import ../dips { Dip }
 import ../game
 import ../sky { Observation, percent }
-import ./chart { column_edge, column_middle, drop, tint }
+import ./chart { UnlabelledKey, column_edge, column_middle, drop, tint }
 import ./scene { Scene }
 
 const steady_y = 20
@@ -47,15 +47,20 @@ view Report(night: Night) {
   live record = game.record.filter(seen => night_of(seen.hour) == night)
   live dips = game.dips.filter(dip => night_of(dip.hour) == night)
 
-  <h2>"The night of {night_name(night)}"</h2>
+  <header>
+    <h2>"The night of {night_name(night)}"</h2>
+    if game.is_by_hand { <ul class="legend dotted"><UnlabelledKey/></ul> }
+  </header>
   <LightCurve night={night} record={@record} dips={@dips}/>
   <p class="summary" role="status">
     if @record.size < dark_hours { "Watching…" } else { {summary(@record, @dips)} }
   </p>
 }
 
+fn name_of(dip: Dip) -> Text { if dip.is_unlabelled() { percent(dip.dimming) } else { dip.blame() } }
+
 fn summary(record: [Observation], dips: [Dip]) -> Text {
-  sightings = dips.map(dip => "{dip.blame()} at {oclock(dip.hour)}").join(", ")
+  sightings = dips.map(dip => "{name_of(dip)} at {oclock(dip.hour)}").join(", ")
   clouded = record.count(seen => seen.reading is :clouded)
   light = if dips.is_empty() {
     "No dip in {(dark_hours - clouded).with_noun("clear hour", "clear hours")}."
@@ -124,7 +129,7 @@ fn depth_y(dip: Dip, dips: [Dip]) -> Int {
 view DipMark(dip: Dip, text_y: Int) {
   live x = column_middle(dip.hour % 24, dark_hours)
 
-  <g class="dip {tint(dip.sole_planet())}">
+  <g class="dip {tint(dip.sole_planet())}" class.unlabelled={dip.is_unlabelled()}>
     <line class="leader" x1={@x} x2={@x} y1={y_of(dip.dimming)} y2={text_y - text_height}/>
     <circle cx={@x} cy={y_of(dip.dimming)} r="5.5"/>
     <text class="middle" x={@x} y={text_y}>{percent(dip.dimming)}</text>

@@ -5,10 +5,11 @@
 .sliders b { color: var(--foreground); font-variant-numeric: tabular-nums }
 .sliders input { flex: 1; min-width: 0; --primary: var(--planet) }
 
-.verdict strong { white-space: nowrap }
-.verdict :global(svg) { margin-inline-end: 0.25rem }
-.verdict .refuted { color: var(--bad) }
-.verdict .standing { color: var(--good) }
+strong { white-space: nowrap }
+strong :global(svg) { margin-inline-end: 0.25rem }
+strong.refuted { color: var(--bad) }
+strong.misfit { color: var(--primary) }
+strong.standing, strong.fits { color: var(--good) }
 
 .gap {
   display: flex;

@@ -1,6 +1,6 @@
 // The controls for the trial orbit, and what the record has to say about it.
 import icons { Icon }
-import ../calendar { hour_name, watched_hour_name }
+import ../calendar { Hour, hour_name, watched_hour_name }
 import ../desk
 import ../evidence { Clue }
 import ../folding
@@ -44,7 +44,9 @@ pub view Sliders() {
 
 pub view Verdict() {
   <p class="verdict" role="status">
-    if folding.objection(desk.notebook, desk.orbit) is some(clue) {
+    if game.is_by_hand {
+      <VerdictByHand orbit={desk.orbit}/>
+    } else if folding.objection(desk.notebook, desk.orbit) is some(clue) {
       <strong class="refuted"><Icon name={icons.x}/>"Crossed off."</strong>
       " {reason(clue)}"
     } else {
@@ -52,9 +54,36 @@ pub view Verdict() {
         <Icon name={icons.check}/>
         if desk.notebook.standing.size == 1 { "The only orbit left." } else { "Still standing." }
       </strong>
-      " It next crosses on {hour_name(desk.orbit.next_crossing(game.shown_until))}."
+      " {next_crossing(desk.orbit)}"
     }
   </p>
+}
+
+pub view VerdictByHand(orbit: Orbit) {
+  match desk.verdict_on(orbit) {
+    :crossed_off(hour) => {
+      <strong class="refuted"><Icon name={icons.x}/>"Crossed off."</strong>
+      " It would cross at {watched_hour_name(hour)}, but that hour was clear and had no dip."
+    }
+    :misfit(hour) => {
+      <strong class="misfit"><Icon name={icons.tag}/>"Doesn't fit your labels."</strong>
+      " {misfit_reason(orbit, hour)}"
+    }
+    :fits => {
+      <strong class="fits"><Icon name={icons.check}/>"Fits so far."</strong>
+      " {next_crossing(orbit)}"
+    }
+  }
+}
+
+fn next_crossing(orbit: Orbit) -> Text {
+  "It next crosses on {hour_name(orbit.next_crossing(game.shown_until))}."
+}
+
+fn misfit_reason(orbit: Orbit, hour: Hour) -> Text {
+  (name, when) = (letter(desk.planet), watched_hour_name(hour))
+  if orbit.crosses_at(hour) { return "It would cross at {when}, but that dip's label leaves out {name}." }
+  "It misses the dip at {when}, which has {name} on its label."
 }
 
 fn reason(clue: Clue) -> Text {
@@ -69,19 +98,25 @@ fn reason(clue: Clue) -> Text {
 // The periods that divide the time between the planet's last two sightings.
 pub view Gap() {
   live name = letter(desk.planet)
+  live kind = if game.is_by_hand { "labelled" } else { "sure" }
 
   <div class="gap">
     match folding.sightings(desk.notebook) {
-      [] => <span>"No sure dip of {@name}'s yet. Steady hours can cross orbits off too."</span>
+      [] => <span>"No {@kind} dip of {@name}'s yet. Steady hours can cross orbits off too."</span>
       [_] => <span>
-        "One sure dip of {@name}'s so far. It takes another to measure the time between them."
+        "One {@kind} dip of {@name}'s so far. It takes another to measure the time between them."
       </span>
       [.., earlier, later] => {
-        <span>"The last two sure dips are {later - earlier} hours apart. That could be"</span>
-        for division in folding.divisions(later - earlier) {
+        divisions = folding.divisions(later - earlier)
+        <span>
+          "The last two {@kind} dips are {later - earlier} hours apart. "
+          if divisions.is_empty() { "No period divides that." } else { "That could be" }
+        </span>
+        for division in divisions {
+          orbit = Orbit.through(later, division.period)
           <button
             class="small"
-            class.refuted={not desk.notebook.standing.has(Orbit.through(later, division.period))}
+            class.refuted={not game.is_by_hand and not desk.notebook.standing.has(orbit)}
             aria-pressed={desk.orbit.period == division.period}
             on.click={desk.try_period(division.period)}
           >

@@ -3,7 +3,7 @@
 .workbench :global([role=tabpanel]) { margin: 0; padding: 0 }
 
 .legend { margin-inline-start: auto }
-.swatch.dip, .swatch.either { width: 0.8rem; height: 0.8rem; border-radius: 2px }
+.swatch.dip, .swatch.either, .legend :global(.swatch.unlabelled) { width: 0.8rem; height: 0.8rem; border-radius: 2px }
 .swatch.dip { background: var(--planet) }
 .swatch.steady { height: 5px; background: #5572c0 }
 .swatch.cloud { height: 6px; border: 1px dotted var(--cloud) }

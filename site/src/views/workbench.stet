@@ -3,6 +3,7 @@ import widgets/tabs
 import ../desk
 import ../game
 import ../sky { PlanetId, letter }
+import ./chart { UnlabelledKey }
 import ./fold { Fold }
 import ./orbit_map { OrbitMap }
 import ./trial { Gap, Sliders, Verdict }
@@ -24,6 +25,7 @@ pub view Workbench() {
       </tabs.Tabs>
       <ul class="legend planet-{letter(desk.planet)}">
         <li><i class="swatch dip"></i>"This planet's dip"</li>
+        <UnlabelledKey/>
         if game.has_unsure_dip { <li><i class="swatch either"></i>"Either planet's dip"</li> }
         <li><i class="swatch steady"></i>"No crossing"</li>
         <li><i class="swatch cloud"></i>"Clouded"</li>
@@ -38,7 +40,7 @@ pub view Workbench() {
           <Verdict/>
           <Gap/>
         </div>
-        <OrbitMap/>
+        if not game.is_by_hand { <OrbitMap/> }
       </div>
     </tabs.Panel>
   </section>
@@ -50,6 +52,8 @@ view Tally(planet: PlanetId) {
 
   <span class="planet-{letter(planet)}">
     <b class="letter">{letter(planet)}</b>
-    if count == 1 { " Pinned down" } else { " {count.with_commas()} orbits" }
+    if not game.is_by_hand {
+      if count == 1 { " Pinned down" } else { " {count.with_commas()} orbits" }
+    }
   </span>
 }

@@ -1,9 +1,7 @@
 import test_tabs { BrowserTab, css, role }
-import ../playing { auriga_after, pick, read_attribute, star_after, wait_for_hours, watch }
+import ../playing { auriga_after, pick, read_attribute, star_after, verdict, wait_for_hours, watch }
 
 with test_tabs
-
-fn verdict(tab: BrowserTab) -> Text { tab.texts(css(".verdict")).join("") }
 
 fn is_at(tab: BrowserTab, selector: Str, across: Str) -> Bool {
   read_attribute(tab, selector, "style").contains("translate: {across}")

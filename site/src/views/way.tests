@@ -1,0 +1,85 @@
+import test_tabs { BrowserTab, css, open_tab, role, wait }
+import ../playing { by_hand_after, logbook_cells, star_after, try_orbit, verdict, watch }
+
+with test_tabs
+
+// The way that's pressed in the switch, if there is one.
+fn switch_of(tab: BrowserTab) -> List<Text> { tab.texts(css(".masthead [aria-pressed=true]")) }
+
+fn is_by_hand(tab: BrowserTab) -> Bool {
+  is_searched = tab.count(css(".dots.standing")) == 1
+  expect is_searched != tab.has_text(css(".almanac .legend"), "kept orbits")
+  not is_searched
+}
+
+test "the switch is no move, and goes with the first" {
+  set_time_limit(120s)
+  tab = open_tab("/?star=Orion 4")
+  expect tab.is_visible("Orion 4 · Three planets") and tab.count(role(:alert)) == 0
+  expect switch_of(tab) == ["Assisted"] and not is_by_hand(tab)
+  tab.click("By hand")
+  tab.reload()
+  expect switch_of(tab) == ["By hand"] and is_by_hand(tab)
+  tab.click("Assisted")
+  tab.click("Other stars")
+  expect logbook_cells(tab).is_empty() and tab.stored_keys(:local).is_empty()
+  tab.click("Close")
+  watch(tab, "Dec 1")
+  expect switch_of(tab).is_empty()
+  tab.visit("/?star=orion-4&by=hand")
+  expect switch_of(tab).is_empty() and not is_by_hand(tab)
+}
+
+test "a star that was begun by hand stays so, whatever the link says" {
+  tab = by_hand_after("orion-4", ["Dec 1"])
+  tab.visit(each("/?star=orion-4", "/?star=orion-4&by=assisted", "/", "/?star=lyra-0"))
+  expect switch_of(tab).is_empty() and is_by_hand(tab) and tab.is_visible("Playing by hand")
+}
+
+test "a link that names no star still chooses the way" {
+  tab = open_tab(each("/?by=hand", "/?star=lyra-0&by=Hand"))
+  expect tab.address() == "/?star=taurus-26&by=hand" and is_by_hand(tab)
+}
+
+test "a second tab takes the way of the first move, whichever it had chosen" {
+  (assisted, by_hand) = (star_after("orion-4", []), by_hand_after("orion-4", []))
+  is_hand_first = each(true, false)
+  watch(if is_hand_first { by_hand } else { assisted }, "Dec 1")
+  watch(if is_hand_first { assisted } else { by_hand }, "Dec 2")
+  for tab in [assisted, by_hand] {
+    expect is_by_hand(tab) == is_hand_first and switch_of(tab).is_empty()
+  }
+}
+
+test "an assisted tab that hasn't heard of a first move by hand gets no help with the second" {
+  tab = star_after("orion-4", [])
+  entry = `{"star":{"constellation":"orion","number":4},"moves":[{"book":0}],"way":"by_hand"}`
+  tab.store(:local, "logbook", `{"entries":[` + entry + "]}", is_heard: false)
+  watch(tab, "Dec 2")
+  expect is_by_hand(tab) and tab.is_visible("10 nights left")
+}
+
+test "by hand, the dips come unnamed, and nothing is searched" {
+  tab = by_hand_after("orion-77", ["Dec 1", "Dec 3", "Dec 7", "Dec 9", "Dec 12"])
+  expect tab.texts(css(".summary")) == ["1 dip: 0.57% at 21:00. Cloud hid 3 hours."]
+  expect tab.count(css(".plumb.unlabelled")) == 5 and tab.count(css(".fold .unlabelled")) == 5
+  expect tab.count(css(".night .unlabelled")) == 3 * 5 and tab.count(css(".crossed")) == 0
+  expect tab.count(css("li", text: "Unlabelled dip")) == 4
+  expect tab.texts(role(:tab)) == ["b", "c", "d"]
+  expect tab.texts(css(".prospects li"))
+    == ["b", "c", "d"].map(planet => "{planet} has no kept orbit that fits")
+  expect tab.count(css(".chance, .standing")) == 0 and not tab.screen().contains("standing")
+
+  tab.type("Trial period", "42")
+  expect verdict(tab)
+    == "Crossed off. It would cross at 18:00 on the night of Dec 1, but that hour was clear and had no dip."
+  try_orbit(tab, "b", 42, 6)
+  expect verdict(tab) == "Fits so far. It next crosses on Dec 14, 06:00."
+  try_orbit(tab, "b", 70, 57)
+  expect verdict(tab).starts_with("Fits so far.")
+}
+
+test "by hand, a dip that no one planet could have made gets no band of its own" {
+  tab = by_hand_after("orion-3", ["Dec 19"])
+  expect tab.texts(css(".band text")) == ["b 0.55%", "c 1.15%", "d 2.25%"]
+}

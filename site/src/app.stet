@@ -3,6 +3,7 @@ import site
 import widgets/toasts
 import widgets/tooltips
 import ./game
+import ./labels
 import ./season { telescope_nights }
 import ./trials
 import ./views/almanac { Almanac }
@@ -18,8 +19,8 @@ const config = site.Config { base: "./" }
 
 const longest_name_shown = 40
 
-// Nothing is saved but a move or a trial.
-claim never uses Storage.set except [game.play, trials.set]
+// Nothing is saved but a move, a trial or a label.
+claim never uses Storage.set except [game.play, trials.set, labels.set]
 
 var is_choosing_star = false
 var is_reading_help = false
@@ -28,7 +29,7 @@ view Page() {
   <div class="observatory dark">
     <Masthead/>
     if game.unknown_name is some(name) { <NoSuchStar name={name}/> }
-    <main>
+    <main class.by-hand={game.is_by_hand}>
       if game.season.is_over() { <Finale on.choose_star={@is_choosing_star = true}/> }
       <Tonight/>
       <Depths/>

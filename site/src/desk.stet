@@ -4,6 +4,7 @@ import ./by_hand
 import ./calendar { Night, season_nights }
 import ./folding
 import ./game
+import ./labels
 import ./orbits { Orbit, Period }
 import ./sky { PlanetId }
 import ./stars { Star }
@@ -58,7 +59,7 @@ fn opening_orbit(planet: PlanetId, period: Period) -> Orbit {
 
 // What the record and the labels say of an orbit, by hand, for the planet whose notebook is open.
 pub fn verdict_on(orbit: Orbit) -> by_hand.Verdict {
-  by_hand.verdict(game.record, by_hand.Labels {}, @planet, orbit)
+  by_hand.verdict(game.record, labels.all, @planet, orbit)
 }
 
 pub fn can_pick(night: Night) -> Bool {

@@ -15,6 +15,13 @@ pub table lineups(planet_count: Int) -> List<Lineup> {
 
 pub fn includes(lineup: Lineup, planet: PlanetId) -> Bool { (lineup >> planet) % 2 == 1 }
 
+// This lineup with the planet put in, or taken out if it was in.
+pub fn toggled(lineup: Lineup, planet: PlanetId) -> Lineup {
+  claim every other: PlanetId { includes(result, other) == (includes(lineup, other) != (other == planet)) }
+
+  if includes(lineup, planet) { lineup - (1 << planet) } else { lineup + (1 << planet) }
+}
+
 pub fn lineup_depth(lineup: Lineup, depths: [Depth]) -> Int {
   share(lineup, depths, 0) + share(lineup, depths, 1) + share(lineup, depths, 2)
 }

@@ -1,9 +1,10 @@
 // The game that's on the screen. The address names its star, and the logbook holds its moves.
 import router
 import storage
-import ./by_hand { Labels }
+import ./by_hand
 import ./calendar { Hour, Night, dawn, dusk }
 import ./dips { dips_in }
+import ./labels
 import ./logbook { Logbook, Move, Way }
 import ./score { Score, score_of }
 import ./stars { Star }
@@ -95,7 +96,7 @@ pub live record = @season.record(@shown_until)
 pub live is_by_hand = @way is :by_hand and not @is_revealed
 
 pub live dips = if @is_by_hand {
-  by_hand.labelled_dips(@record, Labels {})
+  by_hand.labelled_dips(@record, labels.all)
 } else {
   dips_in(@record, @season.depths())
 }
@@ -104,7 +105,7 @@ pub live dips = if @is_by_hand {
 pub live has_unsure_dip = @dips.any(dip => dip.suspects.size > 1)
 
 pub live notebooks = List.filled_by(@season.planet_count(), planet => if @is_by_hand {
-  by_hand.notebook(@record, Labels {}, planet, [])
+  by_hand.notebook(@record, labels.all, planet, [])
 } else {
   @season.notebook(planet, @shown_until)
 })

@@ -61,6 +61,23 @@ pub fn try_orbit(tab: BrowserTab, planet: Str, period: Int, start: Int) {
   tab.type("Trial start", "{start}")
 }
 
+// A dip is named by its night, as in "Dec 7, 01:00".
+fn spelled_out(dip: Str) -> Text {
+  (night, oclock) = dip.cut_text(", ")
+  "{oclock else panic("{dip} has no hour")} on the night of {night}"
+}
+
+pub fn label_button(dip: Str, planet: Str) -> Text { "Label {spelled_out(dip)} as {planet}" }
+pub fn toggle_label(tab: BrowserTab, dip: Str, planet: Str) { tab.click(label_button(dip, planet)) }
+pub fn clear_label(tab: BrowserTab, dip: Str) { tab.click("Clear the label of {spelled_out(dip)}") }
+
+// The planets on each dip's label, in the order of the list.
+pub fn labels_shown(tab: BrowserTab) -> List<Text> {
+  List.filled_by(tab.count(css(".labelling li")), row => {
+    tab.texts(css(".labelling li:nth-child({row + 1}) [aria-pressed=true]")).join("")
+  })
+}
+
 pub fn verdict(tab: BrowserTab) -> Text { tab.texts(css(".verdict")).join("") }
 
 // The cells of the logbook's table, a row after a row. Other stars has to be open.

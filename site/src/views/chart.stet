@@ -1,5 +1,7 @@
 // What the charts share. A chart has a fixed height and no viewBox, and places things across by
 // percentages, so that its text stays the same size on any screen.
+import ../dips { Dip }
+import ../evidence { lineup_depth }
 import ../game
 import ../sky { PlanetId, letter, noise }
 
@@ -14,7 +16,13 @@ fn percentage(share: F64) -> Text { "{(100.0 * share).to_fixed(2)}%" }
 
 // Every chart of dimming has room for the deepest planet, and for the deepest dip so far.
 pub live deepest =
-  max(game.season.depths().max() else 0, game.dips.map(dip => dip.dimming).max() else 0) + noise
+  max(game.season.depths().max() else 0, game.dips.map(room_for).max() else 0) + noise
+
+// A wrong label can call for a band that's far below its dip.
+fn room_for(dip: Dip) -> Int {
+  if not game.is_by_hand { return dip.dimming }
+  max(dip.dimming, lineup_depth(dip.suspects.first() else 0, game.season.depths()))
+}
 
 // How far down a reading goes, where the deepest goes down by `height`.
 pub fn drop(dimming: Int, height: Int) -> Int { dimming * height / @deepest }

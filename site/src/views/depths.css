@@ -1,8 +1,10 @@
 .depths { gap: 0.4rem }
 .depths > header { align-items: center }
-.hint { margin-top: auto; color: var(--muted-foreground) }
+footer { display: flex; flex-wrap: wrap; align-items: baseline; justify-content: space-between; column-gap: 1rem }
+.hint { color: var(--muted-foreground) }
 
-.gauge { position: relative; margin-inline-end: 4.6rem; padding-top: 1.1rem }
+.comparison { display: flex; gap: 1rem }
+.gauge { position: relative; flex: 1; align-self: start; margin-inline-end: 4.6rem; padding-top: 1.1rem }
 .band rect { fill: var(--planet); opacity: 0.2 }
 .band text { fill: var(--planet); font-size: 0.78rem }
 
@@ -46,4 +48,9 @@
 /* In one column, the calendar stays next to the night that it plays. */
 @media (max-width: 60rem) {
   .depths { order: 1 }
+}
+
+@media (max-width: 36rem) {
+  .comparison { flex-direction: column }
+  .gauge { align-self: stretch }
 }

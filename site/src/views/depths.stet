@@ -7,10 +7,12 @@ import ../game
 import ../orbits { Orbit }
 import ../sky { noise, percent }
 import ./chart { UnlabelledKey, drop, tint }
+import ./labelling { Labelling }
 
 const height = 140
 
-// Two planets crossing together get a band once a dip has been deep enough to need one.
+// Two planets crossing together get a band once a dip has been deep enough to need one, or by hand,
+// once a dip has been labelled with them.
 live bands = lineups(game.season.planet_count()).filter(
   lineup => sole_planet_in(lineup) is not none or game.dips.any(dip => dip.suspects.has(lineup))
 )
@@ -42,18 +44,23 @@ pub view Depths() {
         </button>
       </div>
     </header>
-    <div class="gauge">
-      <svg class="chart" height={height}>
-        <line class="rule" x2="100%"/>
-        <text x="100%" dx="6" y="4">"Steady light"</text>
-        for lineup in @bands { <Band lineup={lineup}/> }
-      </svg>
-      <div class="plumbs">
-        for dip in @shown { <Plumb dip={dip}/> }
+    <div class="comparison">
+      <div class="gauge">
+        <svg class="chart" height={height}>
+          <line class="rule" x2="100%"/>
+          <text x="100%" dx="6" y="4">"Steady light"</text>
+          for lineup in @bands { <Band lineup={lineup}/> }
+        </svg>
+        <div class="plumbs">
+          for dip in @shown { <Plumb dip={dip}/> }
+        </div>
       </div>
+      if game.is_by_hand and not @shown.is_empty() { <Labelling dips={@shown}/> }
     </div>
-    <p class="hint">{hint()}</p>
-    if game.is_by_hand { <ul class="legend dotted"><UnlabelledKey/></ul> }
+    <footer>
+      <p class="hint">{hint()}</p>
+      if game.is_by_hand { <ul class="legend dotted"><UnlabelledKey/></ul> }
+    </footer>
   </section>
 }
 
@@ -62,6 +69,7 @@ fn hint() -> Text {
     return "No dips yet. An old survey measured how deep they'll be."
   }
 
+  if game.is_by_hand { return "Label each dip with the planets that you think made it." }
   if game.has_unsure_dip {
     return "A hollow dip fits either planet, so it's no proof of either."
   }

@@ -24,6 +24,10 @@
 .leader { stroke: var(--planet); stroke-dasharray: 1 3 }
 .dip text { fill: var(--planet); font-size: 0.8rem; font-weight: 600 }
 
+@media (min-width: 60.01rem) {
+  :global(.by-hand) .tonight { grid-template-columns: minmax(0, 1fr) minmax(19rem, 2fr) }
+}
+
 @media (max-width: 36rem) {
   .tonight { grid-template-columns: minmax(0, 1fr) }
   .window { height: 13rem; mask-image: linear-gradient(#000 90%, transparent) }

@@ -1,0 +1,51 @@
+// The label that the player has given each dip of each star.
+import json { Json }
+import storage
+import ./by_hand { Labels }
+import ./calendar { Hour, dawn, dusk }
+import ./evidence { Lineup, lineups }
+import ./game
+import ./jotter
+
+const key_prefix = "label/"
+
+// A label that's cleared is saved with no planets, so that other tabs hear of that too.
+data Label { planets: Lineup }
+Label is Json { is_saved = true }
+
+var given = jotter.blank<Label>()
+
+live watched_hours = game.season.nights.flat_map(hours_of)
+
+fn hours_of(night: calendar.Night) -> List<Hour> {
+  List.filled_by(dawn(night) - dusk(night), hour => Hour(dusk(night) + hour))
+}
+
+fn key_for(hour: Hour) -> Text { "{key_prefix}{game.star.code()}/{hour}" }
+
+pub live all = Labels { by_hour: Map.of(@watched_hours, hour => (hour, planets_at(hour))) }
+
+// A label that names a planet that the star doesn't have counts as one that can't be read.
+fn planets_at(hour: Hour) -> Lineup {
+  label = @given.get(key_for(hour)) else return 0
+  if lineups(game.season.planet_count()).has(label.planets) { label.planets } else { 0 }
+}
+
+pub fn set(hour: Hour, planets: Lineup) {
+  // So labelling a dip can't lose or change a move.
+  claim before Storage.set(_, written, _) { written.starts_with("label/") }
+
+  @given.set(key_for(hour), Label { planets })
+}
+
+fn read_saved() {
+  for hour in @watched_hours { @given.read_saved(key_for(hour)) }
+}
+
+task follow_the_season {
+  restart on game.star, @watched_hours
+
+  read_saved()
+}
+
+live other_tabs = storage.watch(key_prefix, on.outside_change: read_saved())

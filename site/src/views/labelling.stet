@@ -1,0 +1,42 @@
+// The dips as a list, with a button for each planet that the player can put one down to.
+import ../calendar { date_of, night_of, oclock, watched_hour_name }
+import ../dips { Dip }
+import ../evidence { includes, toggled }
+import ../game
+import ../labels
+import ../sky { letter, percent }
+
+pub view Labelling(dips: [Dip]) {
+  <ul class="labelling" aria-label="Your labels" follow={dips.size}>
+    for dip in dips { <Row dip={dip}/> }
+  </ul>
+}
+
+view Row(dip: Dip) {
+  live date = date_of(night_of(dip.hour))
+  live when = watched_hour_name(dip.hour)
+  live label = labels.all.at(dip.hour)
+
+  <li>
+    <span>"{@date.month} {@date.day}, {oclock(dip.hour)} " <b>{percent(dip.dimming)}</b></span>
+    for planet in 0..game.season.planet_count() {
+      <button
+        class="plain toggle planet-{letter(planet)}"
+        aria-label="Label {@when} as {letter(planet)}"
+        aria-pressed={includes(@label, planet)}
+        on.click={labels.set(dip.hour, toggled(@label, planet))}
+      >
+        {letter(planet)}
+      </button>
+    }
+    // This isn't disabled once it's been pressed, since it would lose the keyboard's focus.
+    <button
+      class="small ghost"
+      aria-label="Clear the label of {@when}"
+      aria-disabled={dip.is_unlabelled()}
+      on.click={labels.set(dip.hour, 0)}
+    >
+      "Clear"
+    </button>
+  </li>
+}

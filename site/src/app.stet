@@ -5,6 +5,7 @@ import widgets/tooltips
 import ./game
 import ./labels
 import ./season { telescope_nights }
+import ./shortlists
 import ./trials
 import ./views/almanac { Almanac }
 import ./views/catalog { Catalog }
@@ -19,8 +20,8 @@ const config = site.Config { base: "./" }
 
 const longest_name_shown = 40
 
-// Nothing is saved but a move, a trial or a label.
-claim never uses Storage.set except [game.play, trials.set, labels.set]
+// Nothing is saved but a move, a trial, a label or a shortlist.
+claim never uses Storage.set except [game.play, trials.set, labels.set, shortlists.set]
 
 var is_choosing_star = false
 var is_reading_help = false

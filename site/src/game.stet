@@ -7,6 +7,7 @@ import ./dips { dips_in }
 import ./labels
 import ./logbook { Logbook, Move, Way }
 import ./score { Score, score_of }
+import ./shortlists
 import ./stars { Star }
 
 const time_for_each_hour = 180ms
@@ -105,7 +106,7 @@ pub live dips = if @is_by_hand {
 pub live has_unsure_dip = @dips.any(dip => dip.suspects.size > 1)
 
 pub live notebooks = List.filled_by(@season.planet_count(), planet => if @is_by_hand {
-  by_hand.notebook(@record, labels.all, planet, [])
+  by_hand.notebook(@record, labels.all, planet, shortlists.get(planet).orbits)
 } else {
   @season.notebook(planet, @shown_until)
 })

@@ -78,6 +78,11 @@ pub fn labels_shown(tab: BrowserTab) -> List<Text> {
   })
 }
 
+pub fn keep_orbit(tab: BrowserTab, planet: Str, period: Int, start: Int) {
+  try_orbit(tab, planet, period, start)
+  tab.click("Keep this orbit")
+}
+
 pub fn verdict(tab: BrowserTab) -> Text { tab.texts(css(".verdict")).join("") }
 
 // The cells of the logbook's table, a row after a row. Other stars has to be open.

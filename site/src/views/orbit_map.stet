@@ -1,15 +1,17 @@
 // Every possible orbit as a dot, by period across and start up. A dot goes out when it's crossed
-// off.
+// off. By hand, only the kept orbits are lit.
 import icons { Icon }
 import ../desk
 import ../folding
+import ../game
 import ../orbits { Orbit, Period, longest_period, shortest_period }
+import ../shortlists
 import ./chart { column_middle }
 
 const columns = longest_period - shortest_period + 1
 const height = 216
 
-// A click this many pixels from a standing orbit picks it, since the dots are too small to hit.
+// A click this many pixels from a lit orbit picks it, since the dots are too small to hit.
 const reach = 12.0
 
 const every_orbit = orbits.all()
@@ -35,8 +37,10 @@ fn nearest(among: [Orbit], event: PointerEvent) -> Orbit? {
   among.filter(orbit => distance(orbit, event) <= reach).min_by(orbit => distance(orbit, event))
 }
 
+live lit = if game.is_by_hand { shortlists.get(desk.planet).orbits } else { desk.notebook.standing }
+
 fn pick(event: PointerEvent) {
-  try_any(nearest(desk.notebook.standing, event) else nearest(every_orbit, event))
+  try_any(nearest(@lit, event) else nearest(every_orbit, event))
 }
 
 fn try_any(orbit: Orbit?) { desk.try_orbit(orbit else return) }
@@ -47,10 +51,14 @@ pub view OrbitMap() {
 
   <div class="orbits">
     <p class="count">
-      <b>{@standing.size.with_commas()}</b>
-      " of {every_orbit.size.with_commas()} orbits"
-      <br/>
-      if @standing.size == 1 { "is still standing" } else { "are still standing" }
+      <b>{@lit.size.with_commas()}</b>
+      if game.is_by_hand {
+        if @lit.size == 1 { " orbit kept" } else { " orbits kept" }
+      } else {
+        " of {every_orbit.size.with_commas()} orbits"
+        <br/>
+        if @lit.size == 1 { "is still standing" } else { "are still standing" }
+      }
     </p>
     <svg
       class="chart map"
@@ -64,12 +72,24 @@ pub view OrbitMap() {
         preserveAspectRatio="none"
       >
         <path class="dots all" d={every_dot}/>
-        <path class="dots standing" class.few={@standing.size <= 80} d={dots(@standing)}/>
+        if game.is_by_hand {
+          <path class="dots unfit" d={dots(@lit.filter(orbit => not @standing.has(orbit)))}/>
+          <path class="dots fitting" d={dots(@standing)}/>
+        } else {
+          <path class="dots standing" class.few={@standing.size <= 80} d={dots(@standing)}/>
+        }
       </svg>
       <circle class="tried" cx={x_of(desk.orbit.period)} cy={y_of(desk.orbit.start)} r="8"/>
       <Axes/>
     </svg>
-    <Steppers/>
+    if game.is_by_hand {
+      <ul class="legend">
+        <li><i class="swatch fitting"></i>"Kept, and fits"</li>
+        <li><i class="swatch unfit"></i>"Kept, but doesn't"</li>
+      </ul>
+    } else {
+      <Steppers/>
+    }
   </div>
 }
 

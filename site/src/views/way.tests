@@ -65,7 +65,7 @@ test "by hand, the dips come unnamed, and nothing is searched" {
   expect tab.count(css(".plumb.unlabelled")) == 5 and tab.count(css(".fold .unlabelled")) == 5
   expect tab.count(css(".night .unlabelled")) == 3 * 5 and tab.count(css(".crossed")) == 0
   expect tab.count(css("li", text: "Unlabelled dip")) == 4
-  expect tab.texts(role(:tab)) == ["b", "c", "d"]
+  expect tab.texts(role(:tab)) == ["b None kept", "c None kept", "d None kept"]
   expect tab.texts(css(".prospects li"))
     == ["b", "c", "d"].map(planet => "{planet} has no kept orbit that fits")
   expect tab.count(css(".chance, .standing")) == 0 and not tab.screen().contains("standing")

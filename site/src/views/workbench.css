@@ -10,12 +10,14 @@
 .swatch.ring { width: 0.9rem; height: 0.9rem; border: 1.5px solid var(--bad); border-radius: 50% }
 
 .pages { display: grid; grid-template-columns: minmax(0, 7fr) minmax(0, 4fr); gap: 1rem 2.5rem }
+.pages > :global(.orbits) { grid-area: 1 / 2 }
 .folding { display: flex; flex-direction: column; gap: 0.5rem }
 
 /* In one column, the fold comes last, after the dips that it's worked out from. */
 @media (max-width: 60rem) {
   .workbench { order: 2 }
   .pages { grid-template-columns: minmax(0, 1fr) }
+  .pages > :global(.orbits) { grid-area: auto }
 }
 
 /* Three tabs fit across most phones, and take a second row on the rest. */

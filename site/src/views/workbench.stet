@@ -2,9 +2,11 @@
 import widgets/tabs
 import ../desk
 import ../game
+import ../shortlists
 import ../sky { PlanetId, letter }
 import ./chart { UnlabelledKey }
 import ./fold { Fold }
+import ./kept { KeptOrbits }
 import ./orbit_map { OrbitMap }
 import ./trial { Gap, Sliders, Verdict }
 
@@ -40,7 +42,8 @@ pub view Workbench() {
           <Verdict/>
           <Gap/>
         </div>
-        if not game.is_by_hand { <OrbitMap/> }
+        if game.is_by_hand { <KeptOrbits/> }
+        <OrbitMap/>
       </div>
     </tabs.Panel>
   </section>
@@ -52,8 +55,13 @@ view Tally(planet: PlanetId) {
 
   <span class="planet-{letter(planet)}">
     <b class="letter">{letter(planet)}</b>
-    if not game.is_by_hand {
-      if count == 1 { " Pinned down" } else { " {count.with_commas()} orbits" }
+    if game.is_by_hand {
+      kept = shortlists.get(planet).orbits.size
+      if kept == 0 { " None kept" } else { " {kept} kept" }
+    } else if count == 1 {
+      " Pinned down"
+    } else {
+      " {count.with_commas()} orbits"
     }
   </span>
 }

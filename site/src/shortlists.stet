@@ -1,0 +1,52 @@
+// The shortlist for each planet of each star.
+import storage
+import ./by_hand { Verdict }
+import ./game
+import ./jotter
+import ./orbits { Orbit }
+import ./shortlist { Shortlist }
+import ./sky { PlanetId, letter, most_planets }
+
+const key_prefix = "shortlist/"
+
+var lists = jotter.blank<Shortlist>()
+
+fn key_for(planet: PlanetId) -> Text { "{key_prefix}{game.star.code()}/{letter(planet)}" }
+
+pub fn get(planet: PlanetId) -> Shortlist { @lists.get(key_for(planet)) else Shortlist() }
+
+pub fn keep(planet: PlanetId, orbit: Orbit, verdict: Verdict) {
+  var list = newest(planet)
+  if list.keep(orbit, verdict) { set(planet, list) }
+}
+
+pub fn drop(planet: PlanetId, orbit: Orbit) {
+  var list = newest(planet)
+  list.drop(orbit)
+  set(planet, list)
+}
+
+// Another tab may have kept an orbit that this one hasn't heard of.
+fn newest(planet: PlanetId) -> Shortlist {
+  read_saved()
+  get(planet)
+}
+
+pub fn set(planet: PlanetId, list: Shortlist) {
+  // So keeping an orbit can't lose or change a move.
+  claim before Storage.set(_, written, _) { written.starts_with("shortlist/") }
+
+  @lists.set(key_for(planet), list)
+}
+
+fn read_saved() {
+  for planet in 0..most_planets { @lists.read_saved(key_for(planet)) }
+}
+
+task follow_the_star {
+  restart on game.star
+
+  read_saved()
+}
+
+live other_tabs = storage.watch(key_prefix, on.outside_change: read_saved())

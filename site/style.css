@@ -53,10 +53,7 @@ body {
   gap: 0.75rem;
 }
 
-/* The labels need room beside the bands. */
-@media (min-width: 60.01rem) {
-  .observatory > main.by-hand { grid-template-columns: minmax(0, 1fr) minmax(0, 1fr) }
-}
+.observatory > main.by-hand { grid-template-columns: minmax(0, 1fr) }
 
 .masthead {
   display: flex;

@@ -33,8 +33,10 @@ view Page() {
     <main class.by-hand={game.is_by_hand}>
       if game.season.is_over() { <Finale on.choose_star={@is_choosing_star = true}/> }
       <Tonight/>
-      <Depths/>
+      if not game.is_by_hand { <Depths/> }
       <Almanac/>
+      // By hand this needs the page's width for its labels, and is used together with the fold.
+      if game.is_by_hand { <Depths/> }
       <Workbench/>
     </main>
     if @is_choosing_star { <Catalog on.close={@is_choosing_star = false}/> }

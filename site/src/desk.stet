@@ -53,7 +53,10 @@ pub fn tried_orbit(planet: PlanetId) -> Orbit? {
 // By hand, finding the best start would be a search.
 fn opening_orbit(planet: PlanetId, period: Period) -> Orbit {
   page = game.notebooks[planet]
-  if game.is_by_hand { return by_hand.through_latest(folding.sightings(page), period) }
+  if game.is_by_hand {
+    return by_hand.through_latest(folding.sightings(page), period)
+  }
+
   folding.best_fit(page, period)
 }
 

@@ -17,7 +17,9 @@ pub fn includes(lineup: Lineup, planet: PlanetId) -> Bool { (lineup >> planet) %
 
 // This lineup with the planet put in, or taken out if it was in.
 pub fn toggled(lineup: Lineup, planet: PlanetId) -> Lineup {
-  claim every other: PlanetId { includes(result, other) == (includes(lineup, other) != (other == planet)) }
+  claim every other: PlanetId {
+    includes(result, other) == (includes(lineup, other) != (other == planet))
+  }
 
   if includes(lineup, planet) { lineup - (1 << planet) } else { lineup + (1 << planet) }
 }

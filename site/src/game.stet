@@ -111,7 +111,8 @@ pub live notebooks = List.filled_by(@season.planet_count(), planet => if @is_by_
   @season.notebook(planet, @shown_until)
 })
 
-pub live is_pinned_down = not @is_by_hand and @notebooks.all(notebook => notebook.standing.size == 1)
+pub live is_pinned_down =
+  not @is_by_hand and @notebooks.all(notebook => notebook.standing.size == 1)
 
 // After the announcement, time runs on to the last of the crossings. `clock` is the hour that it
 // has reached, with a fraction.

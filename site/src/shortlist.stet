@@ -7,6 +7,7 @@ pub const most_kept = 12
 
 pub type Shortlist { pub readonly orbits: List<Orbit> }
   claim @orbits.size <= 12
+  // allow(slow-guard): a shortlist that the page saved has at most twelve orbits.
   claim every later in 0..@orbits.size {
     every earlier in 0..later { @orbits[earlier] != @orbits[later] }
   }

@@ -2,6 +2,9 @@
 
 .almanac .advice { margin-inline-end: auto; color: var(--primary) }
 
+/* The longer key has a row of its own, so that a change of advice doesn't move the buttons. */
+:global(.by-hand) .legend { flex-basis: 100% }
+
 .swatch.likely { height: 3px; background: var(--planet) }
 .swatch.tried { border: 1px solid #fff }
 .swatch.dip { background: var(--planet) }

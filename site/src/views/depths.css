@@ -3,8 +3,9 @@
 footer { display: flex; flex-wrap: wrap; align-items: baseline; justify-content: space-between; column-gap: 1rem }
 .hint { color: var(--muted-foreground) }
 
-.comparison { display: flex; gap: 1rem }
-.gauge { position: relative; flex: 1; align-self: start; margin-inline-end: 4.6rem; padding-top: 1.1rem }
+.comparison { display: flex; gap: 1rem 3rem }
+.gauge { position: relative; flex: 2; align-self: start; margin-inline-end: 4.6rem; padding-top: 1.1rem }
+:global(.by-hand) .gauge { margin-inline-end: 6rem }
 .band rect { fill: var(--planet); opacity: 0.2 }
 .band text { fill: var(--planet); font-size: 0.78rem }
 
@@ -48,9 +49,6 @@ footer { display: flex; flex-wrap: wrap; align-items: baseline; justify-content:
 /* In one column, the calendar stays next to the night that it plays. */
 @media (max-width: 60rem) {
   .depths { order: 1 }
-}
-
-@media (max-width: 36rem) {
   .comparison { flex-direction: column }
   .gauge { align-self: stretch }
 }

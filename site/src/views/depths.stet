@@ -69,7 +69,10 @@ fn hint() -> Text {
     return "No dips yet. An old survey measured how deep they'll be."
   }
 
-  if game.is_by_hand { return "Label each dip with the planets that you think made it." }
+  if game.is_by_hand {
+    return "Label each dip with the planets that you think made it."
+  }
+
   if game.has_unsure_dip {
     return "A hollow dip fits either planet, so it's no proof of either."
   }

@@ -12,7 +12,10 @@ pub fn advice() -> Text {
 
   if not game.season.can_book(season_nights - 1) { return "Choose your best orbits, and announce." }
   if game.dips.is_empty() { return "Hunt for a first dip on a clear night." }
-  if game.is_by_hand { return "Label the dips, keep orbits that fit, and watch where they disagree." }
+  if game.is_by_hand {
+    return "Label the dips, keep orbits that fit, and watch where they disagree."
+  }
+
   "Watch a night on which the standing orbits disagree."
 }
 

@@ -7,7 +7,7 @@ import ../labels
 import ../sky { letter, percent }
 
 pub view Labelling(dips: [Dip]) {
-  <ul class="labelling" aria-label="Your labels" follow={dips.size}>
+  <ul class="labelling" aria-label="Your labels">
     for dip in dips { <Row dip={dip}/> }
   </ul>
 }

@@ -25,7 +25,7 @@
 .dip text { fill: var(--planet); font-size: 0.8rem; font-weight: 600 }
 
 @media (min-width: 60.01rem) {
-  :global(.by-hand) .tonight { grid-template-columns: minmax(0, 1fr) minmax(19rem, 2fr) }
+  :global(.by-hand) .tonight { grid-template-columns: 22rem minmax(0, 1fr) }
 }
 
 @media (max-width: 36rem) {

@@ -57,7 +57,9 @@ view Report(night: Night) {
   </p>
 }
 
-fn name_of(dip: Dip) -> Text { if dip.is_unlabelled() { percent(dip.dimming) } else { dip.blame() } }
+fn name_of(dip: Dip) -> Text {
+  if dip.is_unlabelled() { percent(dip.dimming) } else { dip.blame() }
+}
 
 fn summary(record: [Observation], dips: [Dip]) -> Text {
   sightings = dips.map(dip => "{name_of(dip)} at {oclock(dip.hour)}").join(", ")

@@ -82,7 +82,10 @@ fn next_crossing(orbit: Orbit) -> Text {
 
 fn misfit_reason(orbit: Orbit, hour: Hour) -> Text {
   (name, when) = (letter(desk.planet), watched_hour_name(hour))
-  if orbit.crosses_at(hour) { return "It would cross at {when}, but that dip's label leaves out {name}." }
+  if orbit.crosses_at(hour) {
+    return "It would cross at {when}, but that dip's label leaves out {name}."
+  }
+
   "It misses the dip at {when}, which has {name} on its label."
 }
 

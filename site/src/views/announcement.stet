@@ -2,18 +2,31 @@
 import widgets/dialog
 import ../calendar { Hour, hour_name }
 import ../desk
+import ../folding
 import ../game
-import ../orbits { longest_period }
+import ../orbits { Orbit, longest_period }
 import ../outlook
 import ../sky { PlanetId, letter }
 
 // The next crossing of the orbit in this planet's fold, if it stands. There's only one
 // announcement, so the form offers no guess that the player didn't choose.
 fn suggested_hour(planet: PlanetId) -> Hour? {
+  if game.is_by_hand { return (try chosen_by_hand(planet)).next_crossing(game.season.now()) }
   (orbit, standing) = (desk.folded_orbit(planet), game.notebooks[planet].standing)
   is_unchosen_guess = desk.tried_orbit(planet) is none and standing.size > 1
   if is_unchosen_guess or not standing.has(orbit) { return none }
   orbit.next_crossing(game.season.now())
+}
+
+// The trial if it fits, or else the only kept orbit that does. An untouched fold is no trial.
+fn chosen_by_hand(planet: PlanetId) -> Orbit? {
+  notebook = game.notebooks[planet]
+  if desk.tried_orbit(planet) is some(trial) and folding.objection(notebook, trial) is none {
+    return trial
+  }
+
+  [only] = notebook.standing else return none
+  only
 }
 
 pub view Announcement(on.close) {
@@ -60,7 +73,10 @@ view HourField(planet: PlanetId, edit hour: Hour?) {
 }
 
 fn support(planet: PlanetId, chosen: Hour?) -> Text {
-  if game.is_by_hand { return "" }
+  if game.is_by_hand {
+    return if chosen is none { "Try an orbit that fits, and its hour is filled in here." } else { "" }
+  }
+
   hour = chosen else return "Try a standing orbit in the fold, and its hour is filled in here."
   standing = game.notebooks[planet].standing
   agreeing = outlook.crossing_next_at(standing, game.season.now(), hour)

@@ -21,6 +21,13 @@ fn prospect_for_b(tab: BrowserTab, date: Str) -> Text {
   tab.texts(css(".prospects li"))[0]
 }
 
+fn form(tab: BrowserTab) -> List<Text> {
+  tab.click("Announce…")
+  hours = tab.texts(css("option:checked"))
+  tab.click("Not yet")
+  hours
+}
+
 // Orion 77 after five nights, with three orbits kept for b.
 pub fn three_kept() -> BrowserTab {
   tab = by_hand_after("orion-77", ["Dec 1", "Dec 3", "Dec 7", "Dec 9", "Dec 12"])
@@ -84,9 +91,39 @@ test "a kept orbit's verdict follows the labels and the hours shown, and it stay
 
   tab.click("Period 40 h, start 27 h: put it in the fold")
   expect tab.value("Trial period") == "40" and tab.value("Trial start") == "27"
+  try_orbit(tab, "c", 42, 6)
+  expect form(tab) == ["Dec 20, 09:00", "Dec 19, 12:00", "Choose an hour"]
+  open_notebook(tab, "b")
   tab.click("Drop period 40 h, start 27 h")
   tab.reload()
   expect kept(tab) == ["60/27", "30/27"]
+}
+
+// Taurus 26 dips at hour 3, and at no other on Dec 1.
+test "the form has the trial if it fits, or else the only kept orbit that fits" {
+  set_time_limit(120s)
+  tab = by_hand_after("taurus-26", ["Dec 1"])
+  toggle_label(tab, "Dec 1, 21:00", "b")
+  expect verdict(tab).starts_with("Fits so far.") and form(tab) == ["Choose an hour"]
+  keep_orbit(tab, "b", 34, 3)
+  tab.type("Trial period", "50")
+  expect form(tab) == ["Dec 3, 23:00"]
+  tab.type("Trial start", "20")
+  expect form(tab) == ["Dec 3, 07:00"]
+  tab.click("Keep this orbit")
+  expect form(tab) == ["Dec 3, 07:00"]
+  keep_orbit(tab, "b", 51, 3)
+  tab.type("Trial start", "4")
+  expect form(tab) == ["Choose an hour"]
+}
+
+test "the form gives no opinion of any hour" {
+  tab = by_hand_after("taurus-26", ["Dec 1", "Dec 5", "Dec 9"])
+  tab.click("Announce…")
+  for hour in ["Dec 10, 09:00", "Dec 10, 10:00"] {
+    tab.type("Next crossing of b", hour)
+    expect tab.texts(css(".support")).join("") == "" and tab.is_enabled("Send the announcement")
+  }
 }
 
 test "an orbit that only the labels are against can be kept" {

@@ -1,5 +1,6 @@
 import icons { Icon }
 import site
+import widgets/dialog
 import widgets/toasts
 import widgets/tooltips
 import ./game
@@ -13,7 +14,7 @@ import ./views/depths { Depths }
 import ./views/finale { Finale }
 import ./views/help { Help }
 import ./views/tonight { Tonight }
-import ./views/way { WayOfPlaying }
+import ./views/way { HelpHeldBack, WayOfPlaying }
 import ./views/workbench { Workbench }
 
 const config = site.Config { base: "./" }
@@ -21,7 +22,10 @@ const config = site.Config { base: "./" }
 const longest_name_shown = 40
 
 // Nothing is saved but a move, a trial, a label or a shortlist.
-claim never uses Storage.set except [game.play, trials.set, labels.set, shortlists.set]
+claim never uses Storage.set except [game.play, game.ask_for_help, trials.set, labels.set, shortlists.set]
+
+// Help can't be given back.
+claim before game.ask_for_help() { dialog.confirm returned true }
 
 var is_choosing_star = false
 var is_reading_help = false
@@ -30,6 +34,7 @@ view Page() {
   <div class="observatory dark">
     <Masthead/>
     if game.unknown_name is some(name) { <NoSuchStar name={name}/> }
+    <HelpHeldBack/>
     <main class.by-hand={game.is_by_hand}>
       if game.season.is_over() { <Finale on.choose_star={@is_choosing_star = true}/> }
       <Tonight/>
@@ -41,6 +46,7 @@ view Page() {
     </main>
     if @is_choosing_star { <Catalog on.close={@is_choosing_star = false}/> }
     if @is_reading_help { <Help on.close={@is_reading_help = false}/> }
+    <dialog.ConfirmDialog/>
     <toasts.ToastList/>
     <tooltips.Tooltips/>
   </div>

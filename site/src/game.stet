@@ -23,6 +23,10 @@ pub live logbook = @saved.value
 pub live has_unsaved_moves = @saved.has_failed
 pub live is_logbook_unreadable = @saved.is_unreadable
 
+// This slot is never changed, so it has what's really stored even while `saved` is ahead of that.
+live stored = storage.slot("logbook", Logbook {}, from_text: Logbook.from_saved)
+live after_a_reload = if @has_unsaved_moves { @stored.value } else { @logbook }
+
 // This is read once, so that playing another star in another tab doesn't change this one.
 var star_at_opening = @logbook.entries.first()?.star else first_star
 
@@ -38,7 +42,11 @@ live way_in_address: Way = if (router.query("by") else "").lower_ascii() == "han
 }
 
 pub live way = @logbook.way(@star, @way_in_address)
-pub live can_choose_way = not @logbook.has_played(@star)
+pub live can_choose_way = not @logbook.has_played(@star) and not @after_a_reload.has_played(@star)
+
+// No help is shown while a reload would find the season by hand.
+pub live is_help_held_back =
+  @way is :assisted and @after_a_reload.way(@star, @way_in_address) is :by_hand
 
 // A choice is no move, so until there is one it's kept in the address.
 pub fn choose_way(chosen: Way) {
@@ -94,7 +102,7 @@ pub live shown_until: Hour = if @playback is some(playback) and playback.star ==
 pub live record = @season.record(@shown_until)
 
 // While this is true, the views get only what follows from the player's own work.
-pub live is_by_hand = @way is :by_hand and not @is_revealed
+pub live is_by_hand = (@way is :by_hand or @is_help_held_back) and not @is_revealed
 
 pub live dips = if @is_by_hand {
   by_hand.labelled_dips(@record, labels.all)
@@ -136,6 +144,11 @@ pub live clock = if @vigil is some(vigil) and vigil.star == @star {
 fn play(move: Move) -> Bool {
   (watched, sky, chosen) = (@star, @puzzle.sky, @way_in_address)
   @saved.change(it => it.play(watched, sky, move, chosen: chosen))
+}
+
+pub fn ask_for_help() {
+  (asked_for, sky, chosen) = (@star, @puzzle.sky, @way_in_address)
+  _ = @saved.change(it => it.ask_for_help(asked_for, sky, chosen))
 }
 
 pub action watch(night: Night) {

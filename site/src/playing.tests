@@ -83,6 +83,11 @@ pub fn keep_orbit(tab: BrowserTab, planet: Str, period: Int, start: Int) {
   tab.click("Keep this orbit")
 }
 
+pub fn ask_for_help(tab: BrowserTab) {
+  tab.click("Ask for help")
+  tab.click("Make it assisted")
+}
+
 pub fn verdict(tab: BrowserTab) -> Text { tab.texts(css(".verdict")).join("") }
 
 // The cells of the logbook's table, a row after a row. Other stars has to be open.

@@ -1,5 +1,9 @@
 import test_tabs { BrowserTab, css, open_tab, role, wait }
-import ../playing { by_hand_after, logbook_cells, star_after, try_orbit, verdict, watch }
+import ./kept { three_kept }
+import ../playing {
+  announce, ask_for_help, by_hand_after, toggle_label, logbook_cells, star_after, try_orbit,
+  verdict, watch,
+}
 
 with test_tabs
 
@@ -82,4 +86,82 @@ test "by hand, the dips come unnamed, and nothing is searched" {
 test "by hand, a dip that no one planet could have made gets no band of its own" {
   tab = by_hand_after("orion-3", ["Dec 19"])
   expect tab.texts(css(".band text")) == ["b 0.55%", "c 1.15%", "d 2.25%"]
+}
+
+test "asking for help makes the season assisted for good, in every tab, and costs no night" {
+  set_time_limit(120s)
+  first = three_kept()
+  for date in ["Dec 15", "Dec 18"] { watch(first, date) }
+
+  toggle_label(first, "Dec 7, 01:00", "b")
+  second = by_hand_after("orion-77", [])
+  ask_for_help(first)
+  for tab in [first, second, by_hand_after("orion-77", [])] {
+    expect tab.texts(role(:tab)) == ["b Pinned down", "c Pinned down", "d 2 orbits"]
+    expect tab.is_visible("5 nights left") and switch_of(tab).is_empty()
+    expect tab.name_of(css(".plumb:nth-child(4)")) == "2.20% at 01:00 on the night of Dec 7: d"
+    expect tab.count(css(".labelling, .shortlist")) == 0 and not tab.is_visible("Ask for help")
+  }
+}
+
+test "help takes a yes, for the star that it was asked at" {
+  set_time_limit(120s)
+  tab = by_hand_after("auriga-2", ["Dec 1"])
+  tab.click("Other stars")
+  tab.click("A new star in Orion: Three planets")
+  tab.click("By hand")
+  logbook = tab.stored(:local, "logbook")
+  tab.click("Ask for help")
+  match each("decline", "escape", "back") {
+    "decline" => tab.click("Stay by hand")
+    "escape" => tab.press("escape")
+    else => tab.back()
+  }
+
+  expect not tab.is_visible("Make it assisted") and is_by_hand(tab)
+  expect tab.stored(:local, "logbook") == logbook
+}
+
+test "asking for help is a move, even before any night" {
+  tab = by_hand_after("auriga-2", ["Dec 1"])
+  tab.visit("/?star=orion-4&by=hand")
+  ask_for_help(tab)
+  expect switch_of(tab).is_empty() and not is_by_hand(tab)
+  tab.visit("/?by=hand")
+  expect tab.is_visible("Orion 4 · Three planets") and not is_by_hand(tab)
+}
+
+test "help isn't offered after the announcement, or given to a tab that was already asking" {
+  (first, second) = (by_hand_after("taurus-26", ["Dec 1"]), by_hand_after("taurus-26", []))
+  second.click("Ask for help")
+  announce(first, [37])
+  expect not first.is_visible("Ask for help") and is_by_hand(first)
+  expect not second.is_visible("Make it assisted")
+}
+
+test "help that can't be saved isn't shown, since a reload would take it back" {
+  set_time_limit(120s)
+  tab = by_hand_after("orion-77", if each(true, false) { ["Dec 1"] } else { [] })
+  tab.set_storage_full(true)
+  watch(tab, "Dec 3")
+  ask_for_help(tab)
+  expect is_by_hand(tab) and tab.has_text(css(".held-back"), "until it's saved")
+
+  tab.set_storage_full(false)
+  if each(true, false) { watch(tab, "Dec 7") } else { ask_for_help(tab) }
+  expect not is_by_hand(tab) and tab.count(css(".held-back")) == 0
+  tab.reload()
+  expect not is_by_hand(tab)
+}
+
+test "a tab that has stopped saving gives no help with a star that another has begun by hand" {
+  set_time_limit(120s)
+  behind = star_after("orion-77", [])
+  behind.set_storage_full(true)
+  watch(behind, "Dec 1")
+  behind.set_storage_full(false)
+  expect not is_by_hand(behind)
+  other = by_hand_after("orion-77", ["Dec 1"])
+  watch(behind, "Dec 3")
+  expect is_by_hand(behind) and is_by_hand(other)
 }

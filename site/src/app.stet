@@ -22,7 +22,13 @@ const config = site.Config { base: "./" }
 const longest_name_shown = 40
 
 // Nothing is saved but a move, a trial, a label or a shortlist.
-claim never uses Storage.set except [game.play, game.ask_for_help, trials.set, labels.set, shortlists.set]
+claim never uses Storage.set except [
+  game.play,
+  game.ask_for_help,
+  trials.set,
+  labels.set,
+  shortlists.set,
+]
 
 // Help can't be given back.
 claim before game.ask_for_help() { dialog.confirm returned true }

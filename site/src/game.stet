@@ -6,7 +6,7 @@ import ./calendar { Hour, Night, dawn, dusk }
 import ./dips { dips_in }
 import ./labels
 import ./logbook { Logbook, Move, Way }
-import ./score { Score, score_of }
+import ./score { LabelScore, Score, score_labels, score_of }
 import ./shortlists
 import ./stars { Star }
 
@@ -85,6 +85,18 @@ pub live season = @logbook.season(@star, @puzzle.sky)
 pub live robot_nights: Size? = if @season.is_over() { @puzzle.solution.size } else { none }
 
 pub live score: Score? = @robot_nights.map(nights => score_of(@season, nights))
+
+pub live label_score: LabelScore? = if @season.is_over() and @way is :by_hand {
+  score_labels(@season, labels.all)
+} else {
+  none
+}
+
+// This counts another tab's announcement, even if this one hasn't taken it in.
+pub fn has_been_announced() -> Bool {
+  @stored.read_again()
+  @season.is_over() or @stored.value.season(@star, @puzzle.sky).is_over()
+}
 
 // A night is saved whole as soon as it's booked, and then shown an hour at a time.
 data Playback { star: Star, until: Hour }

@@ -35,6 +35,10 @@ pub fn set(hour: Hour, planets: Lineup) {
   // So labelling a dip can't lose or change a move.
   claim before Storage.set(_, written, _) { written.starts_with("label/") }
 
+  // Labels are fixed by the announcement.
+  claim before Storage.set(_, _, _) { game.has_been_announced returned false }
+
+  if game.has_been_announced() { return }
   @given.set(key_for(hour), Label { planets })
 }
 

@@ -1,8 +1,11 @@
-// How a finished season measures up to the robot, which never guesses.
-import ./evidence { allows }
+// How a finished season measures up to the robot, which never guesses, and its labels to the sky.
+import ./by_hand { Labels, is_dip }
+import ./calendar { Hour }
+import ./evidence { Lineup, allows, includes }
 import ./orbits { Orbit, is_next_crossing }
 import ./outlook
-import ./season { Season }
+import ./season { Outcome, Season }
+import ./sky { noise }
 
 pub type Score = missed | won_on_a_gamble | won_for_certain | beat_the_robot
 
@@ -46,4 +49,30 @@ pub proof fn beating_the_robot_takes_no_luck(season: Season, other: Season, robo
   prove every planet in 0..other.planet_count() {
     other.notebook(planet, other.now()).standing.has(other.outcomes()[planet].planet.orbit)
   }
+}
+
+pub data LabelScore { right: Size, dips: Size }
+
+// A right label names exactly the planets that crossed, whatever else the dip's depth would fit.
+pub fn score_labels(season: Season, labels: Labels) -> LabelScore {
+  require season.is_over()
+  spec seen_dips = season.record(season.now()).filter(seen => is_dip(seen))
+  claim result.dips == seen_dips.size
+  claim result.right == seen_dips.count(seen => every planet, outcome in season.outcomes() {
+    includes(labels.at(seen.hour), planet) == outcome.planet.orbit.crosses_at(seen.hour)
+  })
+
+  outcomes = season.outcomes()
+  dips =
+    season.record(season.now()).filter(seen => seen.reading is :clear(dimming) and dimming > noise)
+  right = dips.count(seen => is_right(labels.at(seen.hour), seen.hour, outcomes))
+  LabelScore { right, dips: dips.size }
+}
+
+fn is_right(label: Lineup, hour: Hour, outcomes: [Outcome]) -> Bool {
+  for planet, outcome in outcomes {
+    if includes(label, planet) != outcome.planet.orbit.crosses_at(hour) { return false }
+  }
+
+  true
 }

@@ -11,7 +11,10 @@ import ../sky { PlanetId, letter }
 // The next crossing of the orbit in this planet's fold, if it stands. There's only one
 // announcement, so the form offers no guess that the player didn't choose.
 fn suggested_hour(planet: PlanetId) -> Hour? {
-  if game.is_by_hand { return (try chosen_by_hand(planet)).next_crossing(game.season.now()) }
+  if game.is_by_hand {
+    return (try chosen_by_hand(planet)).next_crossing(game.season.now())
+  }
+
   (orbit, standing) = (desk.folded_orbit(planet), game.notebooks[planet].standing)
   is_unchosen_guess = desk.tried_orbit(planet) is none and standing.size > 1
   if is_unchosen_guess or not standing.has(orbit) { return none }
@@ -74,7 +77,11 @@ view HourField(planet: PlanetId, edit hour: Hour?) {
 
 fn support(planet: PlanetId, chosen: Hour?) -> Text {
   if game.is_by_hand {
-    return if chosen is none { "Try an orbit that fits, and its hour is filled in here." } else { "" }
+    return if chosen is none {
+      "Try an orbit that fits, and its hour is filled in here."
+    } else {
+      ""
+    }
   }
 
   hour = chosen else return "Try a standing orbit in the fold, and its hour is filled in here."

@@ -67,7 +67,7 @@ fn row_of(entry: Entry) -> Row {
   } else if entry.star == game.star_in_suspense {
     "Announced"
   } else if entry.is_won {
-    "Discovered"
+    if entry.way is :by_hand { "Discovered by hand" } else { "Discovered" }
   } else {
     "Missed"
   }

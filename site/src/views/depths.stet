@@ -70,6 +70,7 @@ fn hint() -> Text {
   }
 
   if game.is_by_hand {
+    if game.season.is_over() { return "Your labels are fixed now." }
     return "Label each dip with the planets that you think made it."
   }
 

@@ -12,6 +12,7 @@
 .results { display: flex; flex-direction: column; justify-content: center; gap: 0.9rem; padding: 0.5rem }
 .results h2 { font-size: 1.9rem; line-height: 1.15 }
 .results .score { min-height: 1.5em; margin-top: 0.3rem; color: var(--muted-foreground) }
+.labelled { color: var(--muted-foreground) }
 
 ul { display: grid; gap: 0.6rem; margin: 0; padding: 0; list-style: none }
 li { display: flex; align-items: baseline; gap: 0.6rem; margin: 0; font-size: 1rem }

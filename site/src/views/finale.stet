@@ -31,6 +31,11 @@ pub view Finale(on.choose_star) {
         <p class="score">
           if game.is_revealed { {score()} }
         </p>
+        if game.is_revealed and game.label_score is some(labelled) and labelled.dips > 0 {
+          <p class="labelled">
+            "You labelled {labelled.right} of {labelled.dips.with_noun("dip", "dips")} rightly."
+          </p>
+        }
       </div>
       <ul>
         for planet, outcome in game.season.outcomes() key planet {

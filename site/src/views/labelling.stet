@@ -24,6 +24,7 @@ view Row(dip: Dip) {
         class="plain toggle planet-{letter(planet)}"
         aria-label="Label {@when} as {letter(planet)}"
         aria-pressed={includes(@label, planet)}
+        disabled={game.season.is_over()}
         on.click={labels.set(dip.hour, toggled(@label, planet))}
       >
         {letter(planet)}
@@ -34,6 +35,7 @@ view Row(dip: Dip) {
       class="small ghost"
       aria-label="Clear the label of {@when}"
       aria-disabled={dip.is_unlabelled()}
+      disabled={game.season.is_over()}
       on.click={labels.set(dip.hour, 0)}
     >
       "Clear"

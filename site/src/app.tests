@@ -181,6 +181,7 @@ test "the instructions open and close" {
   tab = auriga_after([])
   tab.click("How to play")
   expect tab.has_text(role(:dialog), "of 16 to 72 whole hours")
+  expect tab.has_text(role(:dialog), "Working a star out by hand")
   tab.click("To the telescope")
   expect tab.count(role(:dialog)) == 0
 }
@@ -200,6 +201,6 @@ test "the page fits a phone, from the first night to the end" {
 
 test "no run of random clicks, keys and reloads breaks the page" {
   set_time_limit(120s)
-  tab = star_after(each("taurus-26", "orion-4", "gemini-4"), ["Dec 1", "Dec 5"])
+  tab = star_after(each("taurus-26", "orion-4", "gemini-4", "orion-77&by=hand"), ["Dec 1", "Dec 5"])
   tab.run_random_steps(60)
 }

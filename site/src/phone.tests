@@ -1,7 +1,9 @@
 // What a player can see on a small screen.
 import test_tabs { BrowserTab, css, role, wait }
 import ./calendar { night_name }
-import ./playing { pick, resume, star_after, wait_for_hours }
+import ./playing {
+  by_hand_after, keep_orbit, pick, resume, resume_by_hand, star_after, toggle_label, wait_for_hours,
+}
 import ./stars { Star }
 
 with test_tabs
@@ -71,9 +73,47 @@ test "on any small screen, no tab, key, button or sentence is cut off" {
 }
 
 test "in one column, the dips are compared after the calendar and before the fold" {
-  tab = resume(orion, eight_nights[..3])
+  nights = eight_nights[..3]
+  tab = if each(false, true) { resume_by_hand(orion, nights) } else { resume(orion, nights) }
   tab.resize(each(390, 900), 800)
   tops =
     [".tonight", ".almanac", ".depths", ".workbench"].map(panel => tab.bounding_box(css(panel)).y)
   expect tops[0] < tops[1] < tops[2] < tops[3]
+}
+
+test "by hand, nothing is cut off on a small screen, and a finger can hit a label" {
+  set_time_limit(120s)
+  has_dips = each(false, true)
+  tab = if has_dips { resume_by_hand(orion, eight_nights) } else { by_hand_after("orion-77", []) }
+  keep_orbit(tab, "b", 30, 27)
+  if has_dips {
+    for planet in ["b", "c", "d"] { toggle_label(tab, "Dec 1, 00:00", planet) }
+  }
+
+  for width in [320, 360, 390, 430, 600, 970] {
+    tab.resize(width, 800)
+    expect not tab.overflows_horizontally(
+      css("html, .panel, header, ul, li, p, button, [role=tablist]")
+    )
+    expect not has_dips
+      or tab.bounding_boxes(css(".toggle")).all(box => box.width >= 24.0 and box.height >= 24.0)
+  }
+}
+
+test "the first night by hand plays with its whole curve in view, though the switch goes" {
+  tab = by_hand_after("gemini-1", [])
+  (width, height) = each((320, 568), (800, 390))
+  tab.resize(width, height)
+  tab.click("Watch Dec 1")
+  for _ in 0..4 {
+    expect_whole_curve(tab, height)
+    wait(1s)
+  }
+}
+
+test "the instructions open at their top on a phone" {
+  tab = star_after("orion-77", [])
+  tab.resize(390, 600)
+  tab.click("How to play")
+  expect tab.bounding_box(css("#help-title")).y >= 0.0
 }

@@ -31,11 +31,18 @@ pub fn by_hand_after(code: Str, dates: [Str]) -> BrowserTab { star_after("{code}
 pub fn auriga_after(dates: [Str]) -> BrowserTab { star_after("auriga-2", dates) }
 
 // Opens a star with these nights already in the logbook, written as the first release wrote them.
-pub fn resume(star: Star, nights: [Int]) -> BrowserTab {
+pub fn resume(star: Star, nights: [Int]) -> BrowserTab { resume_with(star, nights, "") }
+
+pub fn resume_by_hand(star: Star, nights: [Int]) -> BrowserTab {
+  resume_with(star, nights, `,"way":"by_hand"`)
+}
+
+fn resume_with(star: Star, nights: [Int], more_fields: Str) -> BrowserTab {
   tab = open_tab("/?star={star.code()}")
   name = `{"constellation":"` + star.constellation.name + `","number":` + "{star.number}}"
   moves = nights.map(night => `{"book":` + "{night}}").join(",")
-  tab.store(:local, "logbook", `{"entries":[{"star":` + name + `,"moves":[` + moves + "]}]}")
+  entry = `{"star":` + name + `,"moves":[` + moves + "]{more_fields}}"
+  tab.store(:local, "logbook", `{"entries":[` + entry + "]}")
   tab.reload()
   tab
 }

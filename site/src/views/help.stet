@@ -3,6 +3,7 @@ import widgets/dialog
 import ../calendar { season_nights }
 import ../game
 import ../orbits { longest_period, shortest_period }
+import ../shortlist { most_kept }
 
 pub fn advice() -> Text {
   if game.season.is_over() { return "" }
@@ -21,7 +22,8 @@ pub fn advice() -> Text {
 
 pub view Help(on.close) {
   <dialog.Dialog class="help" aria-labelledby="help-title" on.close={on.close()}>
-    <h2 id="help-title">"How to play"</h2>
+    // With the focus on the button, the dialog would open scrolled to its end.
+    <h2 id="help-title" tabindex="-1" autofocus>"How to play"</h2>
     <ol>
       <li>
         <b>"Book a night."</b>
@@ -53,6 +55,40 @@ pub view Help(on.close) {
       "An orbit is crossed off only when it contradicts an hour that you saw. A clouded hour proves "
       "nothing. Every star can be solved in ten nights or fewer, if they're the right ones."
     </p>
+    <ByHand/>
     <button class="primary" on.click={on.close()}>"To the telescope"</button>
   </dialog.Dialog>
+}
+
+view ByHand() {
+  <h3>"Working a star out by hand"</h3>
+  <p>
+    "Until a star's first move, you can switch from Assisted to By hand. The page then names no dip "
+    "and searches no orbits."
+  </p>
+  <ul>
+    <li>
+      <b>"Label the dips"</b>
+      " in Compare the dips, each with the planet or planets that you think made it. The charts "
+      "believe you, right or wrong."
+    </li>
+    <li>
+      <b>"Try orbits."</b>
+      " One is crossed off if it crosses in a clear hour with no dip. If only a label is against it, "
+      "it doesn't fit your labels, and the label may be what's wrong."
+    </li>
+    <li>
+      <b>"Keep a shortlist"</b>
+      " of up to {most_kept} orbits for each planet. The calendar counts those that fit, though the "
+      "real one may not be among them."
+    </li>
+    <li>
+      <b>"Ask for help"</b>
+      " if you're stuck. It costs no night, but makes the season assisted for good."
+    </li>
+  </ul>
+  <p>
+    "Your labels don't decide whether you win. They're fixed once you announce, and the verdict says "
+    "how many were right."
+  </p>
 }

@@ -7,7 +7,6 @@ import ../logbook { Way }
 pub view WayOfPlaying() {
   // This takes the focus from a button that goes.
   <div class="row way" tabindex="-1">
-    if game.is_by_hand and not game.season.is_over() { <AskForHelp key={game.star}/> }
     if game.can_choose_way {
       <div class="segmented" role="group" aria-label="Way to play this star">
         for way in Way.all {
@@ -17,8 +16,11 @@ pub view WayOfPlaying() {
         }
       </div>
     } else if game.way is :by_hand {
-      <span class="badge primary">"Playing by hand"</span>
+      <span class="badge primary">
+        if game.season.is_over() { "Played by hand" } else { "Playing by hand" }
+      </span>
     }
+    if game.is_by_hand and not game.season.is_over() { <AskForHelp key={game.star}/> }
   </div>
 }
 
@@ -34,6 +36,7 @@ view AskForHelp() {
       detail: "The page will name the dips and search the orbits, and your labels will count for nothing. It costs no night, but this season can't go back to being by hand.",
       accept: "Make it assisted",
       decline: "Stay by hand",
+      is_destructive: true,
     )
     if is_sure { game.ask_for_help() }
     @is_asking = false

@@ -10,6 +10,7 @@ import ./score { LabelScore, Score, score_labels, score_of }
 import ./shortlists
 import ./stars { Star }
 
+const logbook_key = "logbook"
 const time_for_each_hour = 180ms
 const time_for_a_dip = 700ms
 const glide_ms = 2000.0
@@ -17,14 +18,14 @@ const glide_ms = 2000.0
 // This one shows a dip on its first night, so that a newcomer has something to go on.
 const first_star = Star { constellation: :taurus, number: 26 }
 
-live saved = storage.slot("logbook", Logbook {}, from_text: Logbook.from_saved)
+live saved = storage.slot(logbook_key, Logbook {}, from_text: Logbook.from_saved)
 
 pub live logbook = @saved.value
 pub live has_unsaved_moves = @saved.has_failed
 pub live is_logbook_unreadable = @saved.is_unreadable
 
 // This slot is never changed, so it has what's really stored even while `saved` is ahead of that.
-live stored = storage.slot("logbook", Logbook {}, from_text: Logbook.from_saved)
+live stored = storage.slot(logbook_key, Logbook {}, from_text: Logbook.from_saved)
 live after_a_reload = if @has_unsaved_moves { @stored.value } else { @logbook }
 
 // This is read once, so that playing another star in another tab doesn't change this one.
@@ -94,8 +95,9 @@ pub live label_score: LabelScore? = if @season.is_over() and @way is :by_hand {
 
 // This counts another tab's announcement, even if this one hasn't taken it in.
 pub fn has_been_announced() -> Bool {
-  @stored.read_again()
-  @season.is_over() or @stored.value.season(@star, @puzzle.sky).is_over()
+  if @season.is_over() { return true }
+  newest = Logbook.from_saved(Storage.get(:local, logbook_key) else return false) else return false
+  newest.season(@star, @puzzle.sky).is_over()
 }
 
 // A night is saved whole as soon as it's booked, and then shown an hour at a time.

@@ -22,6 +22,11 @@ limits site
   only site/src/game may use site/src/score.stet
   only site/src/game, site/src/robot, site/src/score may use site/src/season.Season.record, site/src/season.Season.notebook
 
+  // By hand, a view gets the player's dips and notebooks, and mustn't work out the real ones.
+  only site/src/game may use site/src/dips.dips_in
+  only site/src/dips may use site/src/evidence.explanations
+  only site/src/robot, site/src/season may use site/src/evidence.sign_of, site/src/evidence.clue_from, site/src/evidence.standing
+
   // Before you add a question to this list, prove in secret.stet that it gives nothing away.
   only site/src/season may use site/src/season.stet except Season.new, Season.book, Season.announce, Season.record, Season.notebook, Season.depths, Season.planet_count, Season.forecast, Season.can_book, Season.now, Season.nights_left, Season.is_over, Season.is_won, Season.outcomes, Outcome.is_right
 

@@ -120,6 +120,11 @@ pub fn notebook(
   kept: [Orbit],
 ) -> Notebook {
   claim result.standing == kept.filter(orbit => verdict(record, labels, planet, orbit) is :fits)
+  claim every orbit: Orbit {
+    result.clues.any(clue => clue.contradicts(orbit))
+      == (verdict(record, labels, planet, orbit) is not :fits)
+  }
+
   claim result.clues.size == record.size and every i, seen in record {
     clue = result.clues[i]
     clue.hour == seen.hour
@@ -132,6 +137,26 @@ pub fn notebook(
   Notebook {
     clues: record.map(seen => clue_from(seen, labels, planet)),
     standing: kept.filter(orbit => verdict(record, labels, planet, orbit) is :fits),
+  }
+}
+
+// Only a dip's depth could say whose it is, and no verdict or mark depends on that.
+pub proof fn depths_give_nothing_away(
+  one: [Observation],
+  other: [Observation],
+  labels: Labels,
+  planet: PlanetId,
+  orbit: Orbit,
+) {
+  require one.size == other.size and every i, seen in one {
+    seen.hour == other[i].hour
+      and is_dip(seen) == is_dip(other[i])
+      and is_steady(seen) == is_steady(other[i])
+  }
+
+  claim verdict(one, labels, planet, orbit) == verdict(other, labels, planet, orbit)
+  claim every i, clue in notebook(one, labels, planet, []).clues {
+    clue.sign == notebook(other, labels, planet, []).clues[i].sign
   }
 }
 

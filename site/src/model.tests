@@ -2,8 +2,8 @@
 // takes a star's sky from the catalog, and shares none of the rules' code.
 import random
 import test_tabs { BrowserTab, css, role, wait }
-import ./calendar { hour_name, night_name, oclock }
-import ./playing { pick, read_attribute, resume, wait_for_hours }
+import ./calendar { hour_name, night_name, oclock, watched_hour_name }
+import ./playing { pick, read_attribute, resume, resume_by_hand, try_orbit, wait_for_hours }
 import ./sky { Sky }
 import ./stars { Constellation, Star }
 
@@ -259,4 +259,134 @@ test "the form has the hour of the fold's orbit, if it was tried and stands, or 
   tab.click("Announce…")
   expect List.filled_by(hours.size, planet => tab.value("Next crossing of {letters[planet]}"))
     == hours
+}
+
+// What the player has done by hand: the planets on each dip's label, and the open planet's orbits.
+data Work { labels: Map<Int, List<Int>>, planet: Int, kept: List<Path> }
+
+// How a verdict by hand begins, and the hour that it names.
+fn Work.verdict(self, sights: [Sight], path: Path, now: Int) -> (Text, Text) {
+  for sight in sights {
+    if sight.dimming <= 12 and path.crosses(sight.hour) {
+      return ("Crossed off.", watched_hour_name(sight.hour))
+    }
+  }
+
+  for sight in sights {
+    label = @labels.get(sight.hour) else continue
+    if not label.is_empty() and label.has(@planet) != path.crosses(sight.hour) {
+      return ("Doesn't fit your labels.", watched_hour_name(sight.hour))
+    }
+  }
+
+  ("Fits so far.", hour_name(path.next(now)))
+}
+
+fn Work.fitting(self, sights: [Sight]) -> List<Path> {
+  @kept.filter(path => @verdict(sights, path, 0).0 == "Fits so far.")
+}
+
+// The trial has only this period, and the calendar is on the night after this hour's.
+fn expect_work(tab: BrowserTab, work: Work, sights: [Sight], period: Int, now: Int) {
+  own = sights.filter(sight => (work.labels.get(sight.hour) else []).has(work.planet))
+  tried = Path { period, start: (own.last()?.hour else 0) % period }
+  expect slider(tab, "Trial start") == tried.start
+  said = tab.texts(css(".verdict, .shortlist li p"))
+  expect said.size == 1 + work.kept.size
+  for i, path in [tried] + work.kept {
+    (opening, hour) = work.verdict(sights, path, now)
+    expect said[i].starts_with(opening) and said[i].contains(hour)
+  }
+
+  (fitting, dusk) = (work.fitting(sights), (now / 24 + 1) * 24)
+  crossing = fitting.count(path => path.next(dusk) < dusk + 12)
+  expect tab.texts(css(".prospects li"))[work.planet][2..]
+    == if fitting.is_empty() {
+      "has no kept orbit that fits"
+    } else {
+      "crosses that night on {crossing} of {fitting.size} kept orbits"
+    }
+
+  expect read_attribute(tab, ".dots.fitting", "d")
+    == fitting.map(path => "M{path.period} {72 - path.start}h0").join("")
+  expect tab.count(css(".fold .crossed")) == own.size
+    and tab.count(css(".standing, .gap .refuted")) == 0
+  expect tab.count(css(".plumb.unlabelled")) == sights.count(
+    sight => sight.dimming > 12 and (work.labels.get(sight.hour) else []).is_empty()
+  )
+  if own is [.., earlier, later] {
+    expect tab.has_text(css(".gap"), "are {later.hour - earlier.hour} hours apart")
+  }
+}
+
+// Most labels are right, and the rest are at random. The real orbit is kept, and others that run
+// through a dip.
+test "by hand, the page agrees with the model at each hour of a night, and on the labels" {
+  set_time_limit(120s)
+  constellation = each(Constellation.all)
+  nights_before = each(3, 8)
+  var rng = random.stream(nights_before, Int(constellation))
+  star = Star { constellation, number: 1 + rng.below(999) }
+  above = star.puzzle().sky
+  planets = List.filled_by(above.planets.size, planet => planet)
+  earlier = List.filled_by(nights_before, night => 2 * night + rng.below(2))
+  tonight = 2 * nights_before
+  var sights = earlier
+    .flat_map(night => List.filled_by(12, hour => night * 24 + hour))
+    .filter_map(hour => sight_at(above, hour))
+
+  tab = resume_by_hand(star, earlier)
+  var work = Work { labels: Map(), planet: rng.below(planets.size), kept: [] }, right = 0
+  dips = sights.filter(sight => sight.dimming > 12)
+  for dip in dips {
+    truth = planets.filter(planet => real_path(above, planet).crosses(dip.hour))
+    label = if rng.chance(0.7) { copy truth } else { planets.filter(_ => rng.chance(0.4)) }
+    for planet in label {
+      tab.click("Label {watched_hour_name(dip.hour)} as {letters[planet]}")
+    }
+
+    if label == truth { right += 1 }
+    work.labels[dip.hour] = label
+  }
+
+  real = real_path(above, work.planet)
+  var trials: List<Path> = [real]
+  for dip in dips[..min(dips.size, 4)] {
+    period = rng.between(40, 72)
+    trials.push(Path { period, start: dip.hour % period })
+  }
+
+  for path in trials {
+    try_orbit(tab, letters[work.planet], path.period, path.start)
+    can_keep = work.verdict(sights, path, 0).0 != "Crossed off." and not work.kept.has(path)
+    expect tab.is_enabled("Keep this orbit") == can_keep
+    if not can_keep { continue }
+    tab.click("Keep this orbit")
+    work.kept.push(path)
+  }
+
+  period = rng.between(16, 25)
+  tab.type("Trial period", "{period}")
+  pick(tab, night_name(tonight))
+  tab.click("Watch {night_name(tonight)}")
+  for shown in 0..=12 {
+    wait_for_hours(tab, shown)
+    expect_work(tab, work, sights, period, tonight * 24 + shown)
+    expect work.kept[0] == real
+      and not tab.has_text(css(".shortlist li:first-child"), "Crossed off")
+    if shown < 12 and sight_at(above, tonight * 24 + shown) is some(sight) { sights.push(sight) }
+  }
+
+  wait(2s)
+  tab.set_frame_rate(2)
+  playing.announce(tab, planets.map(planet => real_path(above, planet).next(tonight * 24 + 12)))
+  wait(15s)
+  dip_count = sights.count(sight => sight.dimming > 12)
+  expect tab.is_visible("Right on time. The discovery is yours.")
+  expect tab.texts(css(".labelled")).join("")
+    == if dip_count == 0 {
+      ""
+    } else {
+      "You labelled {right} of {dip_count.with_noun("dip", "dips")} rightly."
+    }
 }

@@ -2,7 +2,9 @@
 // asks it only about the hours that have been shown.
 import test_tabs { BrowserTab, css, open_tab, wait }
 import ./calendar { Hour, hour_name }
-import ./playing { announce, logbook_cells, read_attribute, watch, wait_for_hours }
+import ./playing {
+  announce, logbook_cells, read_attribute, toggle_label, try_orbit, watch, wait_for_hours,
+}
 
 with test_tabs
 
@@ -107,4 +109,56 @@ test "a win and a miss read the same, at their star or another, until the finale
   set_time_limit(120s)
   before_a_win = said_while_waiting(31, "Discovered")
   expect before_a_win.size == 3 and before_a_win == said_while_waiting(60, "Missed")
+}
+
+// The same, but with no depth that was read, and with a count of all that's in a planet's color.
+fn appearance_by_hand(tab: BrowserTab, depth: Str) -> List<Text> {
+  words = tab.texts(
+    css(
+      ".masthead .way, .report:has(.curve), .depths, .advice, .prospects li, .booking button, .workbench, dialog"
+    )
+  )
+  shapes = [
+    ".planet-b",
+    ".planet-c",
+    ".unlabelled",
+    ".refuted",
+    ".objection",
+    ".standing",
+    ".primary",
+    ".chance",
+    ".foretold",
+    ".crossed",
+    ".absent",
+    ".unsure",
+    "main *:not(.weather *)",
+  ]
+  words.map(text => text.replace(depth, "the depth"))
+    + shapes.map(selector => "{tab.count(css(selector))} of {selector}")
+    + [tab.value("Trial start"), tab.name_of(css(".plumb")).replace(depth, "the depth")]
+}
+
+// Both have one dip on Dec 1, at midnight, and no cloud. Auriga 2's is b's, and Auriga 137's is
+// c's.
+test "by hand, two stars whose dips are different planets' differ only in the depth" {
+  set_time_limit(120s)
+  seen = [2, 137].map(number => {
+    tab = open_tab("/?star=auriga-{number}&by=hand", browser: "auriga {number}")
+    watch(tab, "Dec 1")
+    depth = tab.texts(css(".curve .dip text"))[0]
+    var looks = [appearance_by_hand(tab, depth)].list()
+    tab.click(css(".plumb"))
+    tab.click("Keep this orbit")
+    looks.push(appearance_by_hand(tab, depth))
+    toggle_label(tab, "Dec 1, 00:00", "b")
+    looks.push(appearance_by_hand(tab, depth))
+    try_orbit(tab, "c", 29, 6)
+    tab.click("Announce…")
+    tab.type("Next crossing of c", "35")
+    looks.push(appearance_by_hand(tab, depth))
+    (depth, looks)
+  })
+
+  expect seen[0].0.starts_with("0.7") and not seen[1].0.starts_with("0.")
+  expect seen[0].1 == seen[1].1
 }

@@ -25,8 +25,16 @@ pub live has_unsaved_moves = @saved.has_failed
 pub live is_logbook_unreadable = @saved.is_unreadable
 
 // This slot is never changed, so it has what's really stored even while `saved` is ahead of that.
-live stored = storage.slot(logbook_key, Logbook {}, from_text: Logbook.from_saved)
-live after_a_reload = if @has_unsaved_moves { @stored.value } else { @logbook }
+// It's left as text until then, since a long logbook is slow to read.
+live stored = storage.slot(logbook_key, "", from_text: as_it_is)
+
+fn as_it_is(text: Str) -> Text? { text }
+
+live after_a_reload = if @has_unsaved_moves {
+  Logbook.from_saved(@stored.value) else Logbook {}
+} else {
+  @logbook
+}
 
 // This is read once, so that playing another star in another tab doesn't change this one.
 var star_at_opening = @logbook.entries.first()?.star else first_star

@@ -24,6 +24,14 @@ It's written in Stet, whose pages are experimental, and has only been tried in C
     stet test --thorough --scripts   # runs the tests, some of them in Chromium
     stet release                     # writes the site to site/dist
 
+## Open questions
+
+- **Should a verdict by hand wait until the announcement is saved, as help does?** For now it
+  doesn't, since a player whose browser saves nothing would never get one. So if storage is full,
+  you can announce, see the answer, and reload to find the season by hand and still open.
+- **Is "You labelled 0 of 2 dips rightly" wanted when nothing was labelled?** "If there were any" is
+  taken to mean dips, so it's said.
+
 ## Working a star out by hand
 
 Until a star's first move, a switch offers "Assisted", which is the game above, or "By hand", which
@@ -102,8 +110,22 @@ These are proved for any planets, clouds and noise that the types allow:
   season with those moves in order, and leaves the other stars as they were. It reads back from its
   saved text unchanged. Of the moves that are read from text that's been edited by hand, those that
   break the rules are passed over. Reading such text is only tested.
-- **Saving a trial never writes to the logbook.** It writes only to a key that begins `trial/`, and
-  only making a move writes to any other.
+- **Saving a trial, a label or a shortlist never writes to the logbook.** Each writes only to a key
+  that begins `trial/`, `label/` or `shortlist/`, and only making a move writes to any other.
+- **In the logbook, a star's first move settles its way,** and no booking or announcement changes
+  it. Help is granted exactly to a by-hand season that hasn't been announced. It leaves that season
+  assisted whatever is chosen later, with the same nights, and the page asks for it only after a yes.
+- **By hand, a trial gets the first verdict that applies,** with the record's first hour against it.
+  No label crosses an orbit off, and the real orbit is never crossed off. The orbits that the
+  calendar counts are just the kept ones that fit.
+- **By hand, the rules can't tell whose a dip is.** A dip is put down to just the planets on its
+  label, and no verdict or mark in the fold or the calendar depends on how deep it is. That the
+  page uses these rules, and not the assisted ones, is only tested.
+- **A shortlist has at most twelve orbits, all different.** It takes one exactly when it's new, has
+  room and wasn't judged to be crossed off, and dropping one removes no other.
+- **A label is counted right exactly when it names the planets that crossed,** out of all the dips
+  that were seen. None is saved without a check that the season hasn't been announced, though that
+  check is only tested.
 - **A season keeps its sky secret until you announce.** Its answers depend only on your moves, the
   depths, the forecasts, and the readings of the watched hours before the one that's asked for.
 - **The sums behind the hints are right.** The counts of the standing orbits that cross on a night,
@@ -115,19 +137,21 @@ These are proved for any planets, clouds and noise that the types allow:
 
 ### Where the proofs stop
 
-- **No claim covers game.stet, desk.stet, trials.stet or the views,** but for where they save. That
-  they ask about the right star, planet and hour, and draw the answer faithfully, is only tested.
+- **No claim covers the files that hold the page's state, or the views,** but for where and when
+  they save. That they ask about the right star, planet and hour, and draw the answer faithfully, is
+  only tested.
 - **The secret is proved of a season, and not of the screen.** While Season's `sky` field stays
   private, the `only` lines in package.stet hold the views to the questions that secret.stet covers,
   and stop them from looking up a star's sky, making a move on a copy or writing to the browser's
   storage. But game.stet holds the sky, and nothing proves that it passes none of it on. That it
   holds back the rest of a night that's playing out is only tested.
 - **Nothing stops a cheat.** A sky follows from its star's name, so a second browser gets another
-  twelve nights. The logbook's table takes a hand-edited entry's nights and result on trust, though
-  the season that it opens doesn't.
+  twelve nights, and so do moves that were never saved. A tab that's still running a release from
+  before "By hand" shows any season assisted. The logbook's table takes a hand-edited entry's nights
+  and result on trust, though the season that it opens doesn't.
 - Most claims are about calls that return. Replaying a logbook, working out a notebook and judging a
   win are also proved never to panic. Elsewhere, an index or a range that isn't proved is checked as
-  the page runs, and so are the ranges in a saved logbook, a saved trial and an address.
+  the page runs, and so are the ranges in whatever is saved, and in an address.
 
 ### What's only tested
 
@@ -143,19 +167,24 @@ These are proved for any planets, clouds and noise that the types allow:
   meanwhile, this one plays on by itself, and saves nothing more until it's reloaded.
 - That a saved entry or move that can't be read costs no other, and that the page says so if it can
   read none of the logbook.
-- That trials outlast a reload, that the later of two tabs' is kept, and that one that can't be
-  saved or read costs no other. They share the browser's 5 MB with the logbook, and one for every
-  planet in the catalog would take under a fifth of it.
+- That trials, labels and shortlists outlast a reload, that the later of two tabs' is kept, and that
+  one that can't be saved or read costs no other. They share the browser's 5 MB with the logbook. A
+  trial for every planet in the catalog would take under a fifth of it, and a star's labels and
+  shortlists take at most about 2 KB.
+- That no reload, link or second tab gets help for a season that's saved as by hand, and that a
+  logbook from before there was a choice opens assisted.
+- That a star can be worked out by hand with the keyboard alone.
 - That a link opens its star or says that there's none, and that Back, Forward and a reload show the
   star that was there.
 - That what's playing out at one star never changes what another shows, and that no words give away
   a result before the finale does.
 - That a small screen shows a night's whole light curve and cuts off no tab or button, and that each
-  mark for a watched hour is in its chart's key.
+  mark for a watched hour is in its chart's key. That the curve's line keeps clear of the depths.
 - All that the page shows, including each hour's name and which planet a dip is put down to.
   model.tests plays 16 games against a plain model, and compares the counts, the map, the hints, the
-  scene and the verdict at each hour of a night. secrecy.tests checks that two stars look the same
-  until their readings differ. The charts, the advice and the forms have worked examples.
+  scene and the verdict at each hour of a night. It plays 8 more by hand, with some labels wrong.
+  secrecy.tests checks that two stars look the same until their readings differ, and by hand, that
+  they then differ only in a depth. The charts, the advice and the forms have worked examples.
 
 ## Where the brief was silent
 
@@ -165,9 +194,18 @@ These are proved for any planets, clouds and noise that the types allow:
 - The notice of an unknown star cuts a name short after 40 characters.
 - Where the page is in one column, as on a phone, Watch scrolls the light curve into view, and
   "Compare the dips" is between the calendar and the fold.
-- A trial that's saved in one tab shows at once in any other that's at the same star.
+- A trial, a label or a shortlist that's saved in one tab shows at once in any other that's at the
+  same star.
+- Until the first move, the switch is kept in the address. A new star from "Other stars" opens
+  assisted, and "Copy a link" doesn't choose a way.
+- Help is held back, with a warning, for as long as a reload would find the season by hand, as when
+  storage is full. It can be asked for before any night, and is then the star's first move.
+- By hand, planets that cross together get a band once a label names them together. An untouched
+  fold is no trial, so it doesn't fill in the form. The finale stays by hand until its verdict.
+- By hand, "Compare the dips" is between the calendar and the fold on any screen, and names each dip
+  by its night.
 - While a star's finale plays, the logbook in that tab lists it as "Announced".
-- The announcement's form is filled in from the orbit in each planet's fold, if you tried it and it
+- Assisted, the announcement's form is filled in from the orbit in each planet's fold, if you tried it and it
   stands, or if it's the only one left.
 - Each planet's depth is known from the start. A reading is off by at most 0.12%, and planets that
   cross together add up. A dip that fits either of two planets is held against neither.
@@ -178,11 +216,15 @@ These are proved for any planets, clouds and noise that the types allow:
 ## The code
 
 The rules are in site/src, in files with no vars or views. Start with orbits, sky, evidence and
-season, whose part secret.stet proves that the sky stays hidden. game.stet, desk.stet and
-trials.stet hold the page's state, and site/src/views draws it.
+season, whose part secret.stet proves that the sky stays hidden. by_hand and shortlist have the
+rules for working by hand. game, desk, trials, labels and shortlists hold the page's state, the last
+three in a jotter, and site/src/views draws it.
 
 The page uses Stet's look, icons, dialog, tabs, toasts, tooltips and data_table. It leaves out
 zoomable, since the orbit map is always seen whole and a click snaps to the nearest dot. It leaves
 out range_slider, since each slider has one thumb, and list_keys and shortcuts, since the calendar's
 radio buttons and the sliders bring their own keys. The notice of an unknown star isn't a toast,
 since it has to go when the star changes, and only a toast with a second button can be taken down.
+A label is two or three buttons and not a MultiSelect, since there's nothing to type or search. The
+labels and the shortlist are lists and not data tables, since they flow into columns, and their rows
+are controls with nothing to filter.

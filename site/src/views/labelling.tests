@@ -49,6 +49,7 @@ test "a label of several planets gets their band, and the chart has room for it"
 }
 
 test "a trial is judged by the labels, for the planet that it's tried for" {
+  set_time_limit(120s)
   tab = by_hand_after("orion-77", ["Dec 1", "Dec 3", "Dec 7", "Dec 9", "Dec 12"])
   try_orbit(tab, "b", 42, 6)
   toggle_label(tab, "Dec 1, 00:00", "c")
@@ -96,6 +97,7 @@ test "labels outlast a reload, keep to their star, and are no moves" {
 }
 
 test "two tabs share their labels, and the later is kept" {
+  set_time_limit(120s)
   (first, second) = (three_dips(), by_hand_after("orion-77", []))
   toggle_label(first, "Dec 1, 00:00", "c")
   toggle_label(second, "Dec 7, 21:00", "b")

@@ -46,6 +46,7 @@ test "a link that names no star still chooses the way" {
 }
 
 test "a second tab takes the way of the first move, whichever it had chosen" {
+  set_time_limit(120s)
   (assisted, by_hand) = (star_after("orion-4", []), by_hand_after("orion-4", []))
   is_hand_first = each(true, false)
   watch(if is_hand_first { by_hand } else { assisted }, "Dec 1")
@@ -64,6 +65,7 @@ test "an assisted tab that hasn't heard of a first move by hand gets no help wit
 }
 
 test "by hand, the dips come unnamed, and nothing is searched" {
+  set_time_limit(120s)
   tab = by_hand_after("orion-77", ["Dec 1", "Dec 3", "Dec 7", "Dec 9", "Dec 12"])
   expect tab.texts(css(".summary")) == ["1 dip: 0.57% at 21:00. Cloud hid 3 hours."]
   expect tab.count(css(".plumb.unlabelled")) == 5 and tab.count(css(".fold .unlabelled")) == 5

@@ -114,7 +114,7 @@ These are proved for any planets, clouds and noise that the types allow:
   that begins `trial/`, `label/` or `shortlist/`, and only making a move writes to any other.
 - **In the logbook, a star's first move settles its way,** and no booking or announcement changes
   it. Help is granted exactly to a by-hand season that hasn't been announced. It leaves that season
-  assisted whatever is chosen later, with the same nights, and the page asks for it only after a yes.
+  assisted whatever is chosen later, with the same nights. The page asks only once you confirm.
 - **By hand, a trial gets the first verdict that applies,** with the record's first hour against it.
   No label crosses an orbit off, and the real orbit is never crossed off. The orbits that the
   calendar counts are just the kept ones that fit.
@@ -205,8 +205,8 @@ These are proved for any planets, clouds and noise that the types allow:
 - By hand, "Compare the dips" is between the calendar and the fold on any screen, and names each dip
   by its night.
 - While a star's finale plays, the logbook in that tab lists it as "Announced".
-- Assisted, the announcement's form is filled in from the orbit in each planet's fold, if you tried it and it
-  stands, or if it's the only one left.
+- Assisted, the announcement's form is filled in from the orbit in each planet's fold, if you tried
+  it and it stands, or if it's the only one left.
 - Each planet's depth is known from the start. A reading is off by at most 0.12%, and planets that
   cross together add up. A dip that fits either of two planets is held against neither.
 - Trial periods run from 16 to 72 hours. Real ones are at least 26, so the shortest are decoys.

@@ -13,8 +13,8 @@ January 5, and a star whose light dips for an hour whenever a planet crosses it.
 There are 999 stars in each of four constellations: with one planet, two, three, or two so alike
 that some dips fit either. An address such as `?star=orion-4` gives everyone the same planets and
 weather, whatever its capitals, and with a space or a hyphen. One that names no star is replaced by
-that of the star you played last. If it had a name that isn't in the catalog, a notice says so until
-you dismiss it, change star or reload. The browser keeps your trial orbits, bookings and
+that of the listed star you played last. If it had a name that isn't in the catalog, a notice says
+so until you dismiss it, change star or reload. The browser keeps your trial orbits, bookings and
 announcements, and the page warns you while it can't keep a move.
 
 It's written in Stet, whose pages are experimental, and has only been tried in Chromium.
@@ -26,11 +26,31 @@ It's written in Stet, whose pages are experimental, and has only been tried in C
 
 ## Open questions
 
-- **Should a verdict by hand wait until the announcement is saved, as help does?** For now it
-  doesn't, since a player whose browser saves nothing would never get one. So if storage is full,
-  you can announce, see the answer, and reload to find the season by hand and still open.
-- **Is "You labelled 0 of 2 dips rightly" wanted when nothing was labelled?** "If there were any" is
-  taken to mean dips, so it's said.
+- **Should removing a star also erase its season?** For now it doesn't, and the question that's asked
+  says so. Erasing it would give twelve more nights and a second announcement under the same sky,
+  and would let you get help and then play by hand. So a removed star can't be started afresh, and
+  a finished one, which has no move left, is never listed again. Its link still opens it.
+
+## Removing a star from your logbook
+
+In "Other stars", each row under "Your logbook" has a "Remove" button, except that of the star
+you're at. It asks first, and "Keep it" or Escape keeps the star. "Choose a star" stays open.
+
+- **The star goes off the list,** whether it's under way or finished, assisted or by hand. The other
+  rows keep their order. It stays off after a reload, and goes at once from any other tab's list.
+- **Its season is kept,** with its way, labels, shortlists and trials. A link opens it as you left
+  it, and it isn't offered as a new star.
+- **Your next move at it lists it again,** at the top and with all its nights. A move is a booking,
+  an announcement or asking for help.
+- **An address that names no star** opens the listed star that you played last, or Taurus 26 if none
+  is listed.
+
+These must always hold:
+
+- Nothing leaves the list unless you confirm it.
+- Removing a star changes no other star's row, season, labels, shortlists or trials.
+- Removing a star gives back no night, announcement or choice of way.
+- Every logbook that was saved before stars could be removed opens with all its stars listed.
 
 ## Working a star out by hand
 
@@ -38,7 +58,8 @@ Until a star's first move, a switch offers "Assisted", which is the game above, 
 a link can choose with `&by=hand`. A played star keeps its way, whatever the link says. By hand:
 
 - **You label the dips,** each with one or more planets, in "Compare the dips". They come unnamed
-  and uncoloured, wrong labels are accepted, and every chart follows your labels.
+  and uncoloured, wrong labels are accepted, and every chart follows your labels. The list writes
+  each as "Night of Dec 18, 03:00", since that hour's calendar date is Dec 19.
 - **The page doesn't search.** It shows no standing orbits, or anything drawn from them. The gap is
   between the planet's last two labelled dips, and a trial with only a period runs through the
   latest, or else starts at 0.
@@ -80,6 +101,8 @@ These must always hold:
 - **A crossing at the very hour of the announcement is the next one.**
 - **The page doesn't reveal that real periods are at least 26 hours,** and doesn't reason from one
   planet to another by itself.
+- **A verdict doesn't wait for the announcement to be saved,** which is a limit, as stated below.
+- **"You labelled 0 of 2 dips rightly." is said** even if you labelled nothing.
 - **Hand edits, a second browser and saves within milliseconds remain limits,** as stated below.
 
 ## The rules, and what's proved
@@ -149,6 +172,8 @@ These are proved for any planets, clouds and noise that the types allow:
   twelve nights, and so do moves that were never saved. A tab that's still running a release from
   before "By hand" shows any season assisted. The logbook's table takes a hand-edited entry's nights
   and result on trust, though the season that it opens doesn't.
+- **A verdict is given even if the announcement couldn't be saved.** So if storage is full, you can
+  announce, see the answer, and reload to find the season still open, and by hand if it was.
 - Most claims are about calls that return. Replaying a logbook, working out a notebook and judging a
   win are also proved never to panic. Elsewhere, an index or a range that isn't proved is checked as
   the page runs, and so are the ranges in whatever is saved, and in an address.
@@ -202,8 +227,7 @@ These are proved for any planets, clouds and noise that the types allow:
   storage is full. It can be asked for before any night, and is then the star's first move.
 - By hand, planets that cross together get a band once a label names them together. An untouched
   fold is no trial, so it doesn't fill in the form. The finale stays by hand until its verdict.
-- By hand, "Compare the dips" is between the calendar and the fold on any screen, and names each dip
-  by its night.
+- By hand, "Compare the dips" is between the calendar and the fold on any screen.
 - While a star's finale plays, the logbook in that tab lists it as "Announced".
 - Assisted, the announcement's form is filled in from the orbit in each planet's fold, if you tried
   it and it stands, or if it's the only one left.

@@ -19,7 +19,15 @@ pub Way is Json
 
 // `is_won` is noted so that the logbook can be listed without drawing each star's sky. Asking for
 // help is noted in `way` and not among the moves, so it can't be passed over as one of those can.
-pub data Entry { star: Star, moves: List<Move>, is_won: Bool = false, way: Way = :assisted }
+// A star that's been removed keeps its entry, and is only left off the list.
+pub data Entry {
+  star: Star,
+  moves: List<Move>,
+  is_won: Bool = false,
+  way: Way = :assisted,
+  is_removed: Bool = false,
+}
+
 pub Entry is Json
 
 pub fn Entry.nights_used(self) -> Size { @moves.count(move => move is :book(_)) }
@@ -31,7 +39,14 @@ pub Logbook is Json
 
 // The saved text, with its entries and their moves left unread.
 data RawLogbook is Json { entries: List<RawJson> }
-data RawEntry is Json { star: Star, moves: List<RawJson>, is_won: Bool = false, way: RawJson? }
+
+data RawEntry is Json {
+  star: Star,
+  moves: List<RawJson>,
+  is_won: Bool = false,
+  way: RawJson?,
+  is_removed: RawJson?,
+}
 
 // An entry or a move that can't be read is passed over, so that it doesn't cost all the others.
 pub fn Logbook.from_saved(text: Str) -> Logbook? {
@@ -44,7 +59,8 @@ fn salvage_entry(raw: RawJson) -> Entry? {
   saved = try json.try_decode<RawEntry>(raw.text())
   moves = saved.moves.filter_map(move => json.try_decode<Move>(move.text()))
   way = json.try_decode<Way>(saved.way?.text() else "") else Way.assisted
-  Entry { star: saved.star, moves, is_won: saved.is_won, way }
+  is_removed = json.try_decode<Bool>(saved.is_removed?.text() else "") else false
+  Entry { star: saved.star, moves, is_won: saved.is_won, way, is_removed }
 }
 
 pub proof fn reads_back_as_saved(logbook: Logbook) {
@@ -63,6 +79,9 @@ pub fn Logbook.entry(self, star: Star) -> Entry {
 }
 
 pub fn Logbook.has_played(self, star: Star) -> Bool { @entries.any(entry => entry.star == star) }
+
+// The rows under "Your logbook", with the star that was played last first.
+pub fn Logbook.listed(self) -> List<Entry> { @entries.filter(entry => not entry.is_removed) }
 
 // The way that's chosen counts only until the star's first move.
 pub fn Logbook.way(self, star: Star, chosen: Way) -> Way {
@@ -135,11 +154,12 @@ pub fn Logbook.play(edit self, star: Star, sky: Sky, move: Move, chosen: Way = :
   claim if result { @entry(star).moves == old @entry(star).moves + [move] }
   claim if result { moves_in(@season(star, sky)) == made + [move] }
 
-  // The star is then listed once, at the top, with its true result.
+  // The star is then listed once, at the top, with its true result, even if it had been removed.
   claim if result {
     @entries[0].star == star and @entries.count(entry => entry.star == star) == 1
   }
 
+  claim if result { @listed() == [@entry(star)] + without(old @listed(), star) }
   claim if result { @entry(star).is_won == @season(star, sky).is_won() }
 
   // The first move settles the star's way, and no later one changes it.
@@ -158,7 +178,14 @@ pub fn Logbook.play(edit self, star: Star, sky: Sky, move: Move, chosen: Way = :
   if not make_move(edit season, move) { return false }
 
   moves = @entry(star).moves + [move]
-  @put_first(Entry { star, moves, is_won: season.is_won(), way: @way(star, chosen) })
+  @put_first(Entry {
+    star,
+    moves,
+    is_won: season.is_won(),
+    way: @way(star, chosen),
+    is_removed: false,
+  })
+
   true
 }
 
@@ -180,6 +207,7 @@ pub fn Logbook.ask_for_help(edit self, star: Star, sky: Sky, chosen: Way) -> Boo
     @entries[0].star == star and @entries.count(entry => entry.star == star) == 1
   }
 
+  claim if result { @listed() == [@entry(star)] + without(old @listed(), star) }
   claim every entry in old @entries { entry.star == star or @entries.has(entry) }
   claim every other: Star { other == star or @entry(other) == old @entry(other) }
   claim every other: Star {
@@ -187,9 +215,28 @@ pub fn Logbook.ask_for_help(edit self, star: Star, sky: Sky, chosen: Way) -> Boo
   }
 
   if @way(star, chosen) is :assisted or @season(star, sky).is_over() { return false }
-  @put_first(Entry { ..@entry(star), way: :assisted })
+  @put_first(Entry { ..@entry(star), way: :assisted, is_removed: false })
   true
 }
+
+// Takes a star off the list. Its moves are kept, since its sky would be the same a second time.
+pub fn Logbook.remove(edit self, star: Star) {
+  claim @listed() == without(old @listed(), star)
+  claim every other: Star { other == star or @entry(other) == old @entry(other) }
+
+  // No star gets back a night, its announcement or its choice of way, or passes for a new one.
+  claim every other: Star { @entry(other).moves == old @entry(other).moves }
+  claim every other: Star { @has_played(other) == old @has_played(other) }
+  claim every other: Star {
+    every chosen: Way { @way(other, chosen) == old @way(other, chosen) }
+  }
+
+  @entries =
+    @entries.map(entry => Entry { ..entry, is_removed: entry.is_removed or entry.star == star })
+}
+
+// The other stars' rows, as they were and in the same order.
+pub spec fn without(rows: [Entry], star: Star) -> [Entry] { rows.filter(row => row.star != star) }
 
 fn Logbook.put_first(edit self, latest: Entry) {
   @entries = [latest] + @entries.filter(entry => entry.star != latest.star)

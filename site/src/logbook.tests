@@ -2,6 +2,7 @@ import ./examples { planet, steady_sky }
 
 const first = Star { constellation: :taurus, number: 1 }
 const second = Star { constellation: :taurus, number: 2 }
+const third = Star { constellation: :taurus, number: 3 }
 
 fn example_sky() -> Sky { steady_sky([planet(120, 36, 2)]) }
 
@@ -62,6 +63,52 @@ test "asking for help can be a star's first move, but can't follow its announcem
   expect not logbook.ask_for_help(second, example_sky(), :by_hand)
 }
 
+fn listed_stars(logbook: Logbook) -> List<Star> { logbook.listed().map(entry => entry.star) }
+
+test "a removed star is off the list until its next move, and the others keep their order" {
+  var logbook = Logbook {}
+  for star in [third, second, first] {
+    expect logbook.play(star, example_sky(), :book(4), chosen: :by_hand)
+  }
+
+  logbook.remove(second)
+  expect not logbook.play(second, example_sky(), :book(3))
+  expect listed_stars(logbook) == [first, third]
+  expect logbook.play(third, example_sky(), :book(5))
+  expect listed_stars(logbook) == [third, first]
+  expect match each("book", "announce", "help") {
+    "book" => logbook.play(second, example_sky(), :book(5))
+    "announce" => logbook.play(second, example_sky(), :announce([110]))
+    else => logbook.ask_for_help(second, example_sky(), :assisted)
+  }
+
+  expect listed_stars(logbook) == [second, third, first]
+}
+
+test "a removed star keeps its season and its way, and isn't new" {
+  var logbook = Logbook {}
+  expect logbook.play(first, example_sky(), :book(0), chosen: :by_hand)
+  expect logbook.ask_for_help(first, example_sky(), :by_hand)
+  expect logbook.play(first, example_sky(), :announce([37]))
+  season = logbook.season(first, example_sky())
+  logbook.remove(first)
+  expect logbook.listed().is_empty() and logbook.season(first, example_sky()) == season
+  expect logbook.way(first, :by_hand) is :assisted and logbook.unplayed_star(:taurus, 1) == second
+  expect not logbook.play(first, example_sky(), :announce([38]))
+}
+
+test "removing a star that was never played notes nothing" {
+  var logbook = Logbook {}
+  logbook.remove(first)
+  expect logbook == Logbook {}
+}
+
+test "an entry is listed unless it plainly says that it was removed" {
+  start = `{"entries":[{"star":{"constellation":"taurus","number":1},"moves":[{"book":3}]`
+  rest = each("", `,"is_won":false,"way":"by_hand"`, `,"is_removed":null`, `,"is_removed":"yes"`)
+  expect Logbook.from_saved(start + rest + "}]}").map(listed_stars) == some([first])
+}
+
 test "an entry with no way, or with one that can't be read, is assisted and keeps its moves" {
   start = `{"entries":[{"star":{"constellation":"taurus","number":1},"moves":[{"book":3}]`
   saved = start + each("", `,"way":"by_ear"`, `,"way":null`, `,"way":7`) + "}]}"
@@ -108,7 +155,8 @@ test "an entry or a move that can't be read costs no other" (
   if json.try_decode<Move>(junk.json()) is not none { return }
   entries = logbook.entries.map(entry => {
     moves = list_with(entry.moves.map(move => json.encode(move)), junk, place)
-    rest = json.fill(`{"is_won":?,"way":?}`, entry.is_won, entry.way)
+    rest =
+      json.fill(`{"is_won":?,"way":?,"is_removed":?}`, entry.is_won, entry.way, entry.is_removed)
     "\{\"star\":{json.encode(entry.star)},\"moves\":{moves},{rest[1..]}"
   })
 

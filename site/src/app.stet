@@ -21,10 +21,11 @@ const config = site.Config { base: "./" }
 
 const longest_name_shown = 40
 
-// Nothing is saved but a move, a trial, a label or a shortlist.
+// Nothing is saved but a move, a removal, a trial, a label or a shortlist.
 claim never uses Storage.set except [
   game.play,
   game.ask_for_help,
+  game.remove_from_logbook,
   trials.set,
   labels.set,
   shortlists.set,
@@ -32,6 +33,9 @@ claim never uses Storage.set except [
 
 // Help can't be given back.
 claim before game.ask_for_help() { dialog.confirm returned true }
+
+// Nothing leaves the logbook's list without a yes.
+claim before game.remove_from_logbook(_) { dialog.confirm returned true }
 
 var is_choosing_star = false
 var is_reading_help = false

@@ -21,6 +21,7 @@ const first_star = Star { constellation: :taurus, number: 26 }
 live saved = storage.slot(logbook_key, Logbook {}, from_text: Logbook.from_saved)
 
 pub live logbook = @saved.value
+pub live listed = @logbook.listed()
 pub live has_unsaved_moves = @saved.has_failed
 pub live is_logbook_unreadable = @saved.is_unreadable
 
@@ -37,7 +38,7 @@ live after_a_reload = if @has_unsaved_moves {
 }
 
 // This is read once, so that playing another star in another tab doesn't change this one.
-var star_at_opening = @logbook.entries.first()?.star else first_star
+var star_at_opening = @listed.first()?.star else first_star
 
 live name_in_address = router.query("star") else ""
 live star_in_address = Star.from_code(@name_in_address)
@@ -172,6 +173,8 @@ pub fn ask_for_help() {
   (asked_for, sky, chosen) = (@star, @puzzle.sky, @way_in_address)
   _ = @saved.change(it => it.ask_for_help(asked_for, sky, chosen))
 }
+
+pub fn remove_from_logbook(removed: Star) { @saved.change(it => it.remove(removed)) }
 
 pub action watch(night: Night) {
   restart if running

@@ -97,9 +97,17 @@ pub fn ask_for_help(tab: BrowserTab) {
 
 pub fn verdict(tab: BrowserTab) -> Text { tab.texts(css(".verdict")).join("") }
 
-// The cells of the logbook's table, a row after a row. Other stars has to be open.
+// The cells of the logbook's table, a row after a row, without the buttons. Other stars has to be
+// open.
 pub fn logbook_cells(tab: BrowserTab) -> List<Text> {
-  tab.texts(css("td")).filter(cell => not cell.is_empty())
+  tab.texts(css("td")).filter(cell => not cell.is_empty() and cell != "Remove")
+}
+
+pub fn listed_stars(tab: BrowserTab) -> List<Text> { tab.texts(css(".row-link")) }
+
+pub fn remove_star(tab: BrowserTab, title: Str) {
+  tab.click("Remove {title}")
+  tab.click("Remove")
 }
 
 // How many hours of the night that's on show have been drawn.

@@ -1,11 +1,11 @@
-// Where to find a new star, or go back to one in the logbook.
+// Where to find a new star, or go back to one in the logbook, or remove one from it.
 import fields
 import router
 import extra/data_table
 import widgets/dialog
 import ../game
 import ../logbook { Entry }
-import ../stars { Constellation, StarNumber, stars_in_each }
+import ../stars { Constellation, Star, StarNumber, stars_in_each }
 
 fn open_new_star(constellation: Constellation) {
   from = StarNumber(1 + Random.below(stars_in_each))
@@ -57,7 +57,7 @@ view Figure(constellation: Constellation) {
   }
 }
 
-data Row { code: Text, star: Text, nights: Int, result: Text }
+data Row { star: Star, title: Text, nights: Int, result: Text }
 
 Row is fields.Fields
 
@@ -72,18 +72,33 @@ fn row_of(entry: Entry) -> Row {
     "Missed"
   }
 
-  Row { code: entry.star.code(), star: entry.star.title(), nights: entry.nights_used(), result }
+  Row { star: entry.star, title: entry.star.title(), nights: entry.nights_used(), result }
 }
 
 view Logbook(on.open) {
   live columns = [
-    data_table.column("star", "Star"),
+    data_table.column("title", "Star"),
     data_table.column("nights", "Nights watched", numeric: true),
     data_table.column("result", "Result"),
+    data_table.actions_column("Actions", width: 88),
   ]
 
-  live rows = game.logbook.entries.map(row_of)
-  live table = data_table.table(@rows, row => row.code, @columns, is_paged: false)
+  live rows = game.listed.map(row_of)
+  live table = data_table.table(@rows, row => row.star.code(), @columns, is_paged: false)
+
+  // The question belongs to the list, since another tab can move a row out of view while it's open.
+  action ask_to_remove(star: Star) {
+    skip if running
+
+    is_sure = await dialog.confirm(
+      "Remove {star.title()} from your logbook?",
+      detail: "Its season is kept, and a link to the star still opens it.",
+      accept: "Remove",
+      decline: "Keep it",
+      is_destructive: true,
+    )
+    if is_sure { game.remove_from_logbook(star) }
+  }
 
   <data_table.Table
     table={@table}
@@ -94,7 +109,14 @@ view Logbook(on.open) {
   >
     view cell(row, field) {
       match field {
-        "star" => <a class="row-link" href="?star={row.code}" on.click={on.open()}>{row.star}</a>
+        "title" => <a class="row-link" href="?star={row.star.code()}" on.click={on.open()}>
+          {row.title}
+        </a>
+        "actions" => if row.star != game.star {
+          <button class="small" aria-label="Remove {row.title}" on.click={ask_to_remove(row.star)}>
+            "Remove"
+          </button>
+        }
         else => "{@table.cell_text(row, field)}"
       }
     }

@@ -2,7 +2,7 @@
 import test_tabs { BrowserTab, css, role, wait }
 import ./calendar { night_name }
 import ./playing {
-  by_hand_after, keep_orbit, pick, resume, resume_by_hand, star_after, toggle_label, wait_for_hours,
+  by_hand_after, keep_orbit, listed_stars, logbook_cells, open_long_logbook, pick, resume, resume_by_hand, star_after, toggle_label, wait_for_hours,
 }
 import ./stars { Star }
 
@@ -109,6 +109,22 @@ test "the first night by hand plays with its whole curve in view, though the swi
     expect_whole_curve(tab, height)
     wait(1s)
   }
+}
+
+test "each whole row of the logbook fits any screen, and a finger can remove it" {
+  set_time_limit(120s)
+  tab = open_long_logbook(30)
+  expect logbook_cells(tab)[..3] == ["Gemini 999", "12", "Discovered by hand"]
+  for width in [1280, 740, 730, 600, 430, 390, 375, 360, 320] {
+    tab.resize(width, 800)
+    expect not tab.overflows_horizontally(css(".catalog, .logbook, td, td *, th button, th button *"))
+    expect tab.bounding_boxes(css("td button")).all(box => box.height >= 24.0)
+  }
+
+  // The row's link covers the rest of it.
+  tab.tap("Remove Gemini 998")
+  tab.tap("Remove")
+  expect listed_stars(tab)[..2] == ["Gemini 999", "Gemini 997"]
 }
 
 test "the instructions open at their top on a phone" {

@@ -47,6 +47,22 @@ fn resume_with(star: Star, nights: [Int], more_fields: Str) -> BrowserTab {
   tab
 }
 
+// Opens Other stars at a star that's unplayed, with a logbook of the widest rows that there can be,
+// from Gemini 999 down.
+pub fn open_long_logbook(rows: Int) -> BrowserTab {
+  tab = open_tab("/?star=taurus-1")
+  nights = List.filled_by(12, night => `{"book":` + "{night}}").join(",")
+  rest = `"moves":[` + nights + `,{"announce":[300,300]}],"is_won":true,"way":"by_hand"}`
+  entries = List.filled_by(rows, row => {
+    `{"star":{"constellation":"gemini","number":` + "{999 - row}},{rest}"
+  })
+
+  tab.store(:local, "logbook", `{"entries":[` + entries.join(",") + "]}")
+  tab.reload()
+  tab.click("Other stars")
+  tab
+}
+
 // Announces an hour for each planet, from b on. Hours are counted from dusk on Dec 1.
 pub fn announce(tab: BrowserTab, hours: [Int]) {
   tab.click("Announce…")

@@ -75,12 +75,18 @@ fn row_of(entry: Entry) -> Row {
   Row { star: entry.star, title: entry.star.title(), nights: entry.nights_used(), result }
 }
 
+// The row below this star's, or else the one above.
+fn neighbor_of(star: Star, rows: [Row]) -> Row? {
+  at = try rows.find_where(row => row.star == star)
+  rows.get(if at + 1 < rows.size { at + 1 } else { at - 1 })
+}
+
 view Logbook(on.open) {
   live columns = [
     data_table.column("title", "Star"),
-    data_table.column("nights", "Nights watched", numeric: true),
+    data_table.column("nights", "Nights watched", width: 152, numeric: true),
     data_table.column("result", "Result"),
-    data_table.actions_column("Actions", width: 88),
+    data_table.actions_column("Actions", width: 96),
   ]
 
   live rows = game.listed.map(row_of)
@@ -97,10 +103,16 @@ view Logbook(on.open) {
       decline: "Keep it",
       is_destructive: true,
     )
-    if is_sure { game.remove_from_logbook(star) }
+    if not is_sure { return }
+    next = neighbor_of(star, @table.matching_rows())
+    game.remove_from_logbook(star)
+
+    // The focus would otherwise go to the table, and Tab would start again from its top.
+    if next is some(row) { Window.focus("logbook-{row.star.code()}") }
   }
 
   <data_table.Table
+    class="logbook"
     table={@table}
     label="Your logbook"
     empty="The stars that you watch will be listed here."
@@ -109,7 +121,12 @@ view Logbook(on.open) {
   >
     view cell(row, field) {
       match field {
-        "title" => <a class="row-link" href="?star={row.star.code()}" on.click={on.open()}>
+        "title" => <a
+          class="row-link"
+          id="logbook-{row.star.code()}"
+          href="?star={row.star.code()}"
+          on.click={on.open()}
+        >
           {row.title}
         </a>
         "actions" => if row.star != game.star {

@@ -95,3 +95,10 @@ test "the logbook says Announced until the finale gives its verdict" {
     "You watched 0 nights. The observatory's robot needs 10 to be sure of this star. Your gamble paid off.",
   ]
 }
+
+test "the row that takes a removed one's focus is the one below it, or else the one above" {
+  stars = List.filled_by(3, row => Star { constellation: :orion, number: row + 1 })
+  rows = stars.map(star => Row { star, title: "", nights: 0, result: "" })
+  expect stars.map(star => neighbor_of(star, rows)?.star.number else 0) == [2, 3, 2]
+  expect neighbor_of(stars[0], rows[..1]) is none and neighbor_of(stars[0], rows[1..]) is none
+}

@@ -2,7 +2,8 @@
 import test_tabs { BrowserTab, css, role, wait }
 import ./calendar { night_name }
 import ./playing {
-  by_hand_after, keep_orbit, listed_stars, logbook_cells, open_long_logbook, pick, resume, resume_by_hand, star_after, toggle_label, wait_for_hours,
+  by_hand_after, keep_orbit, listed_stars, logbook_cells, open_long_logbook, pick, resume,
+  resume_by_hand, star_after, toggle_label, wait_for_hours,
 }
 import ./stars { Star }
 
@@ -100,6 +101,22 @@ test "by hand, nothing is cut off on a small screen, and a finger can hit a labe
   }
 }
 
+test "the list of labels names each dip by its night, and none of it is cut off on a phone" {
+  set_time_limit(120s)
+  tab = resume_by_hand(orion, eight_nights[..5])
+  for dip in ["Dec 7, 21:00", "Dec 12, 21:00"] { toggle_label(tab, dip, "b") }
+
+  tab.resize(390, 800)
+  expect tab.texts(css(".labelling span")) == [
+    "Night of Dec 1, 00:00 1.15%",
+    "Night of Dec 3, 18:00 1.27%",
+    "Night of Dec 7, 21:00 0.64%",
+    "Night of Dec 7, 01:00 2.20%",
+    "Night of Dec 12, 21:00 0.57%",
+  ]
+  expect not tab.overflows_horizontally(css("html, .depths, .labelling, .labelling *"))
+}
+
 test "the first night by hand plays with its whole curve in view, though the switch goes" {
   tab = by_hand_after("gemini-1", [])
   (width, height) = each((320, 568), (800, 390))
@@ -117,7 +134,9 @@ test "each whole row of the logbook fits any screen, and a finger can remove it"
   expect logbook_cells(tab)[..3] == ["Gemini 999", "12", "Discovered by hand"]
   for width in [1280, 740, 730, 600, 430, 390, 375, 360, 320] {
     tab.resize(width, 800)
-    expect not tab.overflows_horizontally(css(".catalog, .logbook, td, td *, th button, th button *"))
+    expect not tab.overflows_horizontally(
+      css(".catalog, .logbook, td, td *, th button, th button *")
+    )
     expect tab.bounding_boxes(css("td button")).all(box => box.height >= 24.0)
   }
 

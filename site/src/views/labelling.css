@@ -1,4 +1,4 @@
-.labelling { flex: 3; margin: 0; padding: 0; columns: 16.5rem; column-gap: 2rem; column-rule: 1px solid var(--border); list-style: none }
+.labelling { flex: 3.2; margin: 0; padding: 0; columns: 19.5rem; column-gap: 1.5rem; column-rule: 1px solid var(--border); list-style: none }
 
 li { display: flex; align-items: center; gap: 4px; margin: 0; padding-block: 2px; break-inside: avoid }
 span { flex: 1; color: var(--muted-foreground); font-size: 0.8rem }
@@ -22,6 +22,7 @@ b { color: var(--foreground); font-variant-numeric: tabular-nums }
 .toggle[aria-pressed=true] { border-color: var(--planet); background: var(--planet); color: var(--background); font-weight: 700 }
 
 @media (max-width: 60rem) {
+  .labelling { columns: 21rem }
   .toggle { width: 2.25rem; height: 2.25rem }
   .ghost { min-height: 2.25rem }
 }

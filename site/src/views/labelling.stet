@@ -12,13 +12,16 @@ pub view Labelling(dips: [Dip]) {
   </ul>
 }
 
+// "Night of" tells this date from the form's, which is a day later in the small hours.
 view Row(dip: Dip) {
   live date = date_of(night_of(dip.hour))
   live when = watched_hour_name(dip.hour)
   live label = labels.all.at(dip.hour)
 
   <li>
-    <span>"{@date.month} {@date.day}, {oclock(dip.hour)} " <b>{percent(dip.dimming)}</b></span>
+    <span>
+      "Night of {@date.month} {@date.day}, {oclock(dip.hour)} " <b>{percent(dip.dimming)}</b>
+    </span>
     for planet in 0..game.season.planet_count() {
       <button
         class="plain toggle planet-{letter(planet)}"

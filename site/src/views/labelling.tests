@@ -12,7 +12,7 @@ fn three_dips() -> BrowserTab { by_hand_after("orion-77", ["Dec 1", "Dec 7"]) }
 test "a dip takes one or more planets, right or wrong, and can be cleared" {
   tab = three_dips()
   expect tab.texts(css(".labelling span"))
-    == ["Dec 1, 00:00 1.15%", "Dec 7, 21:00 0.64%", "Dec 7, 01:00 2.20%"]
+    == ["Night of Dec 1, 00:00 1.15%", "Night of Dec 7, 21:00 0.64%", "Night of Dec 7, 01:00 2.20%"]
   toggle_label(tab, "Dec 7, 21:00", "d")
   for planet in ["c", "b", "d", "d"] { toggle_label(tab, "Dec 7, 01:00", planet) }
 

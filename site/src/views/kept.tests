@@ -117,6 +117,15 @@ test "the form has the trial if it fits, or else the only kept orbit that fits" 
   expect form(tab) == ["Choose an hour"]
 }
 
+test "one kept orbit that fits doesn't count as pinning the planet down" {
+  tab = by_hand_after("taurus-26", ["Dec 1"])
+  toggle_label(tab, "Dec 1, 21:00", "b")
+  keep_orbit(tab, "b", 40, 3)
+  expect verdicts(tab) == ["Fits so far."]
+  expect tab.is_visible("Label the dips, keep orbits that fit, and watch where they disagree.")
+  expect tab.texts(css(".booking button.primary")) == ["Watch Dec 2"]
+}
+
 test "the form gives no opinion of any hour" {
   tab = by_hand_after("taurus-26", ["Dec 1", "Dec 5", "Dec 9"])
   tab.click("Announce…")

@@ -239,7 +239,20 @@ pub fn Logbook.remove(edit self, star: Star) {
 pub spec fn without(rows: [Entry], star: Star) -> [Entry] { rows.filter(row => row.star != star) }
 
 fn Logbook.put_first(edit self, latest: Entry) {
+  claim @entry(latest.star) == latest
+  claim latest.is_removed or @listed() == [latest] + without(old @listed(), latest.star)
+  claim every other: Star { other == latest.star or @entry(other) == old @entry(other) }
+
+  proof filters_commute(@entries, latest.star)
   @entries = [latest] + @entries.filter(entry => entry.star != latest.star)
+}
+
+// Leaving out a star and leaving out those that were removed can be done in either order.
+proof fn filters_commute(entries: [Entry], star: Star) {
+  claim without(entries, star).filter(entry => not entry.is_removed)
+    == without(entries.filter(entry => not entry.is_removed), star)
+
+  if entries.size > 0 { filters_commute(entries[..entries.size - 1], star) }
 }
 
 fn make_move(edit season: Season, move: Move) -> Bool {

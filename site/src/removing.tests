@@ -2,7 +2,7 @@
 import test_tabs { BrowserTab, css, open_tab, role }
 import ./playing {
   announce, ask_for_help, by_hand_after, keep_orbit, labels_shown, listed_stars, logbook_cells,
-  remove_star, star_after, toggle_label, watch,
+  open_long_logbook, remove_star, star_after, toggle_label, watch,
 }
 
 with test_tabs
@@ -147,6 +147,17 @@ test "a yes removes the star that was asked about, though another tab has reorde
   _ = star_after("auriga-2", ["Dec 4"])
   tab.click("Remove")
   expect logbook_cells(tab) == ["Auriga 2", "2", "Under way", "Gemini 31", "1", "Under way"]
+}
+
+test "two tabs that are asking at once each remove their own star, and no other" {
+  set_time_limit(120s)
+  first = open_long_logbook(3)
+  second = open_tab("/?star=taurus-1")
+  second.click("Other stars")
+  first.click("Remove Gemini 999")
+  second.click("Remove Gemini 997")
+  for tab in [first, second] { tab.click("Remove") }
+  for tab in [first, second] { expect listed_stars(tab) == ["Gemini 998"] }
 }
 
 test "Back takes the question away, so the star that it leads to isn't removed" {

@@ -133,8 +133,12 @@ These are proved for any planets, clouds and noise that the types allow:
   season with those moves in order, and leaves the other stars as they were. It reads back from its
   saved text unchanged. Of the moves that are read from text that's been edited by hand, those that
   break the rules are passed over. Reading such text is only tested.
+- **Removing a star takes just its row off the logbook's list,** and leaves the other rows as they
+  were, in order. Every star keeps its moves and its way. A move puts its own star at the top, even
+  one that was removed, and takes no other off. The page removes a star only once you confirm. That
+  it's the one you were asked about, and that labels, shortlists and trials stay, is only tested.
 - **Saving a trial, a label or a shortlist never writes to the logbook.** Each writes only to a key
-  that begins `trial/`, `label/` or `shortlist/`, and only making a move writes to any other.
+  that begins `trial/`, `label/` or `shortlist/`, and only a move or a removal writes to any other.
 - **In the logbook, a star's first move settles its way,** and no booking or announcement changes
   it. Help is granted exactly to a by-hand season that hasn't been announced. It leaves that season
   assisted whatever is chosen later, with the same nights. The page asks only once you confirm.
@@ -172,6 +176,8 @@ These are proved for any planets, clouds and noise that the types allow:
   twelve nights, and so do moves that were never saved. A tab that's still running a release from
   before "By hand" shows any season assisted. The logbook's table takes a hand-edited entry's nights
   and result on trust, though the season that it opens doesn't.
+- **A release from before "Remove" lists every star.** If a tab that's still running one saves a
+  move, the removed stars are listed again everywhere.
 - **A verdict is given even if the announcement couldn't be saved.** So if storage is full, you can
   announce, see the answer, and reload to find the season still open, and by hand if it was.
 - Most claims are about calls that return. Replaying a logbook, working out a notebook and judging a
@@ -188,8 +194,8 @@ These are proved for any planets, clouds and noise that the types allow:
 - That the browser keeps the logbook through a reload, and that a second tab can't undo it. Two tabs
   that save within a few milliseconds of each other can still lose a move, and a browser that's
   killed can lose its last minute of them.
-- That a warning is up exactly while a tab has moves that aren't saved. If another tab saves
-  meanwhile, this one plays on by itself, and saves nothing more until it's reloaded.
+- That a warning is up exactly while a tab has moves that aren't saved, or a removal. If another tab
+  saves meanwhile, this one plays on by itself, and saves nothing more until it's reloaded.
 - That a saved entry or move that can't be read costs no other, and that the page says so if it can
   read none of the logbook.
 - That trials, labels and shortlists outlast a reload, that the later of two tabs' is kept, and that
@@ -198,13 +204,16 @@ These are proved for any planets, clouds and noise that the types allow:
   shortlists take at most about 2 KB.
 - That no reload, link or second tab gets help for a season that's saved as by hand, and that a
   logbook from before there was a choice opens assisted.
-- That a star can be worked out by hand with the keyboard alone.
+- That a removal outlasts a reload and reaches other tabs, that an address with no star opens the
+  right one after it, and that a logbook from before there was "Remove" lists all its stars.
+- That a star can be worked out by hand, or removed, with the keyboard alone.
 - That a link opens its star or says that there's none, and that Back, Forward and a reload show the
   star that was there.
 - That what's playing out at one star never changes what another shows, and that no words give away
   a result before the finale does.
-- That a small screen shows a night's whole light curve and cuts off no tab or button, and that each
-  mark for a watched hour is in its chart's key. That the curve's line keeps clear of the depths.
+- That a small screen shows a night's whole light curve and cuts off no tab, button, label or row of
+  the logbook, and that each mark for a watched hour is in its chart's key. That the curve's line
+  keeps clear of the depths.
 - All that the page shows, including each hour's name and which planet a dip is put down to.
   model.tests plays 16 games against a plain model, and compares the counts, the map, the hints, the
   scene and the verdict at each hour of a night. It plays 8 more by hand, with some labels wrong.
@@ -228,6 +237,8 @@ These are proved for any planets, clouds and noise that the types allow:
 - By hand, planets that cross together get a band once a label names them together. An untouched
   fold is no trial, so it doesn't fill in the form. The finale stays by hand until its verdict.
 - By hand, "Compare the dips" is between the calendar and the fold on any screen.
+- Once you remove a star, the focus goes to the row below it, or else the one above. A tab that's at
+  a star which another removes plays on. Back or Forward answers the question with "Keep it".
 - While a star's finale plays, the logbook in that tab lists it as "Announced".
 - Assisted, the announcement's form is filled in from the orbit in each planet's fold, if you tried
   it and it stands, or if it's the only one left.
@@ -251,4 +262,5 @@ radio buttons and the sliders bring their own keys. The notice of an unknown sta
 since it has to go when the star changes, and only a toast with a second button can be taken down.
 A label is two or three buttons and not a MultiSelect, since there's nothing to type or search. The
 labels and the shortlist are lists and not data tables, since they flow into columns, and their rows
-are controls with nothing to filter.
+are controls with nothing to filter. On a phone the logbook stays a table, with narrower columns,
+since only two of data_table's cards would be in view at a time.

@@ -26,7 +26,7 @@ It's written in Stet, whose pages are experimental, and has only been tried in C
 
 ## Open questions
 
-- **Should removing a star also erase its season?** For now it doesn't, and the question that's asked
+- **Should removing a star also erase its season?** For now it doesn't, and the page's question
   says so. Erasing it would give twelve more nights and a second announcement under the same sky,
   and would let you get help and then play by hand. So a removed star can't be started afresh, and
   a finished one, which has no move left, is never listed again. Its link still opens it.

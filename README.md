@@ -107,82 +107,97 @@ These must always hold:
 
 ## The rules, and what's proved
 
-These are proved for any planets, clouds and noise that the types allow:
+These are proved of the game's rules, for any planets, clouds and noise. That the page follows the
+rules, and that the browser keeps what's saved, is only tested. An orbit is "standing" if an
+assisted season wouldn't have crossed it off.
+
+### In every season
 
 - **Periods and starts are whole hours,** and an orbit's next crossing is the first that hasn't
   begun.
 - **Bookings only move forward.** A night can be booked exactly when it's later than every night
   booked so far, fewer than twelve are booked, and nothing has been announced.
-- **The record is just what was watched.** It has each hour of the booked nights, once and in order,
-  up to the hour that's asked for. A clear hour reads the depths of the planets that cross in it, to
-  within 0.12%, and is listed as a dip exactly when one does.
-- **An orbit is crossed off exactly when it contradicts an observed hour,** which is one that
-  couldn't have read as it did with the planet on that orbit, whatever the other planets were doing.
-  So the real orbit is never crossed off, even when planets overlap or their depths are alike.
-- **A clear hour does its work.** One with no dip crosses off every orbit that crosses in it. For
-  the stars of Taurus, Auriga and Orion, any clear hour crosses off every orbit that differs from
-  the real one in that hour.
+- **The record is just what was watched.** It has each hour of the booked nights so far, once and in
+  order. A clear hour reads the depths of the planets that cross in it, to within 0.12%, and is
+  listed as a dip exactly when one does.
+- **The real orbit is never crossed off,** even when planets overlap or their depths are alike.
 - **A clouded hour counts against no orbit.**
+- **A clear hour with no dip crosses off every orbit that crosses in it.**
 - **You win exactly when every announced hour is that planet's next crossing.** An hour that has
   passed is refused, and so is a second announcement.
 - **You beat the robot exactly when** you win in fewer nights than it took, and every standing orbit
   agrees with your announcement. You'd then have won under any sky that read the same. A win is
-  scored as a gamble exactly when some standing orbit disagrees. The robot's count, and the sentence
-  that gives the score, are only tested.
-- **The logbook keeps your moves.** It accepts just the moves that these rules allow, gives back a
-  season with those moves in order, and leaves the other stars as they were. It reads back from its
-  saved text unchanged. Of the moves that are read from text that's been edited by hand, those that
-  break the rules are passed over. Reading such text is only tested.
-- **Removing a star takes just its row off the logbook's list,** and leaves the other rows as they
-  were, in order. Every star keeps its moves and its way. A move puts its own star at the top, even
-  one that was removed, and takes no other off. The page removes a star only once you confirm. That
-  it's the one you were asked about, and that labels, shortlists and trials stay, is only tested.
-- **Saving a trial, a label or a shortlist never writes to the logbook.** Each writes only to a key
-  that begins `trial/`, `label/` or `shortlist/`, and only a move or a removal writes to any other.
-- **In the logbook, a star's first move settles its way,** and no booking or announcement changes
-  it. Help is granted exactly to a by-hand season that hasn't been announced. It leaves that season
-  assisted whatever is chosen later, with the same nights. The page asks only once you confirm.
-- **By hand, a trial gets the first verdict that applies,** with the record's first hour against it.
-  No label crosses an orbit off, and the real orbit is never crossed off. The orbits that the
-  calendar counts are just the kept ones that fit.
-- **By hand, the rules can't tell whose a dip is.** A dip is put down to just the planets on its
-  label, and no verdict or mark in the fold or the calendar depends on how deep it is. That the
-  page uses these rules, and not the assisted ones, is only tested.
-- **A shortlist has at most twelve orbits, all different.** It takes one exactly when it's new, has
-  room and wasn't judged to be crossed off, and dropping one removes no other.
-- **A label is counted right exactly when it names the planets that crossed,** out of all the dips
-  that were seen. None is saved without a check that the season hasn't been announced, though that
-  check is only tested.
-- **A season keeps its sky secret until you announce.** Its answers depend only on your moves, the
-  depths, the forecasts, and the readings of the watched hours before the one that's asked for.
-- **The sums behind the hints are right.** The counts of the standing orbits that cross on a night,
-  or next cross at an hour, are exact, with none counted twice. Since the real orbit is among them,
-  "will cross", "won't cross", "Certain" and "Hopeless" can't mislead, and a sure dip is a real
-  crossing. A gap offers every period that divides it, and a trial period opens on a standing start
-  if it has one.
+  scored as a gamble exactly when some standing orbit disagrees, even one that your labels rule out.
+  The robot's count of nights is only tested.
+- **A season keeps its sky secret until you announce.** What it tells the page depends only on your
+  moves, the planets' depths, the forecasts and the hours watched so far.
+- **A gap between dips offers every period that divides it,** from 16 to 72 hours.
 - **Every star in the catalog** has its constellation's depths, and periods of at least 26 hours.
+
+### Assisted
+
+- **An orbit is crossed off exactly when it contradicts an observed hour,** which is one that
+  couldn't have read as it did with the planet on that orbit, whatever the other planets were doing.
+  In Taurus, Auriga and Orion, that's any clear hour in which it differs from the real orbit.
+- **The counts behind the hints are exact.** They count the standing orbits that cross on a night,
+  or next cross at an hour. The real orbit is among those, so "will cross", "won't cross", "Certain"
+  and "Hopeless" can be relied on.
+- **A sure dip is a real crossing** of that planet.
+- **A trial period opens on a standing start,** if it has one.
+
+### By hand
+
+- **A trial gets the first verdict that applies,** with the earliest hour against it. Only a clear
+  hour with no dip crosses it off, and never a label.
+- **The rules can't tell whose a dip is.** A dip is put down to just the planets on its label, and
+  no verdict or mark in the fold or the calendar depends on how deep it is.
+- **The calendar counts just the kept orbits that fit.** The real one may not be among them.
+- **A shortlist has at most twelve orbits, all different.** It takes an orbit exactly when there's
+  room, and the orbit is new and wasn't judged to be crossed off. Dropping one removes no other.
+- **A label is counted right exactly when it names just the planets that crossed,** and the total is
+  all the dips that were seen.
+- **No label is saved without a check that you haven't announced.** That the check gives the right
+  answer is only tested.
+
+### The logbook
+
+- **It keeps your moves.** It accepts just the moves that the rules allow, gives back a season with
+  those moves in order, and leaves the other stars as they were. It reads back from its saved text
+  unchanged. If that text has been edited, any move that breaks the rules is passed over.
+- **A move puts its star at the top of the list,** even one that was removed, and takes no other
+  off.
+- **Removing a star takes just its row off the list,** and leaves the other rows as they were, in
+  order. Every star keeps its moves, and stays assisted or by hand.
+- **A star's first move settles whether it's assisted or by hand,** and no booking or announcement
+  changes that. Help is granted exactly to a by-hand season that hasn't been announced, and leaves
+  it assisted for good, with the same nights.
+- **"Remove" and "Ask for help" act only after you've said yes to a question.** That they act on the
+  star that it named is only tested.
+- **Only a move or a removal writes to the logbook.** Saving a trial, a label or a shortlist never
+  does. That a removal leaves those three alone is only tested.
 
 ### Where the proofs stop
 
-- **No claim covers the files that hold the page's state, or the views,** but for where and when
-  they save. That they ask about the right star, planet and hour, and draw the answer faithfully, is
-  only tested.
+- **No claim covers the page's state or its views,** but for where and when they save. It's only
+  tested that they ask about the right star, planet and hour, use the by-hand rules in a by-hand
+  season, and put each answer into the right words and marks.
 - **The secret is proved of a season, and not of the screen.** While Season's `sky` field stays
   private, the `only` lines in package.stet hold the views to the questions that secret.stet covers,
   and stop them from looking up a star's sky, making a move on a copy or writing to the browser's
   storage. But game.stet holds the sky, and nothing proves that it passes none of it on. That it
   holds back the rest of a night that's playing out is only tested.
 - **Nothing stops a cheat.** A sky follows from its star's name, so a second browser gets another
-  twelve nights, and so do moves that were never saved. A tab that's still running a release from
-  before "By hand" shows any season assisted. The logbook's table takes a hand-edited entry's nights
-  and result on trust, though the season that it opens doesn't.
-- **A release from before "Remove" lists every star.** If a tab that's still running one saves a
-  move, the removed stars are listed again everywhere.
+  twelve nights, and so do moves that were never saved. The logbook's table takes a hand-edited
+  entry's nights and result on trust, though the season that it opens doesn't.
+- **Older releases don't keep the newer rules.** One from before "Remove" lists every star, and one
+  from before "By hand" also shows every season assisted. If the site is rolled back to one, your
+  next move saves the logbook that way for good. A tab that's only been left open on one warns that
+  it can't save.
 - **A verdict is given even if the announcement couldn't be saved.** So if storage is full, you can
   announce, see the answer, and reload to find the season still open, and by hand if it was.
-- Most claims are about calls that return. Replaying a logbook, working out a notebook and judging a
-  win are also proved never to panic. Elsewhere, an index or a range that isn't proved is checked as
-  the page runs, and so are the ranges in whatever is saved, and in an address.
+- **Most claims don't rule out a panic.** Replaying a logbook, finding the standing orbits and
+  judging a win are proved never to panic. Elsewhere, an index or a range that isn't proved is
+  checked as the page runs, and so are the ranges in whatever is saved, and in an address.
 
 ### What's only tested
 

@@ -1,6 +1,9 @@
 // Labels dips and keeps orbits in a browser whose storage comes and goes.
-import test_tabs { BrowserTab, role }
-import ./playing { by_hand_after, keep_orbit, labels_shown, toggle_label, watch }
+import random
+import test_tabs { BrowserTab, css, role, wait }
+import ./playing {
+  announce, ask_for_help, by_hand_after, keep_orbit, labels_shown, toggle_label, watch,
+}
 
 with test_tabs
 
@@ -39,4 +42,100 @@ test "once there's room, the next night or label saves them all" {
   expect tab.is_visible(if is_night { "8 nights left" } else { "9 nights left" })
   expect labels_shown(tab) == [if is_night { "" } else { "c" }, "", "b", ""]
   expect tab.texts(role(:tab))[0] == "b 1 kept"
+}
+
+// The labels of the first two dips, and the shortlist for b.
+fn notes_shown(tab: BrowserTab) -> List<Text> {
+  labels_shown(tab)[..2] + tab.texts(css(".shortlist [aria-pressed]"))
+}
+
+type Step = label | keep_or_drop | watch_a_night | try_a_period | visit_another_star | reload
+
+// Whatever the steps, a second tab that saves nothing shows what a reload would find.
+test "the warning is up exactly when a reload would change a label or a shortlist" {
+  set_time_limit(120s)
+  var rng = random.new(each(0..4))
+  tab = by_hand_after("orion-77", ["Dec 1", "Dec 3"])
+  witness = by_hand_after("orion-77", [])
+  for _ in 0..20 {
+    (step, is_full) = (Step.all[rng.below(Step.all.size)], rng.below(3) > 0)
+    saved_before = notes_shown(witness)
+    shown_before = notes_shown(tab)
+    tab.set_storage_full(is_full)
+    match step {
+      :label => toggle_label(tab, ["Dec 1, 00:00", "Dec 3, 18:00"][rng.below(2)], "c")
+      :keep_or_drop => {
+        period = [30, 60][rng.below(2)]
+        drop = "Drop period {period} h, start 27 h"
+        if tab.is_visible(drop) { tab.click(drop) } else { keep_orbit(tab, "b", period, 27) }
+      }
+      :watch_a_night => {
+        tab.click(css(".booking > button:first-of-type"))
+        wait(5s)
+      }
+      :try_a_period => tab.type("Trial period", "{41 + rng.below(9)}")
+      :visit_another_star => {
+        tab.click("Other stars")
+        tab.click("A new star in Orion: Three planets")
+        expect not tab.is_visible(warning)
+        tab.back()
+      }
+      :reload => tab.reload()
+    }
+
+    (shown, saved) = (notes_shown(tab), notes_shown(witness))
+    should_save = not is_full and step is :label | :keep_or_drop | :watch_a_night
+    expect saved == (if should_save { shown } else { saved_before })
+    expect step is :label | :keep_or_drop | :reload or shown == shown_before
+    expect tab.is_visible(warning) == (shown != saved)
+    if tab.is_visible("Dismiss") { tab.click("Dismiss") }
+  }
+}
+
+test "any other move or change saves them too" {
+  set_time_limit(120s)
+  tab = with_unsaved_notes()
+  tab.set_storage_full(false)
+  match each("help", "announcement", "orbit") {
+    "help" => ask_for_help(tab)
+    "announcement" => announce(tab, [207, 200, 200])
+    else => keep_orbit(tab, "c", 42, 6)
+  }
+
+  expect tab.count(role(:alert)) == 0
+  expect tab.stored(:local, "label/orion-77/147") == `{"planets":1}`
+  expect tab.stored(:local, "shortlist/orion-77/b") == `{"orbits":[{"period":60,"start":27}]}`
+}
+
+test "a label that was unsaved at another tab's announcement is never saved, and says so" {
+  set_time_limit(120s)
+  tab = with_unsaved_notes()
+  tab.set_storage_full(false)
+  star = `"star":{"constellation":"orion","number":77},"way":"by_hand"`
+  moves = `"moves":[{"book":0},{"book":2},{"book":6},{"announce":[207,200,200]}]`
+  tab.store(:local, "logbook", `{"entries":[{` + "{star},{moves}" + "}]}", is_heard: false)
+  if each(true, false) { keep_orbit(tab, "b", 30, 27) } else { watch(tab, "Dec 9") }
+  expect tab.stored(:local, "label/orion-77/147") is none and tab.is_visible(warning)
+}
+
+test "an unsaved label goes over another tab's only if it was the later, heard of or not" {
+  set_time_limit(120s)
+  tab = by_hand_after("orion-77", ["Dec 1"])
+  (is_later, is_heard) = (each(true, false), each(true, false))
+  if is_later {
+    tab.store(:local, "label/orion-77/6", `{"planets":0}`, is_heard: is_heard)
+  }
+
+  tab.set_storage_full(true)
+  toggle_label(tab, "Dec 1, 00:00", "c")
+  tab.set_storage_full(false)
+  if not is_later {
+    tab.store(:local, "label/orion-77/6", `{"planets":4}`, is_heard: is_heard)
+  }
+
+  watch(tab, "Dec 4")
+  kept = if is_later { "c" } else { "d" }
+  expect labels_shown(tab)[0] == kept and tab.count(role(:alert)) == 0
+  tab.reload()
+  expect labels_shown(tab)[0] == kept
 }

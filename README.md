@@ -15,7 +15,7 @@ that some dips fit either. An address such as `?star=orion-4` gives everyone the
 weather, whatever its capitals, and with a space or a hyphen. One that names no star is replaced by
 that of the listed star you played last. If it had a name that isn't in the catalog, a notice says
 so until you dismiss it, change star or reload. The browser keeps your trial orbits, bookings and
-announcements, and the page warns you while it can't keep a move.
+announcements, and the page warns you while it can't keep a move, a label or a shortlist.
 
 It's written in Stet, whose pages are experimental, and has only been tried in Chromium.
 
@@ -71,7 +71,10 @@ a link can choose with `&by=hand`. A played star keeps its way, whatever the lin
   crossed off. Each stays until you drop it. The map shows them all, and the calendar counts those
   that fit.
 - **The form** is filled in from your trial if it fits, or else from the only kept orbit that fits.
-- **Labels and shortlists are saved as trials are,** and are no moves.
+- **Labels and shortlists are saved as you change them,** and are no moves. While a star has one
+  that isn't saved, a warning at the foot of the window says so. Once there's room, your next move,
+  label or shortlist change at that star saves them all. An announcement saves them first, since no
+  label is saved after it: one that's unsaved then stays so, with its warning.
 - **"Ask for help"** makes the season assisted for good, once you confirm. It's a move that costs no
   night, and isn't offered after the announcement.
 - **Winning and the score go by the record,** and never by your labels. If you never asked for help,
@@ -85,6 +88,7 @@ These must always hold:
   searches the orbits for you. No reload, link or second tab gets you help and leaves the season by
   hand.
 - No label ever crosses an orbit off, and the real orbit is never crossed off.
+- A label or shortlist that fails to save is never shown without a warning.
 - Every star keeps its sky, and every logbook that was saved before there was a choice opens with
   the same seasons, assisted.
 
@@ -217,6 +221,8 @@ assisted season wouldn't have crossed it off.
   one that can't be saved or read costs no other. They share the browser's 5 MB with the logbook. A
   trial for every planet in the catalog would take under a fifth of it, and a star's labels and
   shortlists take at most about 2 KB.
+- That the warning about labels is up exactly while a reload would change one of the star's labels
+  or shortlists, and that the next move or change with room saves them.
 - That no reload, link or second tab gets help for a season that's saved as by hand, and that a
   logbook from before there was a choice opens assisted.
 - That a removal outlasts a reload and reaches other tabs, that an address with no star opens the
@@ -244,7 +250,7 @@ assisted season wouldn't have crossed it off.
 - Where the page is in one column, as on a phone, Watch scrolls the light curve into view, and
   "Compare the dips" is between the calendar and the fold.
 - A trial, a label or a shortlist that's saved in one tab shows at once in any other that's at the
-  same star.
+  same star. It takes the place of one that the other tab couldn't save, since it's the later.
 - Until the first move, the switch is kept in the address. A new star from "Other stars" opens
   assisted, and "Copy a link" doesn't choose a way.
 - Help is held back, with a warning, for as long as a reload would find the season by hand, as when

@@ -28,7 +28,9 @@ claim never uses Storage.set except [
   game.remove_from_logbook,
   trials.set,
   labels.set,
+  labels.save_again,
   shortlists.set,
+  shortlists.save_again,
 ]
 
 // Help can't be given back.
@@ -54,6 +56,7 @@ view Page() {
       if game.is_by_hand { <Depths/> }
       <Workbench/>
     </main>
+    if game.has_unsaved_notes { <UnsavedNotes/> }
     if @is_choosing_star { <Catalog on.close={@is_choosing_star = false}/> }
     if @is_reading_help { <Help on.close={@is_reading_help = false}/> }
     <dialog.ConfirmDialog/>
@@ -84,6 +87,14 @@ view Masthead() {
       <button on.click={@is_choosing_star = true}><Icon name={icons.orbit}/>"Other stars"</button>
     </div>
   </header>
+}
+
+// Labels and shortlists are a screen apart, so this keeps to the foot of the window. It's the last
+// thing on the page, so that it moves no button from under the pointer.
+view UnsavedNotes() {
+  <p class="alert warning unsaved-notes" role="alert">
+    "Your latest labels or kept orbits aren't saved. They'll be lost if you reload or leave."
+  </p>
 }
 
 view NoSuchStar(name: Str) {

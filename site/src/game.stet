@@ -109,6 +109,15 @@ pub fn has_been_announced() -> Bool {
   newest.season(@star, @puzzle.sky).is_over()
 }
 
+// This star's labels and shortlists. Those that couldn't be saved are tried again after a move or a
+// change to any of them, so that they don't take the room that it needs.
+pub live has_unsaved_notes = labels.has_unsaved or shortlists.has_unsaved
+
+pub fn save_notes_again() {
+  labels.save_again()
+  shortlists.save_again()
+}
+
 // A night is saved whole as soon as it's booked, and then shown an hour at a time.
 data Playback { star: Star, until: Hour }
 
@@ -172,6 +181,7 @@ fn play(move: Move) -> Bool {
 pub fn ask_for_help() {
   (asked_for, sky, chosen) = (@star, @puzzle.sky, @way_in_address)
   _ = @saved.change(it => it.ask_for_help(asked_for, sky, chosen))
+  save_notes_again()
 }
 
 pub fn remove_from_logbook(removed: Star) { @saved.change(it => it.remove(removed)) }
@@ -181,6 +191,7 @@ pub action watch(night: Night) {
 
   @playback = none
   if not play(:book(night)) { return }
+  save_notes_again()
   watched = @star
   for hour in dusk(night)..=dawn(night) {
     @playback = Playback { star: watched, until: hour }
@@ -195,6 +206,9 @@ pub action announce(hours: List<Hour>) {
   restart if running
 
   @vigil = none
+
+  // Here the notes go first, since no label is saved after an announcement.
+  save_notes_again()
   if not play(:announce(hours)) { return }
   (watched, stops) = (@star, @crossings)
   var from = @season.now()

@@ -13,6 +13,8 @@ const key_prefix = "label/"
 data Label { planets: Lineup }
 Label is Json { is_saved = true }
 
+const no_label = Label { planets: 0 }
+
 var given = jotter.blank<Label>()
 
 live watched_hours = game.season.nights.flat_map(hours_of)
@@ -31,7 +33,14 @@ fn planets_at(hour: Hour) -> Lineup {
   if lineups(game.season.planet_count()).has(label.planets) { label.planets } else { 0 }
 }
 
-pub fn set(hour: Hour, planets: Lineup) {
+pub live has_unsaved = @watched_hours.any(hour => @given.is_unsaved(key_for(hour), no_label))
+
+pub fn give(hour: Hour, planets: Lineup) {
+  set(hour, planets)
+  game.save_notes_again()
+}
+
+fn set(hour: Hour, planets: Lineup) {
   // So labelling a dip can't lose or change a move.
   claim before Storage.set(_, written, _) { written.starts_with("label/") }
 
@@ -40,6 +49,14 @@ pub fn set(hour: Hour, planets: Lineup) {
 
   if game.has_been_announced() { return }
   @given.set(key_for(hour), Label { planets })
+}
+
+pub fn save_again() {
+  claim before Storage.set(_, written, _) { written.starts_with("label/") }
+  claim before Storage.set(_, _, _) { game.has_been_announced returned false }
+
+  if not @has_unsaved or game.has_been_announced() { return }
+  for hour in @watched_hours { @given.save_again(key_for(hour), no_label) }
 }
 
 fn read_saved() {

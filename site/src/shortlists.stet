@@ -15,15 +15,21 @@ fn key_for(planet: PlanetId) -> Text { "{key_prefix}{game.star.code()}/{letter(p
 
 pub fn get(planet: PlanetId) -> Shortlist { @lists.get(key_for(planet)) else Shortlist() }
 
+pub live has_unsaved =
+  List.filled_by(most_planets, planet => key_for(planet)).any(key => @lists.is_unsaved(key, Shortlist()))
+
 pub fn keep(planet: PlanetId, orbit: Orbit, verdict: Verdict) {
   var list = newest(planet)
-  if list.keep(orbit, verdict) { set(planet, list) }
+  if not list.keep(orbit, verdict) { return }
+  set(planet, list)
+  game.save_notes_again()
 }
 
 pub fn drop(planet: PlanetId, orbit: Orbit) {
   var list = newest(planet)
   list.drop(orbit)
   set(planet, list)
+  game.save_notes_again()
 }
 
 // Another tab may have kept an orbit that this one hasn't heard of.
@@ -32,11 +38,18 @@ fn newest(planet: PlanetId) -> Shortlist {
   get(planet)
 }
 
-pub fn set(planet: PlanetId, list: Shortlist) {
+fn set(planet: PlanetId, list: Shortlist) {
   // So keeping an orbit can't lose or change a move.
   claim before Storage.set(_, written, _) { written.starts_with("shortlist/") }
 
   @lists.set(key_for(planet), list)
+}
+
+pub fn save_again() {
+  claim before Storage.set(_, written, _) { written.starts_with("shortlist/") }
+
+  if not @has_unsaved { return }
+  for planet in 0..most_planets { @lists.save_again(key_for(planet), Shortlist()) }
 }
 
 fn read_saved() {

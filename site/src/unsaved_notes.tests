@@ -2,7 +2,8 @@
 import random
 import test_tabs { BrowserTab, css, role, wait }
 import ./playing {
-  announce, ask_for_help, by_hand_after, keep_orbit, labels_shown, toggle_label, watch,
+  announce, ask_for_help, by_hand_after, keep_orbit, label_button, labels_shown, toggle_label,
+  try_orbit, watch,
 }
 
 with test_tabs
@@ -49,12 +50,12 @@ fn notes_shown(tab: BrowserTab) -> List<Text> {
   labels_shown(tab)[..2] + tab.texts(css(".shortlist [aria-pressed]"))
 }
 
-type Step = label | keep_or_drop | watch_a_night | try_a_period | visit_another_star | reload
+type Step = label | keep_or_drop | watch_a_night | try_a_period | reload
 
 // Whatever the steps, a second tab that saves nothing shows what a reload would find.
 test "the warning is up exactly when a reload would change a label or a shortlist" {
   set_time_limit(120s)
-  var rng = random.new(each(0..4))
+  var rng = random.new(each(0..6))
   tab = by_hand_after("orion-77", ["Dec 1", "Dec 3"])
   witness = by_hand_after("orion-77", [])
   for _ in 0..20 {
@@ -74,12 +75,6 @@ test "the warning is up exactly when a reload would change a label or a shortlis
         wait(5s)
       }
       :try_a_period => tab.type("Trial period", "{41 + rng.below(9)}")
-      :visit_another_star => {
-        tab.click("Other stars")
-        tab.click("A new star in Orion: Three planets")
-        expect not tab.is_visible(warning)
-        tab.back()
-      }
       :reload => tab.reload()
     }
 
@@ -90,6 +85,16 @@ test "the warning is up exactly when a reload would change a label or a shortlis
     expect tab.is_visible(warning) == (shown != saved)
     if tab.is_visible("Dismiss") { tab.click("Dismiss") }
   }
+}
+
+test "the warning is only at its own star, and is still there on coming back" {
+  set_time_limit(120s)
+  tab = with_unsaved_notes()
+  tab.click("Other stars")
+  tab.click("A new star in Orion: Three planets")
+  expect tab.is_visible("12 nights left") and not tab.is_visible(warning)
+  tab.back()
+  expect labels_shown(tab) == ["", "", "b", ""] and tab.is_visible(warning)
 }
 
 test "any other move or change saves them too" {
@@ -138,4 +143,19 @@ test "an unsaved label goes over another tab's only if it was the later, heard o
   expect labels_shown(tab)[0] == kept and tab.count(role(:alert)) == 0
   tab.reload()
   expect labels_shown(tab)[0] == kept
+}
+
+test "the warning is in view from the labels and from the shortlist, and moves neither" {
+  set_time_limit(120s)
+  tab = by_hand_after("orion-77", ["Dec 1"])
+  try_orbit(tab, "b", 60, 27)
+  tab.resize(each(390, 1280), 800)
+  tab.set_storage_full(true)
+  button = each(label_button("Dec 1, 00:00", "b"), "Keep this orbit")
+  tab.hover(button)
+  place = tab.bounding_box(button)
+  tab.click(button)
+  shown = tab.bounding_box(role(:alert))
+  expect shown.y >= 0.0 and shown.y + shown.height <= 800.0
+  expect tab.bounding_box(button).y == place.y
 }

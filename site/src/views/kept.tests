@@ -182,7 +182,7 @@ test "a shortlist that can't be saved or read costs only itself" {
   tab.set_storage_full(true)
   for period in [30, 31] { keep_orbit(tab, "c", period, 7) }
 
-  expect kept(tab) == ["30/7", "31/7"] and tab.count(role(:alert)) == 0
+  expect kept(tab) == ["30/7", "31/7"] and tab.count(role(:alert)) == 1
   tab.set_storage_full(false)
   thirteen = List.filled_by(13, start => `{"period":40,"start":` + "{start}}")
   unreadable = each("[", thirteen.join(","), "{thirteen[0]},{thirteen[0]}")

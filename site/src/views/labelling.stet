@@ -28,7 +28,7 @@ view Row(dip: Dip) {
         aria-label="Label {@when} as {letter(planet)}"
         aria-pressed={includes(@label, planet)}
         disabled={game.season.is_over()}
-        on.click={labels.set(dip.hour, toggled(@label, planet))}
+        on.click={labels.give(dip.hour, toggled(@label, planet))}
       >
         {letter(planet)}
       </button>
@@ -39,7 +39,7 @@ view Row(dip: Dip) {
       aria-label="Clear the label of {@when}"
       aria-disabled={dip.is_unlabelled()}
       disabled={game.season.is_over()}
-      on.click={labels.set(dip.hour, 0)}
+      on.click={labels.give(dip.hour, 0)}
     >
       "Clear"
     </button>

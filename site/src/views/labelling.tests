@@ -117,7 +117,7 @@ test "a label that can't be saved or read costs only itself" {
   toggle_label(tab, "Dec 1, 00:00", "b")
   tab.set_storage_full(true)
   toggle_label(tab, "Dec 7, 22:00", "c")
-  expect labels_shown(tab) == ["b", "c", ""] and tab.count(role(:alert)) == 0
+  expect labels_shown(tab) == ["b", "c", ""] and tab.count(role(:alert)) == 1
   tab.set_storage_full(false)
   tab.store(:local, "label/auriga-2/151", each("[", `{"planets":8}`, `{"planets":5}`))
   tab.reload()

@@ -7,7 +7,7 @@ import ./playing {
 
 with test_tabs
 
-fn go_and_watch(tab: BrowserTab, code: Str, dates: [Str]) {
+pub fn go_and_watch(tab: BrowserTab, code: Str, dates: [Str]) {
   tab.visit("/?star={code}")
   for date in dates { watch(tab, date) }
 }
@@ -19,7 +19,7 @@ pub fn three_stars() -> BrowserTab {
   tab
 }
 
-fn remove_from_gemini(tab: BrowserTab, title: Str) {
+pub fn remove_from_gemini(tab: BrowserTab, title: Str) {
   tab.visit("/?star=gemini-31")
   tab.click("Other stars")
   remove_star(tab, title)

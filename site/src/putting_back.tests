@@ -1,10 +1,14 @@
 // Puts removed stars back on the logbook's list.
+import json
+import random
 import test_tabs { css, open_tab, role, wait }
+import ./logbook { Entry, Logbook }
 import ./playing {
-  announce, by_hand_after, keep_orbit, labels_shown, logbook_cells, remove_star, star_after,
-  toggle_label, watch,
+  announce, by_hand_after, keep_orbit, labels_shown, listed_stars, logbook_cells, remove_star,
+  star_after, toggle_label, watch,
 }
 import ./removing { go_and_watch, remove_from_gemini, three_stars }
+import ./stars { Star }
 
 with test_tabs
 
@@ -68,4 +72,47 @@ test "putting back gets a warning if it can't be saved, and is saved with the ne
   watch(tab, "Dec 8")
   tab.visit("/?star=orion-77")
   expect not tab.is_visible(put_back) and tab.count(role(:alert)) == 0
+}
+
+fn taurus(number: Int) -> Star { Star { constellation: :taurus, number } }
+
+// A season of each kind: under way, won, with every night spent, missed, and with only help so far.
+const seasons = Logbook {
+  entries: [
+    Entry { star: taurus(1), moves: [:book(3)], way: :by_hand },
+    Entry { star: taurus(26), moves: [:book(0), :announce([37])], is_won: true },
+    Entry { star: taurus(2), moves: List.filled_by(12, night => :book(night)) },
+    Entry { star: taurus(3), moves: [:announce([0])], way: :by_hand },
+    Entry { star: taurus(4), moves: [] },
+  ],
+}
+
+test "any removals can be undone in any order, which leaves the logbook just as it was" {
+  set_time_limit(120s)
+  var rng = random.new(each(0..2))
+  list = open_tab("/?star=orion-1")
+  list.store(:local, "logbook", json.encode(seasons))
+  list.click("Other stars")
+  page = open_tab("/?star=orion-1")
+  stars = seasons.entries.map(entry => entry.star)
+
+  // Each star is removed at its first turn, and put back at its second.
+  var turns = stars + stars, removed = Set<Star>()
+  rng.shuffle(edit turns)
+  for star in turns {
+    page.visit("/?star={star.code()}")
+    expect page.is_visible(put_back) == removed.has(star)
+    if removed.has(star) {
+      page.click(put_back)
+      _ = removed.swap_remove(star)
+    } else {
+      remove_star(list, star.title())
+      removed.add(star)
+    }
+
+    expect page.is_visible(put_back) == removed.has(star)
+    expect listed_stars(list) == stars.filter(it => not removed.has(it)).map(it => it.title())
+  }
+
+  expect list.stored(:local, "logbook") == json.encode(seasons)
 }

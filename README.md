@@ -24,13 +24,6 @@ It's written in Stet, whose pages are experimental, and has only been tried in C
     stet test --thorough --scripts   # runs the tests, some of them in Chromium
     stet release                     # writes the site to site/dist
 
-## Open questions
-
-- **Should removing a star also erase its season?** For now it doesn't, and the page's question
-  says so. Erasing it would give twelve more nights and a second announcement under the same sky,
-  and would let you get help and then play by hand. So a removed star can't be started afresh, and
-  a finished one, which has no move left, is never listed again. Its link still opens it.
-
 ## Removing a star from your logbook
 
 In "Other stars", each row under "Your logbook" has a "Remove" button, except that of the star
@@ -40,8 +33,11 @@ you're at. It asks first, and "Keep it" or Escape keeps the star. "Choose a star
   rows keep their order. It stays off after a reload, and goes at once from any other tab's list.
 - **Its season is kept,** with its way, labels, shortlists and trials. A link opens it as you left
   it, and it isn't offered as a new star.
-- **Your next move at it lists it again,** at the top and with all its nights. A move is a booking,
-  an announcement or asking for help.
+- **"Put back in my logbook" is on a removed star's own page,** whether it's finished or under way.
+  It asks nothing, and lists the star in its place by when you last played it. It's no move, but you
+  get the warning about moves if it can't be saved, as you do for a removal.
+- **Your next move at it lists it again too,** at the top and with all its nights. A move is a
+  booking, an announcement or asking for help.
 - **An address that names no star** opens the listed star that you played last, or Taurus 26 if none
   is listed.
 
@@ -50,6 +46,7 @@ These must always hold:
 - Nothing leaves the list unless you confirm it.
 - Removing a star changes no other star's row, season, labels, shortlists or trials.
 - Removing a star gives back no night, announcement or choice of way.
+- Putting a star back changes no season, and no other row.
 - Every logbook that was saved before stars could be removed opens with all its stars listed.
 
 ## Working a star out by hand
@@ -102,6 +99,7 @@ These must always hold:
   on following its best start, and an untouched fold stays untouched. If two tabs try orbits for one
   planet, the later is kept. A trial is no move: it doesn't list a star in the logbook, or change
   which was played last. One that can't be saved or read costs only itself, and gets no warning.
+- **Removing a star never erases its season,** so a star can't be started afresh.
 - **A crossing at the very hour of the announcement is the next one.**
 - **The page doesn't reveal that real periods are at least 26 hours,** and doesn't reason from one
   planet to another by itself.
@@ -172,13 +170,15 @@ assisted season wouldn't have crossed it off.
   off.
 - **Removing a star takes just its row off the list,** and leaves the other rows as they were, in
   order. Every star keeps its moves, and stays assisted or by hand.
+- **Putting a star back lists it, and changes nothing else in the logbook.** Every star keeps its
+  moves, its way, its result and its place in the order of play, and the other rows are as they were.
 - **A star's first move settles whether it's assisted or by hand,** and no booking or announcement
   changes that. Help is granted exactly to a by-hand season that hasn't been announced, and leaves
   it assisted for good, with the same nights.
 - **"Remove" and "Ask for help" act only after you've said yes to a question.** That they act on the
   star that it named is only tested.
-- **Only a move or a removal writes to the logbook.** Saving a trial, a label or a shortlist never
-  does. That a removal leaves those three alone is only tested.
+- **Only a move, a removal or putting back writes to the logbook.** Saving a trial, a label or a
+  shortlist never does. That removing and putting back leave those three alone is only tested.
 
 ### Where the proofs stop
 
@@ -227,7 +227,9 @@ assisted season wouldn't have crossed it off.
   logbook from before there was a choice opens assisted.
 - That a removal outlasts a reload and reaches other tabs, that an address with no star opens the
   right one after it, and that a logbook from before there was "Remove" lists all its stars.
-- That a star can be worked out by hand, or removed, with the keyboard alone.
+- That just a removed star's page has "Put back in my logbook", and that what it does outlasts a
+  reload and reaches other tabs.
+- That a star can be worked out by hand, removed or put back with the keyboard alone.
 - That a link opens its star or says that there's none, and that Back, Forward and a reload show the
   star that was there.
 - That what's playing out at one star never changes what another shows, and that no words give away

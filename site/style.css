@@ -65,6 +65,7 @@ body {
 
 .masthead hgroup { margin-inline-end: auto }
 .masthead h1 { font-size: 1.7rem; font-weight: 500; letter-spacing: 0.01em }
+.masthead > .row { outline: none }
 .masthead hgroup p { margin: 0; color: var(--muted-foreground) }
 
 .allowance { display: flex; align-items: center; gap: 0.6rem; white-space: nowrap }

@@ -21,11 +21,12 @@ const config = site.Config { base: "./" }
 
 const longest_name_shown = 40
 
-// Nothing is saved but a move, a removal, a trial, a label or a shortlist.
+// Nothing is saved but a move, a removal or its undoing, a trial, a label or a shortlist.
 claim never uses Storage.set except [
   game.play,
   game.ask_for_help,
   game.remove_from_logbook,
+  game.put_back_in_logbook,
   trials.set,
   labels.set,
   labels.save_again,
@@ -80,7 +81,13 @@ view Masthead() {
       </span>
       <span>"{@left.with_noun("night", "nights")} left"</span>
     </div>
-    <div class="row">
+    // This takes the focus from a button that goes.
+    <div class="row" tabindex="-1">
+      if game.is_removed {
+        <button on.click={game.put_back_in_logbook(game.star)}>
+          <Icon name={icons.undo_2}/>"Put back in my logbook"
+        </button>
+      }
       <button on.click={@is_reading_help = true}>
         <Icon name={icons.book_open}/>"How to play"
       </button>

@@ -22,6 +22,7 @@ live saved = storage.slot(logbook_key, Logbook {}, from_text: Logbook.from_saved
 
 pub live logbook = @saved.value
 pub live listed = @logbook.listed()
+pub live is_removed = @logbook.is_removed(@star)
 pub live has_unsaved_moves = @saved.has_failed
 pub live is_logbook_unreadable = @saved.is_unreadable
 
@@ -185,6 +186,7 @@ pub fn ask_for_help() {
 }
 
 pub fn remove_from_logbook(removed: Star) { @saved.change(it => it.remove(removed)) }
+pub fn put_back_in_logbook(removed: Star) { @saved.change(it => it.put_back(removed)) }
 
 pub action watch(night: Night) {
   restart if running

@@ -83,6 +83,12 @@ pub fn Logbook.has_played(self, star: Star) -> Bool { @entries.any(entry => entr
 // The rows under "Your logbook", with the star that was played last first.
 pub fn Logbook.listed(self) -> List<Entry> { @entries.filter(entry => not entry.is_removed) }
 
+pub fn Logbook.is_removed(self, star: Star) -> Bool {
+  claim result == (@has_played(star) and not @listed().any(row => row.star == star))
+
+  @has_played(star) and @entries.all(entry => entry.star != star or entry.is_removed)
+}
+
 // The way that's chosen counts only until the star's first move.
 pub fn Logbook.way(self, star: Star, chosen: Way) -> Way {
   claim result == (if @entries.any(it => it.star == star) { @entry(star).way } else { chosen })
@@ -233,6 +239,20 @@ pub fn Logbook.remove(edit self, star: Star) {
 
   @entries =
     @entries.map(entry => Entry { ..entry, is_removed: entry.is_removed or entry.star == star })
+}
+
+// Lists a star again. It's no move, so the star keeps its place.
+pub fn Logbook.put_back(edit self, star: Star) {
+  claim not @is_removed(star)
+  claim without(@listed(), star) == without(old @listed(), star)
+  claim every other: Star { other == star or @entry(other) == old @entry(other) }
+
+  // The stars are still in the order that they were played, and each has its season and its result.
+  claim @entries.map(entry => entry.star) == old @entries.map(entry => entry.star)
+  claim @entry(star) == Entry { ..old @entry(star), is_removed: false }
+
+  @entries =
+    @entries.map(entry => Entry { ..entry, is_removed: entry.is_removed and entry.star != star })
 }
 
 // The other stars' rows, as they were and in the same order.

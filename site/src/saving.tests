@@ -2,6 +2,7 @@
 import random
 import test_tabs { BrowserTab, css, open_tab, role, wait }
 import ./logbook { Logbook }
+import ./playing { listed_stars, star_after, watch }
 import ./stars { Star }
 
 with test_tabs
@@ -41,4 +42,43 @@ test "a tab has a warning up exactly when a reload would lose one of its nights"
     expect_saved_or_warned(here, auriga)
     expect_saved_or_warned(there, orion)
   }
+}
+
+const play_on =
+  "Your latest moves aren't saved. You can play on, but they'll be lost if you reload or leave."
+
+const reload = "Another tab has saved your logbook, so this one can't any more. Reload to go on from what's saved. This tab's unsaved moves will be lost."
+
+fn warning(tab: BrowserTab) -> Text { tab.texts(css(".almanac [role=alert]")).join("") }
+
+fn with_an_unsaved_night() -> BrowserTab {
+  tab = star_after("orion-77", ["Dec 1"])
+  tab.set_storage_full(true)
+  watch(tab, "Dec 3")
+  tab.set_storage_full(false)
+  expect warning(tab) == play_on
+  tab
+}
+
+test "a tab that can't save again says to reload, as soon as another has saved" {
+  set_time_limit(120s)
+  tab = with_an_unsaved_night()
+  _ = star_after("auriga-2", ["Dec 1"])
+  expect warning(tab) == reload
+  watch(tab, "Dec 7")
+  expect warning(tab) == reload
+  tab.reload()
+  expect tab.is_visible("11 nights left") and tab.count(role(:alert)) == 0
+  tab.click("Other stars")
+  expect listed_stars(tab) == ["Auriga 2", "Orion 77"]
+}
+
+test "a trial in another tab doesn't stop this one from saving" {
+  tab = with_an_unsaved_night()
+  star_after("auriga-2", []).type("Trial period", "50")
+  expect warning(tab) == play_on
+  watch(tab, "Dec 7")
+  expect warning(tab) == ""
+  tab.reload()
+  expect tab.is_visible("9 nights left")
 }

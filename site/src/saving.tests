@@ -1,8 +1,9 @@
 // Plays in two tabs at once, in a browser whose storage comes and goes.
+import json
 import random
 import test_tabs { BrowserTab, css, open_tab, role, wait }
-import ./logbook { Logbook }
-import ./playing { listed_stars, star_after, watch }
+import ./logbook { Entry, Logbook }
+import ./playing { listed_stars, remove_star, star_after, watch }
 import ./stars { Star }
 
 with test_tabs
@@ -81,4 +82,64 @@ test "a trial in another tab doesn't stop this one from saving" {
   expect warning(tab) == ""
   tab.reload()
   expect tab.is_visible("9 nights left")
+}
+
+// The warning is judged by what then happens, and not by a model of when a tab may save.
+test "a tab says to reload exactly when its next night wouldn't be saved, even with room" {
+  set_time_limit(120s)
+  var rng = random.new(each(0..8))
+  tab = open_tab("/?star={auriga.code()}")
+  var elsewhere: List<logbook.Move> = []
+  for _ in 0..5 {
+    // Another tab may save first, and this one may be frozen and not hear of it.
+    is_heard = rng.below(2) == 0
+    is_saved_elsewhere = rng.below(2) == 0
+    if is_saved_elsewhere {
+      elsewhere.push(:book(elsewhere.size))
+      newest = Logbook.from_saved(tab.stored(:local, "logbook") else "") else Logbook {}
+      entries = [Entry { star: orion, moves: elsewhere }, newest.entry(auriga)]
+      tab.store(:local, "logbook", json.encode(Logbook { entries }), is_heard: is_heard)
+    }
+
+    (said, is_full) = (warning(tab), rng.below(2) == 0)
+    tab.set_storage_full(is_full)
+    book_next(tab)
+    wait(5s)
+    if tab.is_visible("Dismiss") { tab.click("Dismiss") }
+    is_saved = tab.count(css(".night.watched")) == nights_saved(tab, auriga)
+    if is_full {
+      expect warning(tab) == play_on or warning(tab) == reload
+    } else {
+      expect warning(tab) == (if is_saved { "" } else { reload })
+      if is_heard or not is_saved_elsewhere { expect (said == reload) == not is_saved }
+    }
+
+    if warning(tab) == reload and not is_full { tab.reload() }
+  }
+}
+
+test "another tab's removal stops a tab from saving, until putting back undoes it" {
+  set_time_limit(120s)
+  other = star_after("auriga-2", ["Dec 1"])
+  tab = with_an_unsaved_night()
+  other.click("Other stars")
+  remove_star(other, "Orion 77")
+  expect warning(tab) == reload
+  other.visit("/?star=orion-77")
+  other.click("Put back in my logbook")
+  expect warning(tab) == play_on
+  watch(tab, "Dec 7")
+  expect warning(tab) == "" and other.is_visible("9 nights left")
+}
+
+// After a deploy, Stet won't save over what only the new release knows. A test can't deploy, so
+// here full storage stands in for that refusal.
+test "a tab that can't save over a later release's logbook says to reload" {
+  tab = star_after("auriga-2", [])
+  tab.store(:local, "logbook", `{"entries":[],"medals":3}`)
+  is_from_before = each(false, true)
+  if is_from_before { tab.reload() }
+  tab.set_storage_full(true)
+  watch(tab, "Dec 1")
+  expect warning(tab) == (if is_from_before { play_on } else { reload })
 }

@@ -213,8 +213,10 @@ assisted season wouldn't have crossed it off.
 - That the browser keeps the logbook through a reload, and that a second tab can't undo it. Two tabs
   that save within a few milliseconds of each other can still lose a move, and a browser that's
   killed can lose its last minute of them.
-- That a warning is up exactly while a tab has moves that aren't saved, or a removal. If another tab
-  saves meanwhile, this one plays on by itself, and saves nothing more until it's reloaded.
+- That a warning is up exactly while a tab has moves that aren't saved, or a removal or a star put
+  back. If another tab saves the logbook meanwhile, this one plays on by itself but can't save, and
+  its warning changes at once to say that it has to be reloaded. A tab that's left open across a
+  deploy says the same at its next move, if the new release has saved what this one can't read.
 - That a saved entry or move that can't be read costs no other, and that the page says so if it can
   read none of the logbook.
 - That trials, labels and shortlists outlast a reload, that the later of two tabs' is kept, and that

@@ -21,17 +21,22 @@ const config = site.Config { base: "./" }
 
 const longest_name_shown = 40
 
-// Nothing is saved but a move, a removal or its undoing, a trial, a label or a shortlist.
+// Nothing is saved but the logbook, a trial, a label or a shortlist.
 claim never uses Storage.set except [
-  game.play,
-  game.ask_for_help,
-  game.remove_from_logbook,
-  game.put_back_in_logbook,
+  game.change_logbook,
   trials.set,
   labels.set,
   labels.save_again,
   shortlists.set,
   shortlists.save_again,
+]
+
+// Nothing changes the logbook but a move, a removal or putting a star back.
+claim never uses game.change_logbook except [
+  game.play,
+  game.ask_for_help,
+  game.remove_from_logbook,
+  game.put_back_in_logbook,
 ]
 
 // Help can't be given back.

@@ -1,4 +1,5 @@
 // The game that's on the screen. The address names its star, and the logbook holds its moves.
+import json
 import router
 import storage
 import ./by_hand
@@ -36,6 +37,32 @@ live after_a_reload = if @has_unsaved_moves {
   Logbook.from_saved(@stored.value) else Logbook {}
 } else {
   @logbook
+}
+
+var stored_at_opening = @stored.value
+var stored_before_failing = ""
+
+// Once a save has failed, `saved` won't write over any text but the one that it failed on. Nor will
+// it write over what a later release has saved since this tab was opened.
+pub live needs_a_reload =
+  @has_unsaved_moves and (@stored.value != @stored_before_failing or @is_from_a_later_release)
+
+live is_from_a_later_release =
+  @stored.value != @stored_at_opening and not is_wholly_readable(@stored.value)
+
+fn is_wholly_readable(text: Str) -> Bool {
+  _ = json.decode_saved<Logbook>(text) catch _ { return false }
+  true
+}
+
+fn change_logbook<R: Owned>(make_change: pure fn(edit Logbook) -> R) -> R {
+  had_failed = @has_unsaved_moves
+  outcome = @saved.change(make_change)
+
+  // A frozen tab may not have heard of another's save.
+  @stored.read_again()
+  if not had_failed { @stored_before_failing = @stored.value }
+  outcome
 }
 
 // This is read once, so that playing another star in another tab doesn't change this one.
@@ -176,17 +203,17 @@ pub live clock = if @vigil is some(vigil) and vigil.star == @star {
 
 fn play(move: Move) -> Bool {
   (watched, sky, chosen) = (@star, @puzzle.sky, @way_in_address)
-  @saved.change(it => it.play(watched, sky, move, chosen: chosen))
+  change_logbook(it => it.play(watched, sky, move, chosen: chosen))
 }
 
 pub fn ask_for_help() {
   (asked_for, sky, chosen) = (@star, @puzzle.sky, @way_in_address)
-  _ = @saved.change(it => it.ask_for_help(asked_for, sky, chosen))
+  _ = change_logbook(it => it.ask_for_help(asked_for, sky, chosen))
   save_notes_again()
 }
 
-pub fn remove_from_logbook(removed: Star) { @saved.change(it => it.remove(removed)) }
-pub fn put_back_in_logbook(removed: Star) { @saved.change(it => it.put_back(removed)) }
+pub fn remove_from_logbook(removed: Star) { change_logbook(it => it.remove(removed)) }
+pub fn put_back_in_logbook(removed: Star) { change_logbook(it => it.put_back(removed)) }
 
 pub action watch(night: Night) {
   restart if running

@@ -46,7 +46,12 @@ pub view Booking() {
 // Stet's own notice comes only with the first save that fails. This stays for as long as it's true,
 // below the buttons, so that it doesn't move them from under the pointer.
 view LogbookWarning() {
-  if game.has_unsaved_moves {
+  if game.needs_a_reload {
+    <p class="alert warning" role="alert">
+      "Another tab has saved your logbook, so this one can't any more. Reload to go on from what's "
+      "saved. This tab's unsaved moves will be lost."
+    </p>
+  } else if game.has_unsaved_moves {
     <p class="alert warning" role="alert">
       "Your latest moves aren't saved. You can play on, but they'll be lost if you reload or leave."
     </p>

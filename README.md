@@ -89,6 +89,12 @@ These must always hold:
 - Every star keeps its sky, and every logbook that was saved before there was a choice opens with
   the same seasons, assisted.
 
+## High contrast
+
+With forced colours, the charts are drawn on the theme's background and in its ink, and the planets
+keep their hues, in darker shades on a light theme. In the calendar, an hour with no crossing is
+then a thin line, so that the dips stand out. The observatory is a picture, and keeps its night sky.
+
 ## What the owner has decided
 
 - **A lucky guess wins, but doesn't beat the robot.** That takes a win in fewer nights than the
@@ -239,6 +245,9 @@ assisted season wouldn't have crossed it off.
 - That a small screen shows a night's whole light curve and cuts off no tab, button, label or row of
   the logbook, and that each mark for a watched hour is in its chart's key. That the curve's line
   keeps clear of the depths.
+- That with forced colours, light or dark, each mark has a contrast of at least 3 and each word of
+  4.5, and each swatch has its mark's colours. That's on ten screens, in Chromium's two emulated
+  themes, and goes by the styles and not by the pixels.
 - All that the page shows, including each hour's name and which planet a dip is put down to.
   model.tests plays 16 games against a plain model, and compares the counts, the map, the hints, the
   scene and the verdict at each hour of a night. It plays 8 more by hand, with some labels wrong.

@@ -157,6 +157,36 @@ dialog h2 { font-size: 1.4rem }
   .observatory > main { grid-template-columns: minmax(0, 1fr) }
 }
 
+/* In high contrast, the browser gives HTML the theme's colors, and leaves SVG as it is. So the
+   charts' colors are taken from the theme here, and a mark that's made of HTML opts out to match. */
+@media (forced-colors: active) {
+  .observatory {
+    --card: Canvas;
+    --well: Canvas;
+    --muted-foreground: CanvasText;
+    --ring: CanvasText;
+    --starlight: CanvasText;
+    --unlabelled: CanvasText;
+    --border: color-mix(in srgb, CanvasText 50%, Canvas);
+    --cloud: color-mix(in srgb, CanvasText 55%, Canvas);
+    --steady: #7896f0;
+  }
+
+  .planet-unknown { --planet: CanvasText }
+  .swatch, .letter, .lamps i { forced-color-adjust: none }
+  .letter { outline: 1px solid Canvas; color: Canvas }
+  .lamps i { scale: 0.6 }
+  .lamps .lit { background: CanvasText; scale: 1 }
+  button:is(:disabled, [aria-disabled=true]) { border-color: GrayText; color: GrayText; opacity: 1 }
+}
+
+@media (forced-colors: active) and (prefers-color-scheme: light) {
+  .observatory { --steady: #2f5bd0; --bad: #c4122f }
+  .planet-b { --planet: #bd4b00 }
+  .planet-c { --planet: #007a70 }
+  .planet-d { --planet: #8a35d1 }
+}
+
 @media (prefers-reduced-motion: reduce) {
   * { animation: none !important; transition: none !important }
 }

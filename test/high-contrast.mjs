@@ -121,6 +121,15 @@ function faultsByHand() {
   return faults;
 }
 
+async function showTooltip(tab) {
+  const { x, y, tip } = await tab.run(() => {
+    const dip = document.querySelector(".plumb"), box = dip.getBoundingClientRect();
+    return { x: box.x + 10, y: box.y + 10, tip: dip.dataset.tip };
+  });
+  await tab.send("Input.dispatchMouseEvent", { type: "mouseMoved", x, y });
+  await tab.until(tip => document.body.innerText.includes(tip), tip);
+}
+
 async function faultsIn(theme, tab) {
   await tab.send("Emulation.setEmulatedMedia", {
     features: [
@@ -135,8 +144,12 @@ async function faultsIn(theme, tab) {
     await tab.visit(`/?star=${star}`, stored);
     for (const button of buttons) await tab.click(button);
     await tab.run(addInks);
+    if (screen === "by hand") {
+      faults.push(...await tab.run(faultsByHand));
+      await showTooltip(tab);
+    }
+
     faults.push(...await tab.run(faintThings, least));
-    if (screen === "by hand") faults.push(...await tab.run(faultsByHand));
     for (const [swatch, isAlike] of await tab.run(swatchesAgainstMarks, keys)) {
       if (isAlike !== null) compared.add(swatch);
       if (isAlike === false) faults.push(`the swatch ${swatch} isn't like its mark`);

@@ -54,8 +54,11 @@ export function addInks() {
   }
 
   function strengthOfWords(element) {
-    const style = getComputedStyle(element), ground = groundOf(element);
-    const colour = element instanceof SVGElement ? style.fill : style.color;
+    const style = getComputedStyle(element), isSvg = element instanceof SVGElement;
+    const colour = isSvg ? style.fill : style.color;
+
+    // The browser puts a plate of the theme's background behind any words that it has recoloured.
+    const ground = groundOf(isSvg || style.forcedColorAdjust === "none" ? element : null);
     return contrast(over(ground, colour, opacityOf(element)), ground);
   }
 

@@ -73,3 +73,20 @@
   .night { gap: 1px; padding: 2px }
   .night > svg { height: 60px }
 }
+
+@media (forced-colors: active) {
+  .night:has(:checked) { outline: 2px solid Highlight; outline-offset: -1px }
+  .night:has(:focus-visible) { outline: 3px solid CanvasText; outline-offset: 1px }
+  .night > svg, .night:not(.gone, .watched) > svg { background: none; outline: 1px solid var(--border) }
+  .night.gone > svg { outline-style: dotted }
+  .gone .day, .gone .weather { color: GrayText; opacity: 1 }
+  .chance { opacity: 1 }
+  .foretold { stroke: CanvasText }
+  .swatch.tried { border-color: CanvasText }
+  .almanac:has(.revealed) .swatch.tried { background: color-mix(in srgb, var(--planet) 45%, transparent) }
+  .hour.unsure { fill-opacity: 0.25 }
+
+  /* Every color is strong here, so a steady hour is thin to let the dips stand out. */
+  .hour.absent { transform-box: fill-box; transform-origin: center; scale: 1 0.3 }
+  .swatch.steady { height: 2px }
+}

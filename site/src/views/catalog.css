@@ -40,3 +40,7 @@ circle { fill: #ffe9ad }
   .catalog { padding-inline: 0.75rem }
   .row-link { white-space: normal }
 }
+
+@media (forced-colors: active) {
+  circle { fill: CanvasText }
+}

@@ -52,3 +52,9 @@ footer { display: flex; flex-wrap: wrap; align-items: baseline; justify-content:
   .comparison { flex-direction: column }
   .gauge { align-self: stretch }
 }
+
+@media (forced-colors: active) {
+  .band rect { fill-opacity: 0.15; stroke: var(--planet); opacity: 1 }
+  .plumb { border: none }
+  .plumb i { forced-color-adjust: none }
+}

@@ -17,3 +17,12 @@
 
 .start { fill: var(--steady) }
 .start.standing { fill: var(--planet) }
+
+@media (forced-colors: active) {
+  .fold .rule { opacity: 1 }
+  .trial, .trial.refuted { fill-opacity: 0.15; stroke: var(--planet); opacity: 1 }
+  .trial.refuted { stroke: var(--cloud) }
+  .absent { fill: var(--steady) }
+  .clouded { stroke: CanvasText; stroke-dasharray: 2 1.5 }
+  .crossed { filter: none }
+}

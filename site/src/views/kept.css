@@ -21,3 +21,7 @@ li {
 li p { flex-basis: 100%; font-size: 0.85rem }
 li [aria-pressed] { color: var(--planet) }
 li [aria-pressed=true] { border-color: var(--planet) }
+
+@media (forced-colors: active) {
+  li [aria-pressed=true] { border-color: Highlight; color: HighlightText }
+}

@@ -26,3 +26,7 @@ b { color: var(--foreground); font-variant-numeric: tabular-nums }
   .toggle { width: 2.25rem; height: 2.25rem }
   .ghost { min-height: 2.25rem }
 }
+
+@media (forced-colors: active) {
+  .toggle[aria-pressed=true] { color: Canvas }
+}

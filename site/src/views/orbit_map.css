@@ -19,3 +19,10 @@
 .swatch.unfit { width: 5px; height: 5px; border-radius: 50%; background: var(--cloud) }
 
 .steppers { display: flex; justify-content: center; gap: 0.5rem }
+
+@media (forced-colors: active) {
+  .orbits { --cloud: CanvasText }
+  .all { stroke-width: 1.4 }
+  .standing { stroke-width: 3 }
+  .tried { stroke: CanvasText; stroke-width: 2.5 }
+}

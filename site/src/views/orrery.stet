@@ -40,7 +40,7 @@ pub view Orrery() {
     <g transform="translate(-180 -115)"><Specks/></g>
     <circle r="125" fill="url(#glow)"/>
     for body in @bodies { <HalfOrbit body={body} is_near={false}/> }
-    <circle r={star_radius} fill="url(#disc)"/>
+    <circle class="sun" r={star_radius} fill="url(#disc)"/>
     for body in @bodies { <HalfOrbit body={body} is_near={true}/> }
     <text class="time" y="100">{hour_name(Hour(game.clock.floor().to_int() else 0))}</text>
   </svg>

@@ -32,3 +32,9 @@
   .tonight { grid-template-columns: minmax(0, 1fr) }
   .window { height: 13rem; mask-image: linear-gradient(#000 90%, transparent) }
 }
+
+@media (forced-colors: active) {
+  .cloud { fill-opacity: 0.3; stroke: var(--cloud); opacity: 1 }
+  .trace { opacity: 1 }
+  .dip circle { filter: none }
+}

@@ -22,3 +22,7 @@ strong.standing, strong.fits { color: var(--good) }
 
 .gap button { border-color: var(--planet); color: var(--planet) }
 .gap .refuted { border-color: var(--border); color: var(--muted-foreground); text-decoration: line-through }
+
+@media (forced-colors: active) {
+  .gap [aria-pressed=true] { border-color: Highlight; color: HighlightText }
+}

@@ -24,3 +24,10 @@
 @media (max-width: 36rem) {
   .workbench :global([role=tablist]) { flex-wrap: wrap; gap: 0 0.6rem }
 }
+
+@media (forced-colors: active) {
+  .workbench :global([role=tab]) { padding-inline: 0.4rem }
+  .workbench :global([role=tab][aria-selected=true]) { outline-color: HighlightText; outline-offset: -4px }
+  .swatch.steady { background: var(--steady) }
+  .swatch.cloud { border-color: CanvasText }
+}

@@ -1,0 +1,83 @@
+#!/usr/bin/env node
+// With a large font, the logbook's headings and rows are whole without scrolling sideways.
+import { entry, report, withChromium } from "./support/chromium.mjs";
+
+const discovery = { announced: [58, 73], is_won: true, way: "by_hand" };
+const oneRow = [entry("gemini", 899, [0], discovery)];
+
+// Each is a font size and the window's width.
+const sizes = [[24, 390], [24, 1280], [20, 360], [16, 390]];
+
+// Runs in the page.
+function faultsInLogbook() {
+  const logbook = document.querySelector(".logbook"), faults = [];
+  const boxOf = element => element.getBoundingClientRect();
+
+  // A box that scrolls up and down may hide a row, but nothing may hide its sides.
+  function isWhole(box, element) {
+    if (element === document.body) return box.left >= 0 && box.right <= innerWidth;
+    const { overflowX } = getComputedStyle(element), frame = boxOf(element);
+    const left = frame.left + element.clientLeft;
+    const fitsAcross = box.left >= left - 1 && box.right <= left + element.clientWidth + 1;
+    const fitsDown = overflowX === "auto" || box.top >= frame.top - 1 && box.bottom <= frame.bottom + 1;
+    return (overflowX === "visible" || fitsAcross && fitsDown) && isWhole(box, element.parentElement);
+  }
+
+  const words = [...logbook.querySelectorAll("th *:not(.sr-only), td, td *")]
+    .flatMap(element => [...element.childNodes].filter(node => node instanceof Text && node.data))
+    .map(node => {
+      const range = new Range();
+      range.selectNode(node);
+      return { text: node.data, box: boxOf(range), element: node.parentElement };
+    });
+  for (const text of ["Star", "Result", "Gemini 899", "Discovered by hand", "Remove"]) {
+    if (!words.some(it => it.text === text && it.box.width > 0)) faults.push(`"${text}" is missing`);
+  }
+
+  for (const { text, box, element } of words) {
+    if (!isWhole(box, element)) faults.push(`"${text}" is cut off`);
+  }
+
+  for (const box of [logbook, logbook.closest("dialog")]) {
+    if (box.scrollWidth > box.clientWidth) faults.push(`${box.className} scrolls sideways`);
+  }
+
+  const remove = logbook.querySelector("td button");
+  remove.focus({ focusVisible: true, preventScroll: true });
+  const { outlineStyle, outlineWidth, outlineOffset } = getComputedStyle(remove);
+  const reach = parseFloat(outlineWidth) + parseFloat(outlineOffset);
+  const { x, y, width, height } = boxOf(remove);
+  const ring = new DOMRect(x - reach, y - reach, width + 2 * reach, height + 2 * reach);
+  if (outlineStyle === "none" || !isWhole(ring, remove.parentElement)) {
+    faults.push("the focus ring is cut off");
+  }
+
+  const distance = (a, b) => Math.hypot(
+    Math.max(0, a.left - b.right, b.left - a.right),
+    Math.max(0, a.top - b.bottom, b.top - a.bottom),
+  );
+  const headings = words.filter(it => it.element.closest("th"));
+  for (const heading of headings) {
+    const arrows = boxOf(heading.element.closest("th").querySelector("svg"));
+    const toOwn = distance(arrows, heading.box);
+    const isNearAnother = headings.some(it => it !== heading && distance(arrows, it.box) < 2 * toOwn);
+    if (toOwn > arrows.width / 2 || isNearAnother) {
+      faults.push(`the arrows of "${heading.text}" aren't plainly its own`);
+    }
+  }
+
+  return faults;
+}
+
+await withChromium(async openTab => {
+  const tab = await openTab(), faults = [];
+  await tab.visit("/?star=taurus-26", { logbook: { entries: oneRow } });
+  await tab.click("Other stars");
+  for (const [font, width] of sizes) {
+    await tab.send("Page.setFontSizes", { fontSizes: { standard: font } });
+    await tab.resize(width, 800);
+    faults.push(...(await tab.run(faultsInLogbook)).map(it => `${font} px, ${width} wide: ${it}`));
+  }
+
+  report(faults);
+});

@@ -5,8 +5,23 @@ import { entry, report, withChromium } from "./support/chromium.mjs";
 const discovery = { announced: [58, 73], is_won: true, way: "by_hand" };
 const oneRow = [entry("gemini", 899, [0], discovery)];
 
-// Each is a font size and the window's width.
-const sizes = [[24, 390], [24, 1280], [20, 360], [16, 390]];
+// The widest rows that there can be, and enough of them to bring a scroll bar.
+const twelveNights = [...Array(12).keys()];
+const manyRows = [
+  ...oneRow,
+  ...["gemini", "taurus", "auriga", "orion"].flatMap(constellation => [
+    entry(constellation, 888, twelveNights, discovery),
+    entry(constellation, 1, twelveNights),
+  ]),
+];
+
+const commonWidths = font => (font <= 20 ? [360, 390, 1280] : [390, 1280]);
+
+// The layout changes at whole numbers of rems, and is tightest a pixel above each change.
+function tightWidths(font) {
+  const common = commonWidths(font), changes = [...Array(50).keys()].map(rems => rems * font + 1);
+  return [...common, ...changes.filter(width => width > common[0])];
+}
 
 // Runs in the page.
 function faultsInLogbook() {
@@ -71,12 +86,19 @@ function faultsInLogbook() {
 
 await withChromium(async openTab => {
   const tab = await openTab(), faults = [];
-  await tab.visit("/?star=taurus-26", { logbook: { entries: oneRow } });
-  await tab.click("Other stars");
-  for (const [font, width] of sizes) {
-    await tab.send("Page.setFontSizes", { fontSizes: { standard: font } });
-    await tab.resize(width, 800);
-    faults.push(...(await tab.run(faultsInLogbook)).map(it => `${font} px, ${width} wide: ${it}`));
+  const reducedMotion = { name: "prefers-reduced-motion", value: "reduce" };
+  await tab.send("Emulation.setEmulatedMedia", { features: [reducedMotion] });
+  for (const [entries, widths] of [[oneRow, commonWidths], [manyRows, tightWidths]]) {
+    await tab.visit("/?star=taurus-26", { logbook: { entries } });
+    await tab.click("Other stars");
+    for (const font of [16, 18, 20, 22, 24]) {
+      await tab.send("Page.setFontSizes", { fontSizes: { standard: font } });
+      for (const width of widths(font)) {
+        await tab.resize(width, 800);
+        const found = await tab.run(faultsInLogbook);
+        faults.push(...found.map(fault => `${font} px, ${width} wide: ${fault}`));
+      }
+    }
   }
 
   report(faults);

@@ -245,6 +245,8 @@ assisted season wouldn't have crossed it off.
 - That a small screen shows a night's whole light curve and cuts off no tab, button, label or row of
   the logbook, and that each mark for a watched hour is in its chart's key. That the curve's line
   keeps clear of the depths.
+- That the logbook's headings, rows and the focus ring of "Remove" are whole without scrolling
+  sideways, from 390 wide with a font of up to 24 px, and from 360 wide with one of up to 20 px.
 - That with forced colours, light or dark, each mark has a contrast of at least 3 and each word of
   4.5, and each swatch has its mark's colours. That's on ten screens, in Chromium's two emulated
   themes, and goes by the styles and not by the pixels.
@@ -297,4 +299,8 @@ since it has to go when the star changes, and only a toast with a second button 
 A label is two or three buttons and not a MultiSelect, since there's nothing to type or search. The
 labels and the shortlist are lists and not data tables, since they flow into columns, and their rows
 are controls with nothing to filter. On a phone the logbook stays a table, with narrower columns,
-since only two of data_table's cards would be in view at a time.
+or two lines to a row if the text is large, since only two of data_table's cards would be in view at
+a time.
+
+A page test can't force colours or change the browser's font size, so the two scripts in test/ that
+check those drive Chromium from node.

@@ -95,6 +95,7 @@ await withChromium(async openTab => {
       await tab.send("Page.setFontSizes", { fontSizes: { standard: font } });
       for (const width of widths(font)) {
         await tab.resize(width, 800);
+        await tab.until(font => getComputedStyle(document.documentElement).fontSize === `${font}px`, font);
         const found = await tab.run(faultsInLogbook);
         faults.push(...found.map(fault => `${font} px, ${width} wide: ${fault}`));
       }

@@ -15,8 +15,9 @@ fn key_for(planet: PlanetId) -> Text { "{key_prefix}{game.star.code()}/{letter(p
 
 pub fn get(planet: PlanetId) -> Shortlist { @lists.get(key_for(planet)) else Shortlist() }
 
-pub live has_unsaved =
-  List.filled_by(most_planets, planet => key_for(planet)).any(key => @lists.is_unsaved(key, Shortlist()))
+pub live has_unsaved = List
+  .filled_by(most_planets, planet => key_for(planet))
+  .any(key => @lists.is_unsaved(key, Shortlist()))
 
 pub fn keep(planet: PlanetId, orbit: Orbit, verdict: Verdict) {
   var list = newest(planet)

@@ -25,22 +25,44 @@ small { color: var(--muted-foreground) }
 polyline { fill: none; stroke: var(--steady) }
 circle { fill: #ffe9ad }
 
-/* The table's equal columns would cut its rows off here, so each gets just the room that it needs.
-   Two lines of this text still fit a row's height, which the long list counts on. */
+/* The table's own widths are in pixels, which wouldn't grow with the text. */
+.logbook :global(th:is(.numeric, :last-child)) { width: 6.5rem }
+
+/* The arrows follow their heading in every column, and a cell doesn't cut off a focus ring. */
+.logbook :global(.table-sort) { flex-direction: row }
+.logbook :global(td:last-child) { overflow: visible }
+
+/* The table's equal columns would cut its rows off here, so each gets just the room that it needs. */
 @media (max-width: 46rem) {
   .logbook :global(table) { table-layout: auto; min-width: 0; font-size: 0.8rem; line-height: 1.2 }
-  .logbook :global(:is(th, td)) { width: auto; max-width: none; padding: 0 0.5rem 0 0; white-space: normal }
-  .logbook :global(:is(th, td):last-child) { padding: 0 }
-  .logbook :global(.table-sort *) { white-space: normal; text-align: end }
+  .logbook :global(tr > :is(th, td):nth-child(n)) { width: auto; max-width: none; padding: 0 0.6rem 0 0; white-space: normal }
+  .logbook :global(tr > :is(th, td):last-child) { padding: 0 }
   .logbook button { padding-inline: 0.4rem }
   .row-link { white-space: nowrap }
 }
 
-@media (max-width: 23rem) {
+@media (max-width: 26rem) {
   .catalog { padding-inline: 0.75rem }
+}
+
+@media (max-width: 24rem) {
   .row-link { white-space: normal }
 }
 
-@media (forced-colors: active) {
-  circle { fill: CanvasText }
+/* Four columns don't fit, so a row has its star and nights above its result and button. */
+@media (max-width: 22rem) {
+  .logbook { scroll-padding-block: 4.75rem 0.3rem }
+  .logbook :global(:is(table, thead, tbody)) { display: block }
+  .logbook :global(thead) { position: sticky; top: 0; z-index: 2; background: var(--popover) }
+  .logbook :global(tr > :is(th, td):nth-child(n)) { height: auto; padding: 0; border: none; box-shadow: none }
+
+  .logbook :global(tr) {
+    display: grid;
+    grid-template-columns: 1fr auto;
+    align-items: center;
+    gap: 0.25rem;
+    height: auto;
+    padding-block: 0.3rem;
+    border-bottom: 1px solid var(--border);
+  }
 }

@@ -84,9 +84,9 @@ fn neighbor_of(star: Star, rows: [Row]) -> Row? {
 view Logbook(on.open) {
   live columns = [
     data_table.column("title", "Star"),
-    data_table.column("nights", "Nights watched", width: 152, numeric: true),
+    data_table.column("nights", "Nights", numeric: true),
     data_table.column("result", "Result"),
-    data_table.actions_column("Actions", width: 96),
+    data_table.actions_column("Actions"),
   ]
 
   live rows = game.listed.map(row_of)

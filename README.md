@@ -109,9 +109,25 @@ then a thin line, so that the dips stand out. The observatory is a picture, and 
 - **A crossing at the very hour of the announcement is the next one.**
 - **The page doesn't reveal that real periods are at least 26 hours,** and doesn't reason from one
   planet to another by itself.
-- **A verdict doesn't wait for the announcement to be saved,** which is a limit, as stated below.
 - **"You labelled 0 of 2 dips rightly." is said** even if you labelled nothing.
-- **Hand edits, a second browser and saves within milliseconds remain limits,** as stated below.
+- **Hand edits and a second browser can cheat,** as "Where the proofs stop" says.
+
+## Limits
+
+The owner has decided that these stay as they are.
+
+- **Rolling the site back loses what the older release doesn't know.** One from before "Remove"
+  lists every star, and one from before "By hand" also shows every season assisted, and a win as
+  plain "Discovered". Your next move then saves the logbook that way for good. A tab that's only
+  been left open on an older release warns that it can't save.
+- **A browser that's killed can lose its last minute of saves,** with no warning.
+- **Two tabs that save at one instant can lose one of the two saves,** with no warning. That takes
+  saves within a few milliseconds of each other.
+- **A verdict is given even if the announcement couldn't be saved.** So if storage is full, you can
+  announce, see the answer, and reload to find the season still open, and by hand if it was.
+- **Help is held back for as long as storage is blocked,** since it's only shown once it's saved.
+- **A tab that's open when the site's data is cleared** starts its season afresh, but goes on
+  showing the labels, shortlists and trials that it had, with no warning, until it's reloaded.
 
 ## The rules, and what's proved
 
@@ -199,12 +215,6 @@ assisted season wouldn't have crossed it off.
 - **Nothing stops a cheat.** A sky follows from its star's name, so a second browser gets another
   twelve nights, and so do moves that were never saved. The logbook's table takes a hand-edited
   entry's nights and result on trust, though the season that it opens doesn't.
-- **Older releases don't keep the newer rules.** One from before "Remove" lists every star, and one
-  from before "By hand" also shows every season assisted. If the site is rolled back to one, your
-  next move saves the logbook that way for good. A tab that's only been left open on one warns that
-  it can't save.
-- **A verdict is given even if the announcement couldn't be saved.** So if storage is full, you can
-  announce, see the answer, and reload to find the season still open, and by hand if it was.
 - **Most claims don't rule out a panic.** Replaying a logbook, finding the standing orbits and
   judging a win are proved never to panic. Elsewhere, an index or a range that isn't proved is
   checked as the page runs, and so are the ranges in whatever is saved, and in an address.
@@ -216,9 +226,8 @@ assisted season wouldn't have crossed it off.
   proved to end, so a test plays every one.
 - That every star keeps the planets, weather, noise and robot's nights that it was published with,
   both as native code and as JavaScript, and that the weather keeps to its forecast.
-- That the browser keeps the logbook through a reload, and that a second tab can't undo it. Two tabs
-  that save within a few milliseconds of each other can still lose a move, and a browser that's
-  killed can lose its last minute of them.
+- That the browser keeps the logbook through a reload, and that a second tab can't undo it, but for
+  the limits above.
 - That a warning is up exactly while a tab has moves that aren't saved, or a removal or a star put
   back. If another tab saves the logbook meanwhile, this one plays on by itself but can't save, and
   its warning changes at once to say that it has to be reloaded. A tab that's left open across a

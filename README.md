@@ -193,7 +193,7 @@ assisted season wouldn't have crossed it off.
 - **Removing a star takes just its row off the list,** and leaves the other rows as they were, in
   order. Every star keeps its moves, and stays assisted or by hand.
 - **Putting a star back lists it, and changes nothing else in the logbook.** Every star keeps its
-  moves, its way, its result and its place in the order of play, and the other rows are as they were.
+  moves, its way, its result and its place in the order of play, and no other row changes.
 - **A star's first move settles whether it's assisted or by hand,** and no booking or announcement
   changes that. Help is granted exactly to a by-hand season that hasn't been announced, and leaves
   it assisted for good, with the same nights.

@@ -95,7 +95,7 @@ function swatchesAgainstMarks(keys) {
     if (!keys[key]?.[kind]) throw new Error(`No mark is listed for "${line.textContent}"`);
     const mark = line.closest(".panel").querySelector(keys[key][kind]);
     if (!mark) return [`${key} ${kind}`, null];
-    const [a, b] = [inks.look(swatch), inks.look(mark, mark.matches(".plumb i") ? "::after" : null)];
+    const a = inks.look(swatch), b = inks.look(mark, mark.matches(".plumb i") ? "::after" : null);
     return [
       `${key} ${kind}`,
       isNear(a.fill, b.fill) && isNear(a.edge, b.edge) && a.isBroken === b.isBroken,

@@ -23,7 +23,9 @@ function tightWidths(font) {
   return [...common, ...changes.filter(width => width > common[0])];
 }
 
-// Runs in the page.
+// These two run in the page.
+const hasFontSize = font => getComputedStyle(document.documentElement).fontSize === `${font}px`;
+
 function faultsInLogbook() {
   const logbook = document.querySelector(".logbook"), faults = [];
   const boxOf = element => element.getBoundingClientRect();
@@ -34,8 +36,9 @@ function faultsInLogbook() {
     const { overflowX } = getComputedStyle(element), frame = boxOf(element);
     const left = frame.left + element.clientLeft;
     const fitsAcross = box.left >= left - 1 && box.right <= left + element.clientWidth + 1;
-    const fitsDown = overflowX === "auto" || box.top >= frame.top - 1 && box.bottom <= frame.bottom + 1;
-    return (overflowX === "visible" || fitsAcross && fitsDown) && isWhole(box, element.parentElement);
+    const fitsDown = box.top >= frame.top - 1 && box.bottom <= frame.bottom + 1;
+    const fits = overflowX === "visible" || (fitsAcross && (fitsDown || overflowX === "auto"));
+    return fits && isWhole(box, element.parentElement);
   }
 
   const words = [...logbook.querySelectorAll("th *:not(.sr-only), td, td *")]
@@ -46,7 +49,7 @@ function faultsInLogbook() {
       return { text: node.data, box: boxOf(range), element: node.parentElement };
     });
   for (const text of ["Star", "Result", "Gemini 899", "Discovered by hand", "Remove"]) {
-    if (!words.some(it => it.text === text && it.box.width > 0)) faults.push(`"${text}" is missing`);
+    if (!words.some(it => it.text === text && it.box.width > 0)) faults.push(`no "${text}"`);
   }
 
   for (const { text, box, element } of words) {
@@ -75,8 +78,8 @@ function faultsInLogbook() {
   for (const heading of headings) {
     const arrows = boxOf(heading.element.closest("th").querySelector("svg"));
     const toOwn = distance(arrows, heading.box);
-    const isNearAnother = headings.some(it => it !== heading && distance(arrows, it.box) < 2 * toOwn);
-    if (toOwn > arrows.width / 2 || isNearAnother) {
+    const toOthers = headings.filter(it => it !== heading).map(it => distance(arrows, it.box));
+    if (toOwn > arrows.width / 2 || Math.min(...toOthers) < 2 * toOwn) {
       faults.push(`the arrows of "${heading.text}" aren't plainly its own`);
     }
   }
@@ -95,7 +98,7 @@ await withChromium(async openTab => {
       await tab.send("Page.setFontSizes", { fontSizes: { standard: font } });
       for (const width of widths(font)) {
         await tab.resize(width, 800);
-        await tab.until(font => getComputedStyle(document.documentElement).fontSize === `${font}px`, font);
+        await tab.until(hasFontSize, font);
         const found = await tab.run(faultsInLogbook);
         faults.push(...found.map(fault => `${font} px, ${width} wide: ${fault}`));
       }

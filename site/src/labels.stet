@@ -51,6 +51,7 @@ fn set(hour: Hour, planets: Lineup) {
   @given.set(key_for(hour), Label { planets })
 }
 
+// A label that was unsaved at the announcement stays so, since another tab may have made that.
 pub fn save_again() {
   claim before Storage.set(_, written, _) { written.starts_with("label/") }
   claim before Storage.set(_, _, _) { game.has_been_announced returned false }

@@ -15,9 +15,9 @@ fn key_for(planet: PlanetId) -> Text { "{key_prefix}{game.star.code()}/{letter(p
 
 pub fn get(planet: PlanetId) -> Shortlist { @lists.get(key_for(planet)) else Shortlist() }
 
-pub live has_unsaved = List
-  .filled_by(most_planets, planet => key_for(planet))
-  .any(key => @lists.is_unsaved(key, Shortlist()))
+live keys = List.filled_by(most_planets, planet => key_for(planet))
+
+pub live has_unsaved = @keys.any(key => @lists.is_unsaved(key, Shortlist()))
 
 pub fn keep(planet: PlanetId, orbit: Orbit, verdict: Verdict) {
   var list = newest(planet)
@@ -50,11 +50,11 @@ pub fn save_again() {
   claim before Storage.set(_, written, _) { written.starts_with("shortlist/") }
 
   if not @has_unsaved { return }
-  for planet in 0..most_planets { @lists.save_again(key_for(planet), Shortlist()) }
+  for key in @keys { @lists.save_again(key, Shortlist()) }
 }
 
 fn read_saved() {
-  for planet in 0..most_planets { @lists.read_saved(key_for(planet)) }
+  for key in @keys { @lists.read_saved(key) }
 }
 
 task follow_the_star {

@@ -66,3 +66,7 @@ circle { fill: #ffe9ad }
     border-bottom: 1px solid var(--border);
   }
 }
+
+@media (forced-colors: active) {
+  circle { fill: CanvasText }
+}

@@ -1,5 +1,5 @@
 import test_tabs { css, open_tab, role, wait }
-import ./playing { auriga_after, pick, read_attribute, star_after, watch }
+import ./playing { announce, auriga_after, pick, read_attribute, star_after, watch }
 
 with test_tabs
 
@@ -191,10 +191,7 @@ test "the page fits a phone, from the first night to the end" {
   tab = star_after("orion-4", ["Dec 1", "Dec 5", "Dec 8", "Dec 10", "Dec 14", "Dec 16"])
   tab.resize(each(360, 768), 740)
   expect not tab.overflows_horizontally(css("html"))
-  tab.click("Announce…")
-  for planet in ["b", "c", "d"] { tab.type("Next crossing of {planet}", "400") }
-
-  tab.click("Send the announcement")
+  announce(tab, [400, 400, 400])
   wait(9s)
   expect tab.is_visible("Find another star") and not tab.overflows_horizontally(css("html"))
 }

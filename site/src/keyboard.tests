@@ -2,8 +2,8 @@
 import test_tabs { BrowserTab, css, open_tab, wait }
 import ./playing {
   label_button, labels_shown, listed_stars, logbook_cells, open_long_logbook, remove_star,
+  three_stars,
 }
-import ./removing { three_stars }
 
 with test_tabs
 

@@ -19,6 +19,14 @@ pub fn watch(tab: BrowserTab, date: Str) {
   wait(5s)
 }
 
+// Books whichever night the calendar has marked, and doesn't wait for it.
+pub fn book_next(tab: BrowserTab) { tab.click(css(".booking > button:first-of-type")) }
+
+pub fn go_and_watch(tab: BrowserTab, code: Str, dates: [Str]) {
+  tab.visit("/?star={code}")
+  for date in dates { watch(tab, date) }
+}
+
 pub fn star_after(code: Str, dates: [Str]) -> BrowserTab {
   tab = open_tab("/?star={code}")
   for date in dates { watch(tab, date) }
@@ -29,6 +37,14 @@ pub fn star_after(code: Str, dates: [Str]) -> BrowserTab {
 pub fn by_hand_after(code: Str, dates: [Str]) -> BrowserTab { star_after("{code}&by=hand", dates) }
 
 pub fn auriga_after(dates: [Str]) -> BrowserTab { star_after("auriga-2", dates) }
+
+// Auriga 2 after one night, Orion 77 after two, and then Gemini 31 after one.
+pub fn three_stars() -> BrowserTab {
+  tab = star_after("auriga-2", ["Dec 1"])
+  go_and_watch(tab, "orion-77", ["Dec 1", "Dec 3"])
+  go_and_watch(tab, "gemini-31", ["Dec 4"])
+  tab
+}
 
 // Opens a star with these nights already in the logbook, written as the first release wrote them.
 pub fn resume(star: Star, nights: [Int]) -> BrowserTab { resume_with(star, nights, "") }
@@ -63,8 +79,9 @@ pub fn open_long_logbook(rows: Int) -> BrowserTab {
   tab
 }
 
-// Announces an hour for each planet, from b on. Hours are counted from dusk on Dec 1.
-pub fn announce(tab: BrowserTab, hours: [Int]) {
+// Announces an hour for each planet, from b on. Each is a count from dusk on Dec 1, or a name that
+// the form has, such as "Dec 10, 09:00".
+pub fn announce<T: Shown>(tab: BrowserTab, hours: [T]) {
   tab.click("Announce…")
   for planet, hour in hours {
     tab.type("Next crossing of {["b", "c", "d"][planet]}", "{hour}")
@@ -106,6 +123,21 @@ pub fn keep_orbit(tab: BrowserTab, planet: Str, period: Int, start: Int) {
   tab.click("Keep this orbit")
 }
 
+// Orion 77 after five nights, with three orbits kept for b.
+pub fn three_kept() -> BrowserTab {
+  tab = by_hand_after("orion-77", ["Dec 1", "Dec 3", "Dec 7", "Dec 9", "Dec 12"])
+  toggle_label(tab, "Dec 1, 00:00", "c")
+  for dip in ["Dec 7, 21:00", "Dec 12, 21:00"] { toggle_label(tab, dip, "b") }
+
+  for offer in ["2 × 60 h", "3 × 40 h", "4 × 30 h"] {
+    tab.click(offer)
+    expect tab.value("Trial start") == "27" and verdict(tab).starts_with("Fits so far.")
+    tab.click("Keep this orbit")
+  }
+
+  tab
+}
+
 pub fn ask_for_help(tab: BrowserTab) {
   tab.click("Ask for help")
   tab.click("Make it assisted")
@@ -124,6 +156,12 @@ pub fn listed_stars(tab: BrowserTab) -> List<Text> { tab.texts(css(".row-link"))
 pub fn remove_star(tab: BrowserTab, title: Str) {
   tab.click("Remove {title}")
   tab.click("Remove")
+}
+
+pub fn remove_from_gemini(tab: BrowserTab, title: Str) {
+  tab.visit("/?star=gemini-31")
+  tab.click("Other stars")
+  remove_star(tab, title)
 }
 
 // How many hours of the night that's on show have been drawn.

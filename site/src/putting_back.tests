@@ -1,13 +1,12 @@
 // Puts removed stars back on the logbook's list.
 import json
 import random
-import test_tabs { css, open_tab, role, wait }
+import test_tabs { css, open_tab, role }
 import ./logbook { Entry, Logbook }
 import ./playing {
-  announce, by_hand_after, keep_orbit, labels_shown, listed_stars, logbook_cells, remove_star,
-  star_after, toggle_label, watch,
+  announce, by_hand_after, go_and_watch, keep_orbit, labels_shown, listed_stars, logbook_cells,
+  remove_from_gemini, remove_star, star_after, three_stars, toggle_label, watch,
 }
-import ./removing { go_and_watch, remove_from_gemini, three_stars }
 import ./stars { Star }
 
 with test_tabs

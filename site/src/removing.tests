@@ -1,29 +1,12 @@
 // Takes stars off the logbook's list.
-import test_tabs { BrowserTab, css, open_tab, role }
+import test_tabs { css, open_tab, role }
 import ./playing {
-  announce, ask_for_help, by_hand_after, keep_orbit, labels_shown, listed_stars, logbook_cells,
-  open_long_logbook, remove_star, star_after, toggle_label, watch,
+  announce, ask_for_help, by_hand_after, go_and_watch, keep_orbit, labels_shown, listed_stars,
+  logbook_cells, open_long_logbook, remove_from_gemini, remove_star, star_after, three_stars,
+  toggle_label, watch,
 }
 
 with test_tabs
-
-pub fn go_and_watch(tab: BrowserTab, code: Str, dates: [Str]) {
-  tab.visit("/?star={code}")
-  for date in dates { watch(tab, date) }
-}
-
-pub fn three_stars() -> BrowserTab {
-  tab = star_after("auriga-2", ["Dec 1"])
-  go_and_watch(tab, "orion-77", ["Dec 1", "Dec 3"])
-  go_and_watch(tab, "gemini-31", ["Dec 4"])
-  tab
-}
-
-pub fn remove_from_gemini(tab: BrowserTab, title: Str) {
-  tab.visit("/?star=gemini-31")
-  tab.click("Other stars")
-  remove_star(tab, title)
-}
 
 test "every star but this one can be removed, and stays unless that's confirmed" {
   set_time_limit(120s)

@@ -3,7 +3,7 @@ import json
 import random
 import test_tabs { BrowserTab, css, open_tab, role, wait }
 import ./logbook { Entry, Logbook }
-import ./playing { listed_stars, remove_star, star_after, watch }
+import ./playing { book_next, listed_stars, remove_star, star_after, watch }
 import ./stars { Star }
 
 with test_tabs
@@ -12,8 +12,6 @@ const auriga = Star { constellation: :auriga, number: 2 }
 const orion = Star { constellation: :orion, number: 4 }
 
 type Step = watch_here | watch_there | watch_in_both | fill_storage | free_storage
-
-fn book_next(tab: BrowserTab) { tab.click(css(".booking > button:first-of-type")) }
 
 fn nights_saved(tab: BrowserTab, star: Star) -> Size {
   text = tab.stored(:local, "logbook") else return 0

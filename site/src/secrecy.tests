@@ -15,28 +15,24 @@ fn open_auriga(number: Int) -> BrowserTab {
 
 // The page's words and shapes, without the star's name, its forecasts and the size of the noise.
 fn appearance(tab: BrowserTab) -> List<Text> {
-  words = tab.texts(
-    css(
-      ".allowance, .report:has(.curve), .depths, .advice, .prospects li, .booking button, .workbench"
-    )
-  )
+  words = [
+    ".allowance", ".masthead .way", ".report:has(.curve)", ".depths", ".advice", ".prospects li",
+    ".booking button", ".workbench", "dialog",
+  ]
   shapes = [
-    "main *:not(.weather *)",
-    ".primary",
-    ".chance",
-    ".foretold",
-    ".crossed",
-    ".absent",
-    ".clouded",
-    ".objection",
-    ".standing",
-    ".dimmed",
-    ".here",
-  ].map(selector => "{tab.count(css(selector))} of {selector}")
+    "main *:not(.weather *)", ".planet-b", ".planet-c", ".primary", ".chance", ".foretold",
+    ".crossed", ".absent", ".clouded", ".unsure", ".unlabelled", ".objection", ".refuted",
+    ".standing", ".dimmed", ".here",
+  ]
+  figures = if tab.is_visible("Playing by hand") {
+    [tab.value("Trial start"), tab.name_of(css(".plumb"))]
+  } else {
+    [read_attribute(tab, ".dots.standing", "d"), read_attribute(tab, ".band.planet-c rect", "y")]
+  }
 
-  words
-    + shapes
-    + [read_attribute(tab, ".dots.standing", "d"), read_attribute(tab, ".band.planet-c rect", "y")]
+  tab.texts(css(words.join(", ")))
+    + shapes.map(selector => "{tab.count(css(selector))} of {selector}")
+    + figures
 }
 
 // On Dec 1, Auriga 37 is steady all night, while Auriga 2 dips in the seventh hour. Auriga 11 and
@@ -111,33 +107,6 @@ test "a win and a miss read the same, at their star or another, until the finale
   expect before_a_win.size == 3 and before_a_win == said_while_waiting(60, "Missed")
 }
 
-// The same, but with no depth that was read, and with a count of all that's in a planet's color.
-fn appearance_by_hand(tab: BrowserTab, depth: Str) -> List<Text> {
-  words = tab.texts(
-    css(
-      ".masthead .way, .report:has(.curve), .depths, .advice, .prospects li, .booking button, .workbench, dialog"
-    )
-  )
-  shapes = [
-    ".planet-b",
-    ".planet-c",
-    ".unlabelled",
-    ".refuted",
-    ".objection",
-    ".standing",
-    ".primary",
-    ".chance",
-    ".foretold",
-    ".crossed",
-    ".absent",
-    ".unsure",
-    "main *:not(.weather *)",
-  ]
-  words.map(text => text.replace(depth, "the depth"))
-    + shapes.map(selector => "{tab.count(css(selector))} of {selector}")
-    + [tab.value("Trial start"), tab.name_of(css(".plumb")).replace(depth, "the depth")]
-}
-
 // Both have one dip on Dec 1, at midnight, and no cloud. Auriga 2's is b's, and Auriga 137's is
 // c's.
 test "by hand, two stars whose dips are different planets' differ only in the depth" {
@@ -146,17 +115,17 @@ test "by hand, two stars whose dips are different planets' differ only in the de
     tab = open_tab("/?star=auriga-{number}&by=hand", browser: "auriga {number}")
     watch(tab, "Dec 1")
     depth = tab.texts(css(".curve .dip text"))[0]
-    var looks = [appearance_by_hand(tab, depth)].list()
+    var looks = [appearance(tab)].list()
     tab.click(css(".plumb"))
     tab.click("Keep this orbit")
-    looks.push(appearance_by_hand(tab, depth))
+    looks.push(appearance(tab))
     toggle_label(tab, "Dec 1, 00:00", "b")
-    looks.push(appearance_by_hand(tab, depth))
+    looks.push(appearance(tab))
     try_orbit(tab, "c", 29, 6)
     tab.click("Announce…")
     tab.type("Next crossing of c", "35")
-    looks.push(appearance_by_hand(tab, depth))
-    (depth, looks)
+    looks.push(appearance(tab))
+    (depth, looks.map(look => look.map(text => text.replace(depth, "the depth"))))
   })
 
   expect seen[0].0.starts_with("0.7") and not seen[1].0.starts_with("0.")

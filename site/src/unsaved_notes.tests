@@ -2,8 +2,8 @@
 import random
 import test_tabs { BrowserTab, css, role, wait }
 import ./playing {
-  announce, ask_for_help, by_hand_after, keep_orbit, label_button, labels_shown, toggle_label,
-  try_orbit, watch,
+  announce, ask_for_help, book_next, by_hand_after, keep_orbit, label_button, labels_shown,
+  toggle_label, try_orbit, watch,
 }
 
 with test_tabs
@@ -71,7 +71,7 @@ test "the warning is up exactly when a reload would change a label or a shortlis
         if tab.is_visible(drop) { tab.click(drop) } else { keep_orbit(tab, "b", period, 27) }
       }
       :watch_a_night => {
-        tab.click(css(".booking > button:first-of-type"))
+        book_next(tab)
         wait(5s)
       }
       :try_a_period => tab.type("Trial period", "{41 + rng.below(9)}")

@@ -7,13 +7,6 @@ import ../playing {
 
 with test_tabs
 
-fn announce_at(tab: BrowserTab, hours: [Str]) {
-  tab.click("Announce…")
-  for planet, hour in hours { tab.type("Next crossing of {["b", "c", "d"][planet]}", hour) }
-
-  tab.click("Send the announcement")
-}
-
 // Waits for the verdict, and gives the logbook's result and what's said of the labels.
 fn ending(tab: BrowserTab) -> List<Text> {
   wait(9s)
@@ -27,7 +20,7 @@ test "a win by hand is scored from the record, and says how many labels were rig
   toggle_label(tab, "Dec 1, 21:00", "b")
   is_helped = each(false, true)
   if is_helped { ask_for_help(tab) }
-  announce_at(tab, ["Dec 10, 09:00"])
+  announce(tab, ["Dec 10, 09:00"])
   tab.click("Other stars")
   expect logbook_cells(tab) == ["Taurus 26", "3", "Announced"] and tab.count(css(".labelled")) == 0
   tab.click("Close")
@@ -66,7 +59,7 @@ test "labels that settle a twin's orbit leave the win a gamble" {
   ]
   tab.click("10 × 34 h")
   expect verdict(tab).contains("at 20:00 on the night of Dec 18")
-  announce_at(tab, ["Dec 24, 00:00", "Dec 25, 22:00"])
+  announce(tab, ["Dec 24, 00:00", "Dec 25, 22:00"])
   expect ending(tab) == ["Discovered by hand", "You labelled 6 of 6 dips rightly."]
   expect tab.texts(css(".score"))[0].ends_with("Your gamble paid off.")
   expect tab.texts(role(:tab))[1] == "c 6 orbits"
@@ -89,7 +82,7 @@ test "a right label names every planet that crossed, and a miss is told of its l
     expect verdict(tab).starts_with("Doesn't fit your labels.")
   }
 
-  announce_at(tab, ["Dec 4, 19:00", "Dec 5, 17:00"])
+  announce(tab, ["Dec 4, 19:00", "Dec 5, 17:00"])
   expect ending(tab) == ["Missed", "You labelled {right} of 1 dip rightly."]
 }
 

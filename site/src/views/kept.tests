@@ -1,7 +1,7 @@
 import test_tabs { BrowserTab, css, role }
 import ../playing {
-  by_hand_after, clear_label, keep_orbit, open_notebook, pick, read_attribute, toggle_label,
-  try_orbit, verdict, wait_for_hours, watch,
+  by_hand_after, clear_label, keep_orbit, open_notebook, pick, read_attribute, three_kept,
+  toggle_label, try_orbit, verdict, wait_for_hours, watch,
 }
 
 with test_tabs
@@ -26,21 +26,6 @@ fn form(tab: BrowserTab) -> List<Text> {
   hours = tab.texts(css("option:checked"))
   tab.click("Not yet")
   hours
-}
-
-// Orion 77 after five nights, with three orbits kept for b.
-pub fn three_kept() -> BrowserTab {
-  tab = by_hand_after("orion-77", ["Dec 1", "Dec 3", "Dec 7", "Dec 9", "Dec 12"])
-  toggle_label(tab, "Dec 1, 00:00", "c")
-  for dip in ["Dec 7, 21:00", "Dec 12, 21:00"] { toggle_label(tab, dip, "b") }
-
-  for offer in ["2 × 60 h", "3 × 40 h", "4 × 30 h"] {
-    tab.click(offer)
-    expect tab.value("Trial start") == "27" and verdict(tab).starts_with("Fits so far.")
-    tab.click("Keep this orbit")
-  }
-
-  tab
 }
 
 test "the gap strikes nothing out, and the calendar counts the orbits that are kept" {

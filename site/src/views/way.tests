@@ -1,8 +1,7 @@
-import test_tabs { BrowserTab, css, open_tab, role, wait }
-import ./kept { three_kept }
+import test_tabs { BrowserTab, css, open_tab, role }
 import ../playing {
-  announce, ask_for_help, by_hand_after, toggle_label, logbook_cells, star_after, try_orbit,
-  verdict, watch,
+  announce, ask_for_help, by_hand_after, logbook_cells, star_after, three_kept, toggle_label,
+  try_orbit, verdict, watch,
 }
 
 with test_tabs

@@ -1,5 +1,8 @@
 import test_tabs { css, open_tab, role, wait }
-import ./playing { announce, auriga_after, pick, read_attribute, star_after, watch }
+import ./playing {
+  announce, auriga_after, by_hand_after, entry, pick, read_attribute, star_after, store_logbook,
+  watch,
+}
 
 with test_tabs
 
@@ -77,8 +80,7 @@ test "two tabs share one season" {
 
 test "a tab that hasn't heard of a later booking can't book an earlier night" {
   tab = auriga_after([])
-  saved = `{"entries":[{"star":{"constellation":"auriga","number":2},"moves":[{"book":3}]}]}`
-  tab.store(:local, "logbook", saved, is_heard: false)
+  store_logbook(tab, [entry("auriga-2", [3])], is_heard: false)
   watch(tab, "Dec 1")
   expect tab.is_visible("11 nights left") and tab.is_disabled("Dec 1, Mostly clear")
 }
@@ -88,16 +90,14 @@ test "a tab that hasn't heard of a later booking can't announce an hour that has
   tab.click("Announce…")
   tab.type("Next crossing of b", "6")
   tab.type("Next crossing of c", "31")
-  saved = `{"entries":[{"star":{"constellation":"auriga","number":2},"moves":[{"book":3}]}]}`
-  tab.store(:local, "logbook", saved, is_heard: false)
+  store_logbook(tab, [entry("auriga-2", [3])], is_heard: false)
   tab.click("Send the announcement")
   expect tab.count(css(".finale")) == 0 and tab.is_visible("Watch Dec 5")
 }
 
 test "a tab that hasn't heard of another star's booking doesn't save over it" {
   tab = auriga_after([])
-  saved = `{"entries":[{"star":{"constellation":"orion","number":4},"moves":[{"book":3}]}]}`
-  tab.store(:local, "logbook", saved, is_heard: false)
+  store_logbook(tab, [entry("orion-4", [3])], is_heard: false)
   watch(tab, "Dec 1")
   tab.visit("/?star=orion-4")
   expect tab.is_visible("The night of Dec 4") and tab.is_visible("11 nights left")
@@ -105,13 +105,29 @@ test "a tab that hasn't heard of another star's booking doesn't save over it" {
 
 test "a finished season that the first release saved opens as it was left" {
   tab = auriga_after([])
-  star = `"star":{"constellation":"auriga","number":2}`
-  moves = `"moves":[{"book":0},{"announce":[35,31]}],"is_won":true`
-  tab.store(:local, "logbook", `{"entries":[{` + "{star},{moves}" + "}]}")
+  saved = `{"entries":[{"star":{"constellation":"auriga","number":2},"moves":[{"book":0},{"announce":[35,31]}],"is_won":true}]}`
+  tab.store(:local, "logbook", saved)
   tab.reload()
   expect tab.is_visible("Right on time. The discovery is yours.")
   expect tab.is_visible("1 dip: b at 00:00.") and tab.is_visible("11 nights left")
   expect tab.has_text(css(".score"), "to be sure of this star. Your gamble paid off.")
+}
+
+test "a season that an earlier release saved under way is assisted, unless it says by hand" {
+  tab = by_hand_after("auriga-2", [])
+  (saved, tally) = each(
+    (
+      `{"entries":[{"star":{"constellation":"auriga","number":2},"moves":[{"book":0},{"book":5}]}]}`,
+      "b 2 orbits",
+    ),
+    (
+      `{"entries":[{"star":{"constellation":"auriga","number":2},"moves":[{"book":0},{"book":5}],"way":"by_hand"}]}`,
+      "b None kept",
+    ),
+  )
+  tab.store(:local, "logbook", saved)
+  tab.reload()
+  expect tab.is_visible("10 nights left") and tab.texts(role(:tab))[0] == tally
 }
 
 test "the game goes on when the browser can't save it" {
@@ -151,15 +167,14 @@ test "an address that names no star, or a damaged logbook, opens a fresh season"
 
 test "a saved night that isn't in the season costs no other move, on its star or another" {
   tab = auriga_after([])
-  auriga = `{"star":{"constellation":"auriga","number":2},"moves":[{"book":3}]}`
-  orion = `{"star":{"constellation":"orion","number":4},"moves":[{"book":36},{"book":5}]}`
-  tab.store(:local, "logbook", `{"entries":[` + "{auriga},{orion}" + "]}")
+  damaged = `{"entries":[{"star":{"constellation":"auriga","number":2},"moves":[{"book":3}]},{"star":{"constellation":"orion","number":4},"moves":[{"book":36},{"book":5}]}]}`
+  tab.store(:local, "logbook", damaged)
   tab.reload()
   expect tab.texts(css(".allowance")) == ["11 nights left"]
   watch(tab, "Dec 5")
 
   // What was passed over isn't destroyed by the next save.
-  expect (tab.stored(:local, "logbook.replaced") else "").contains(orion)
+  expect tab.stored(:local, "logbook.replaced") == damaged
   tab.visit("/?star=orion-4")
   expect tab.is_visible("The night of Dec 6") and tab.is_visible("11 nights left")
 }

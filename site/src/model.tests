@@ -3,7 +3,7 @@
 import random
 import test_tabs { BrowserTab, css, role, wait }
 import ./calendar { hour_name, night_name, oclock, watched_hour_name }
-import ./playing { pick, read_attribute, resume, resume_by_hand, try_orbit, wait_for_hours }
+import ./playing { announce, pick, read_attribute, resume, try_orbit, wait_for_hours }
 import ./sky { Sky }
 import ./stars { Constellation, Star }
 
@@ -187,7 +187,7 @@ test "the page agrees with the model at each hour of a night, and on who wins" {
     tonight += 1 + rng.below(3)
   }
 
-  tab = resume(star, earlier)
+  tab = resume(star.code(), earlier)
   open = rng.below(above.planets.size)
   tab.click(css("[role=tab] .planet-{letters[open]}"))
   tab.type("Trial period", "{rng.between(16, 72)}")
@@ -239,7 +239,7 @@ test "the form has the hour of the fold's orbit, if it was tried and stands, or 
   nights = puzzle.solution[..each(1, puzzle.solution.size)].map(night => Int(night))
   now = nights[nights.size - 1] * 24 + 12
   touch = each(Touch.all)
-  tab = resume(star, nights)
+  tab = resume(star.code(), nights)
   var hours = List<Text>()
   for planet in 0..puzzle.sky.planets.size {
     tab.click(css("[role=tab] .planet-{letters[planet]}"))
@@ -335,7 +335,7 @@ test "by hand, the page agrees with the model at each hour of a night, and on th
     .flat_map(night => List.filled_by(12, hour => night * 24 + hour))
     .filter_map(hour => sight_at(above, hour))
 
-  tab = resume_by_hand(star, earlier)
+  tab = resume(star.code(), earlier, way: :by_hand)
   var work = Work { labels: Map(), planet: rng.below(planets.size), kept: [] }, right = 0
   dips = sights.filter(sight => sight.dimming > 12)
   for dip in dips {
@@ -379,7 +379,7 @@ test "by hand, the page agrees with the model at each hour of a night, and on th
 
   wait(2s)
   tab.set_frame_rate(2)
-  playing.announce(tab, planets.map(planet => real_path(above, planet).next(tonight * 24 + 12)))
+  announce(tab, planets.map(planet => real_path(above, planet).next(tonight * 24 + 12)))
   wait(15s)
   dip_count = sights.count(sight => sight.dimming > 12)
   expect tab.is_visible("Right on time. The discovery is yours.")

@@ -1,7 +1,6 @@
 // What's playing out at one star never changes what another shows.
 import test_tabs { BrowserTab, css, role, wait }
 import ./playing { announce, auriga_after, pick, resume }
-import ./stars { Star }
 
 with test_tabs
 
@@ -43,7 +42,7 @@ fn appearance(tab: BrowserTab) -> (Text, List<Int>) {
 // The other star's clock is behind this one's, and then far ahead of it.
 test "a star looks the same whatever is playing out at another" {
   set_time_limit(120s)
-  tab = resume(Star { constellation: :auriga, number: 2 }, [0, 3, 7])
+  tab = resume("auriga-2", [0, 3, 7])
   if each(false, true) {
     announce(tab, [180, 187])
     tab.reload()

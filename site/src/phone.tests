@@ -1,15 +1,13 @@
 // What a player can see on a small screen.
 import test_tabs { BrowserTab, css, role, wait }
 import ./calendar { night_name }
+import ./logbook { Way }
 import ./playing {
   by_hand_after, keep_orbit, listed_stars, logbook_cells, open_long_logbook, pick, resume,
-  resume_by_hand, star_after, toggle_label, wait_for_hours,
+  star_after, toggle_label, wait_for_hours,
 }
-import ./stars { Star }
 
 with test_tabs
-
-const orion = Star { constellation: :orion, number: 77 }
 
 // These pin down all three of Orion 77's planets.
 const eight_nights: List<Int> = [0, 2, 6, 8, 11, 14, 17, 19]
@@ -33,7 +31,7 @@ test "the whole light curve is in view as a night plays on a phone" {
 }
 
 test "three planets that are pinned down can all be read on a phone" {
-  tab = resume(orion, eight_nights)
+  tab = resume("orion-77", eight_nights)
   tab.resize(390, 800)
   expect tab.texts(role(:tab)) == ["b Pinned down", "c Pinned down", "d Pinned down"]
   expect not tab.overflows_horizontally(css("[role=tablist], [role=tab]"))
@@ -44,7 +42,7 @@ test "on any small screen, any night plays with its whole curve in view" {
   set_time_limit(120s)
   (width, height) = each((320, 568), (390, 800), (800, 390))
   (nights_before, night) = each((0, 0), (11, 11), (2, 35))
-  tab = resume(orion, List.filled_by(nights_before, earlier => earlier))
+  tab = resume("orion-77", List.filled_by(nights_before, earlier => earlier))
   tab.resize(width, height)
   pick(tab, night_name(night))
   tab.click("Watch {night_name(night)}")
@@ -64,7 +62,7 @@ test "a wide window stays where it is, so that the fold can be watched as a nigh
 
 test "on any small screen, no tab, key, button or sentence is cut off" {
   set_time_limit(120s)
-  tab = resume(orion, eight_nights[..each(0, 3, 8)])
+  tab = resume("orion-77", eight_nights[..each(0, 3, 8)])
   for width in [320, 360, 390, 412, 430, 500, 600] {
     tab.resize(width, 800)
     expect not tab.overflows_horizontally(
@@ -74,8 +72,7 @@ test "on any small screen, no tab, key, button or sentence is cut off" {
 }
 
 test "in one column, the dips are compared after the calendar and before the fold" {
-  nights = eight_nights[..3]
-  tab = if each(false, true) { resume_by_hand(orion, nights) } else { resume(orion, nights) }
+  tab = resume("orion-77", eight_nights[..3], way: each(Way.all))
   tab.resize(each(390, 900), 800)
   tops =
     [".tonight", ".almanac", ".depths", ".workbench"].map(panel => tab.bounding_box(css(panel)).y)
@@ -85,7 +82,12 @@ test "in one column, the dips are compared after the calendar and before the fol
 test "by hand, nothing is cut off on a small screen, and a finger can hit a label" {
   set_time_limit(120s)
   has_dips = each(false, true)
-  tab = if has_dips { resume_by_hand(orion, eight_nights) } else { by_hand_after("orion-77", []) }
+  tab = if has_dips {
+    resume("orion-77", eight_nights, way: :by_hand)
+  } else {
+    by_hand_after("orion-77", [])
+  }
+
   keep_orbit(tab, "b", 30, 27)
   if has_dips {
     for planet in ["b", "c", "d"] { toggle_label(tab, "Dec 1, 00:00", planet) }
@@ -103,7 +105,7 @@ test "by hand, nothing is cut off on a small screen, and a finger can hit a labe
 
 test "the list of labels names each dip by its night, and none of it is cut off on a phone" {
   set_time_limit(120s)
-  tab = resume_by_hand(orion, eight_nights[..5])
+  tab = resume("orion-77", eight_nights[..5], way: :by_hand)
   for dip in ["Dec 7, 21:00", "Dec 12, 21:00"] { toggle_label(tab, dip, "b") }
 
   tab.resize(390, 800)

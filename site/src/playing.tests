@@ -8,7 +8,10 @@
 //     Dec 6    b at 20:00 (0.79%), and cloud from 21:00 to 00:00
 //     Dec 7    c at 22:00 (1.64%), b at 01:00 (0.80%), and cloud at 05:00
 //     Dec 12   c at 19:00 (1.66%), b at 21:00 (0.64%), and cloud from 00:00 to 02:00
+import json
 import test_tabs { BrowserTab, becomes_true, css, open_tab, wait }
+import ./calendar { Hour }
+import ./logbook { Entry, Logbook, Move, Way }
 import ./stars { Star }
 
 pub fn pick(tab: BrowserTab, date: Str) { tab.click(css("[data-night='{date}'] input")) }
@@ -46,19 +49,28 @@ pub fn three_stars() -> BrowserTab {
   tab
 }
 
-// Opens a star with these nights already in the logbook, written as the first release wrote them.
-pub fn resume(star: Star, nights: [Int]) -> BrowserTab { resume_with(star, nights, "") }
-
-pub fn resume_by_hand(star: Star, nights: [Int]) -> BrowserTab {
-  resume_with(star, nights, `,"way":"by_hand"`)
+// A logbook's entry. Nights are counted from Dec 1, and hours from its dusk.
+pub fn entry(
+  code: Str,
+  nights: [Int],
+  announced: List<Hour>? = none,
+  is_won: Bool = false,
+  way: Way = :assisted,
+) -> Entry {
+  var moves = nights.map(night => Move.book(night))
+  if announced is some(hours) { moves.push(:announce(hours)) }
+  Entry { star: Star.from_code(code) else panic("{code} is no star"), moves, is_won, way }
 }
 
-fn resume_with(star: Star, nights: [Int], more_fields: Str) -> BrowserTab {
-  tab = open_tab("/?star={star.code()}")
-  name = `{"constellation":"` + star.constellation.name + `","number":` + "{star.number}}"
-  moves = nights.map(night => `{"book":` + "{night}}").join(",")
-  entry = `{"star":` + name + `,"moves":[` + moves + "]{more_fields}}"
-  tab.store(:local, "logbook", `{"entries":[` + entry + "]}")
+// Saves a logbook as another tab would. A frozen tab doesn't hear of that.
+pub fn store_logbook(tab: BrowserTab, entries: List<Entry>, is_heard: Bool = true) {
+  tab.store(:local, "logbook", json.encode(Logbook { entries }), is_heard: is_heard)
+}
+
+// Opens a star with these nights already in the logbook.
+pub fn resume(code: Str, nights: [Int], way: Way = :assisted) -> BrowserTab {
+  tab = open_tab("/?star={code}")
+  store_logbook(tab, [entry(code, nights, way: way)])
   tab.reload()
   tab
 }
@@ -67,13 +79,12 @@ fn resume_with(star: Star, nights: [Int], more_fields: Str) -> BrowserTab {
 // from Gemini 999 down.
 pub fn open_long_logbook(rows: Int) -> BrowserTab {
   tab = open_tab("/?star=taurus-1")
-  nights = List.filled_by(12, night => `{"book":` + "{night}}").join(",")
-  rest = `"moves":[` + nights + `,{"announce":[300,300]}],"is_won":true,"way":"by_hand"}`
+  nights = List.filled_by(12, night => night)
   entries = List.filled_by(rows, row => {
-    `{"star":{"constellation":"gemini","number":` + "{999 - row}},{rest}"
+    entry("gemini-{999 - row}", nights, announced: [300, 300], is_won: true, way: :by_hand)
   })
 
-  tab.store(:local, "logbook", `{"entries":[` + entries.join(",") + "]}")
+  store_logbook(tab, entries)
   tab.reload()
   tab.click("Other stars")
   tab

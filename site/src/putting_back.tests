@@ -1,11 +1,11 @@
 // Puts removed stars back on the logbook's list.
-import json
 import random
 import test_tabs { css, open_tab, role }
-import ./logbook { Entry, Logbook }
+import ./logbook { Entry }
 import ./playing {
-  announce, by_hand_after, go_and_watch, keep_orbit, labels_shown, listed_stars, logbook_cells,
-  remove_from_gemini, remove_star, star_after, three_stars, toggle_label, watch,
+  announce, by_hand_after, entry, go_and_watch, keep_orbit, labels_shown, listed_stars,
+  logbook_cells, remove_from_gemini, remove_star, star_after, store_logbook, three_stars,
+  toggle_label, watch,
 }
 import ./stars { Star }
 
@@ -73,27 +73,24 @@ test "putting back gets a warning if it can't be saved, and is saved with the ne
   expect not tab.is_visible(put_back) and tab.count(role(:alert)) == 0
 }
 
-fn taurus(number: Int) -> Star { Star { constellation: :taurus, number } }
-
 // A season of each kind: under way, won, with every night spent, missed, and with only help so far.
-const seasons = Logbook {
-  entries: [
-    Entry { star: taurus(1), moves: [:book(3)], way: :by_hand },
-    Entry { star: taurus(26), moves: [:book(0), :announce([37])], is_won: true },
-    Entry { star: taurus(2), moves: List.filled_by(12, night => :book(night)) },
-    Entry { star: taurus(3), moves: [:announce([0])], way: :by_hand },
-    Entry { star: taurus(4), moves: [] },
-  ],
-}
+const seasons: List<Entry> = [
+  entry("taurus-1", [3], way: :by_hand),
+  entry("taurus-26", [0], announced: [37], is_won: true),
+  entry("taurus-2", List.filled_by(12, night => night)),
+  entry("taurus-3", [], announced: [0], way: :by_hand),
+  entry("taurus-4", []),
+]
 
 test "any removals can be undone in any order, which leaves the logbook just as it was" {
   set_time_limit(120s)
   var rng = random.new(each(0..2))
   list = open_tab("/?star=orion-1")
-  list.store(:local, "logbook", json.encode(seasons))
+  store_logbook(list, seasons)
+  saved = list.stored(:local, "logbook")
   list.click("Other stars")
   page = open_tab("/?star=orion-1")
-  stars = seasons.entries.map(entry => entry.star)
+  stars = seasons.map(it => it.star)
 
   // Each star is removed at its first turn, and put back at its second.
   var turns = stars + stars, removed = Set<Star>()
@@ -113,5 +110,5 @@ test "any removals can be undone in any order, which leaves the logbook just as 
     expect listed_stars(list) == stars.filter(it => not removed.has(it)).map(it => it.title())
   }
 
-  expect list.stored(:local, "logbook") == json.encode(seasons)
+  expect list.stored(:local, "logbook") == saved
 }

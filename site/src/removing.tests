@@ -1,9 +1,9 @@
 // Takes stars off the logbook's list.
 import test_tabs { css, open_tab, role }
 import ./playing {
-  announce, ask_for_help, by_hand_after, go_and_watch, keep_orbit, labels_shown, listed_stars,
-  logbook_cells, open_long_logbook, remove_from_gemini, remove_star, star_after, three_stars,
-  toggle_label, watch,
+  announce, ask_for_help, by_hand_after, entry, go_and_watch, keep_orbit, labels_shown,
+  listed_stars, logbook_cells, open_long_logbook, remove_from_gemini, remove_star, star_after,
+  store_logbook, three_stars, toggle_label, watch,
 }
 
 with test_tabs
@@ -157,15 +157,14 @@ test "Back takes the question away, so the star that it leads to isn't removed" 
 test "a logbook from before stars could be removed lists them all, and an unheard move is kept" {
   set_time_limit(120s)
   tab = open_tab("/?star=gemini-31")
-  taurus =
-    `{"star":{"constellation":"taurus","number":26},"moves":[{"announce":[3]}],"is_won":true}`
-  orion = `{"star":{"constellation":"orion","number":4},"moves":[{"book":3}],"way":"by_hand"}`
-  auriga = `{"star":{"constellation":"auriga","number":2},"moves":[{"book":0}]}`
-  tab.store(:local, "logbook", `{"entries":[` + "{taurus},{orion}" + "]}")
+  saved = `{"entries":[{"star":{"constellation":"taurus","number":26},"moves":[{"announce":[3]}],"is_won":true},{"star":{"constellation":"orion","number":4},"moves":[{"book":3}],"way":"by_hand"}]}`
+  tab.store(:local, "logbook", saved)
   tab.reload()
   tab.click("Other stars")
   expect logbook_cells(tab) == ["Taurus 26", "0", "Discovered", "Orion 4", "1", "Under way"]
-  tab.store(:local, "logbook", `{"entries":[` + "{auriga},{taurus},{orion}" + "]}", is_heard: false)
+  taurus = entry("taurus-26", [], announced: [3], is_won: true)
+  orion = entry("orion-4", [3], way: :by_hand)
+  store_logbook(tab, [entry("auriga-2", [0]), taurus, orion], is_heard: false)
   remove_star(tab, "Taurus 26")
   expect listed_stars(tab) == ["Auriga 2", "Orion 4"]
 }

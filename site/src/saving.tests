@@ -1,9 +1,8 @@
 // Plays in two tabs at once, in a browser whose storage comes and goes.
-import json
 import random
 import test_tabs { BrowserTab, css, open_tab, role, wait }
 import ./logbook { Entry, Logbook }
-import ./playing { book_next, listed_stars, remove_star, star_after, watch }
+import ./playing { book_next, listed_stars, remove_star, star_after, store_logbook, watch }
 import ./stars { Star }
 
 with test_tabs
@@ -96,7 +95,7 @@ test "a tab says to reload exactly when its next night wouldn't be saved, even w
       elsewhere.push(:book(elsewhere.size))
       newest = Logbook.from_saved(tab.stored(:local, "logbook") else "") else Logbook {}
       entries = [Entry { star: orion, moves: elsewhere }, newest.entry(auriga)]
-      tab.store(:local, "logbook", json.encode(Logbook { entries }), is_heard: is_heard)
+      store_logbook(tab, entries, is_heard: is_heard)
     }
 
     (said, is_full) = (warning(tab), rng.below(2) == 0)

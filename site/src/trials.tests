@@ -1,6 +1,8 @@
 import random
-import test_tabs { BrowserTab, css, open_tab, role, wait }
-import ./playing { auriga_after, logbook_cells, open_notebook, star_after, try_orbit, watch }
+import test_tabs { BrowserTab, css, role, wait }
+import ./playing {
+  auriga_after, entry, logbook_cells, open_notebook, star_after, store_logbook, try_orbit, watch,
+}
 
 with test_tabs
 
@@ -98,10 +100,8 @@ test "a trial that can't be saved is still tried, and costs only itself" {
 
 test "a tab that hasn't heard of another's moves and trials doesn't save over them" {
   tab = auriga_after(["Dec 1"])
-  star = `"star":{"constellation":"auriga","number":2}`
-  moves = `"moves":[{"book":0},{"announce":[35,31]}],"is_won":true`
-  logbook = `{"entries":[{` + "{star},{moves}" + "}]}"
-  tab.store(:local, "logbook", logbook, is_heard: false)
+  store_logbook(tab, [entry("auriga-2", [0], announced: [35, 31], is_won: true)], is_heard: false)
+  logbook = tab.stored(:local, "logbook")
   tab.store(:local, "trial/auriga-2/b", `{"period":29}`, is_heard: false)
   tab.store(:local, "trial/auriga-2/c", `{"period":60}`, is_heard: false)
   try_orbit(tab, "c", 39, 31)

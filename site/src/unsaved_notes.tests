@@ -2,8 +2,8 @@
 import random
 import test_tabs { BrowserTab, css, role, wait }
 import ./playing {
-  announce, ask_for_help, book_next, by_hand_after, keep_orbit, label_button, labels_shown,
-  toggle_label, try_orbit, watch,
+  announce, ask_for_help, book_next, by_hand_after, entry, keep_orbit, label_button, labels_shown,
+  store_logbook, toggle_label, try_orbit, watch,
 }
 
 with test_tabs
@@ -116,9 +116,8 @@ test "a label that was unsaved at another tab's announcement is never saved, and
   set_time_limit(120s)
   tab = with_unsaved_notes()
   tab.set_storage_full(false)
-  star = `"star":{"constellation":"orion","number":77},"way":"by_hand"`
-  moves = `"moves":[{"book":0},{"book":2},{"book":6},{"announce":[207,200,200]}]`
-  tab.store(:local, "logbook", `{"entries":[{` + "{star},{moves}" + "}]}", is_heard: false)
+  finished = entry("orion-77", [0, 2, 6], announced: [207, 200, 200], way: :by_hand)
+  store_logbook(tab, [finished], is_heard: false)
   if each(true, false) { keep_orbit(tab, "b", 30, 27) } else { watch(tab, "Dec 9") }
   expect tab.stored(:local, "label/orion-77/147") is none and tab.is_visible(warning)
 }

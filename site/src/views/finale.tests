@@ -1,8 +1,8 @@
 // How a season that was worked out by hand ends.
 import test_tabs { BrowserTab, css, role, wait }
 import ../playing {
-  announce, ask_for_help, by_hand_after, label_button, labels_shown, logbook_cells, open_notebook,
-  toggle_label, try_orbit, verdict,
+  announce, ask_for_help, by_hand_after, entry, label_button, labels_shown, logbook_cells,
+  open_notebook, store_logbook, toggle_label, try_orbit, verdict,
 }
 
 with test_tabs
@@ -107,9 +107,8 @@ test "labels are fixed by the announcement, and nothing is given away until the 
 
 test "a tab that hasn't heard of the announcement can't change a label" {
   tab = by_hand_after("auriga-2", ["Dec 1"])
-  star = `"star":{"constellation":"auriga","number":2},"way":"by_hand"`
-  moves = `"moves":[{"book":0},{"announce":[35,31]}],"is_won":true`
-  tab.store(:local, "logbook", `{"entries":[{` + "{star},{moves}" + "}]}", is_heard: false)
+  finished = entry("auriga-2", [0], announced: [35, 31], is_won: true, way: :by_hand)
+  store_logbook(tab, [finished], is_heard: false)
   toggle_label(tab, "Dec 1, 00:00", "b")
   expect labels_shown(tab) == [""]
   tab.reload()

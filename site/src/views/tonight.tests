@@ -1,6 +1,5 @@
 import test_tabs { css, wait }
 import ../playing { auriga_after, pick, read_attribute, resume, star_after, wait_for_hours }
-import ../stars { Star }
 
 with test_tabs
 
@@ -77,7 +76,7 @@ test "a dip's depth is clear of the line, the dots, the hours and the other dept
     ("orion-544", 0, 3),
     ("orion-588", 17, 3),
   )
-  tab = resume(Star.from_code(code) else panic("no such star"), [night])
+  tab = resume(code, [night])
   for width in [320, 390, 600, 970, 1280] {
     tab.resize(width, 800)
     depths = tab.bounding_boxes(css(".curve .dip text"))

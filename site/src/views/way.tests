@@ -1,7 +1,7 @@
 import test_tabs { BrowserTab, css, open_tab, role }
 import ../playing {
-  announce, ask_for_help, by_hand_after, logbook_cells, star_after, three_kept, toggle_label,
-  try_orbit, verdict, watch,
+  announce, ask_for_help, by_hand_after, entry, logbook_cells, star_after, store_logbook,
+  three_kept, toggle_label, try_orbit, verdict, watch,
 }
 
 with test_tabs
@@ -57,8 +57,7 @@ test "a second tab takes the way of the first move, whichever it had chosen" {
 
 test "an assisted tab that hasn't heard of a first move by hand gets no help with the second" {
   tab = star_after("orion-4", [])
-  entry = `{"star":{"constellation":"orion","number":4},"moves":[{"book":0}],"way":"by_hand"}`
-  tab.store(:local, "logbook", `{"entries":[` + entry + "]}", is_heard: false)
+  store_logbook(tab, [entry("orion-4", [0], way: :by_hand)], is_heard: false)
   watch(tab, "Dec 2")
   expect is_by_hand(tab) and tab.is_visible("10 nights left")
 }

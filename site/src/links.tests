@@ -1,7 +1,7 @@
 // Nobody is left playing another star than the one in their link without being told.
 import random
 import test_tabs { BrowserTab, css, open_tab, role, wait }
-import ./playing { auriga_after, watch }
+import ./playing { auriga_after, star_after, watch }
 import ./stars { Constellation, Star }
 
 with test_tabs
@@ -9,6 +9,24 @@ with test_tabs
 fn star_shown(tab: BrowserTab) -> Text { tab.texts(css("hgroup p"))[0].cut_text(" · ").0 }
 
 fn notices(tab: BrowserTab) -> List<Text> { tab.texts(css("[role=alert] p")) }
+
+test "a link opens its star, whatever its capitals" {
+  tab = open_tab("/?star=Orion-4")
+  expect tab.is_visible("Orion 4 · Three planets") and tab.count(role(:alert)) == 0
+}
+
+test "a link may have a space for its hyphen" {
+  tab = open_tab(each("/?star=Orion 4", "/?star=orion%204", "/?star=orion+4"))
+  expect tab.is_visible("Orion 4 · Three planets") and tab.count(role(:alert)) == 0
+}
+
+test "a link to a star that isn't in the catalog says so, and an empty one doesn't" {
+  tab = open_tab("/?star=orion-1000")
+  expect tab.is_visible("Taurus 26 · One planet")
+  expect tab.is_visible(`There's no star called "orion-1000", so this is Taurus 26.`)
+  tab.visit("/?star=")
+  expect tab.is_visible("Taurus 26 · One planet") and tab.count(role(:alert)) == 0
+}
 
 // Each letter is typed in either case, and every other link then has a character lost or added.
 test "a link opens the star that it names, or else says which was opened in its place" {
@@ -45,6 +63,24 @@ test "a link opens the star that it names, or else says which was opened in its 
 test "an address with no name, or an empty one, gets no notice" {
   tab = open_tab(each("/", "/?star", "/?star=", "/?planet=b"))
   expect star_shown(tab) == "Taurus 26" and notices(tab).is_empty()
+}
+
+test "the plain address opens the star that was played last, and then stays on it" {
+  other = auriga_after(["Dec 1"])
+  tab = open_tab("/")
+  expect tab.is_visible("Auriga 2 · Two planets")
+  other.visit("/?star=orion-4")
+  watch(other, "Dec 1")
+  expect tab.is_visible("Auriga 2 · Two planets")
+}
+
+test "a reload of the plain address stays on its star, whatever another tab has played" {
+  tab = open_tab("/")
+  watch(tab, "Dec 1")
+  _ = star_after("orion-4", ["Dec 1"])
+  tab.reload()
+  expect tab.texts(css("hgroup p")) == ["Taurus 26 · One planet"]
+  expect tab.address() == "/?star=taurus-26"
 }
 
 type Ending = dismiss | reload | leave_and_return

@@ -3,7 +3,7 @@ import test_tabs { BrowserTab, css, role, wait }
 import ./calendar { night_name }
 import ./logbook { Way }
 import ./playing {
-  by_hand_after, keep_orbit, listed_stars, logbook_cells, open_long_logbook, pick, resume,
+  announce, by_hand_after, keep_orbit, listed_stars, logbook_cells, open_long_logbook, pick, resume,
   star_after, toggle_label, wait_for_hours,
 }
 
@@ -58,6 +58,16 @@ test "a wide window stays where it is, so that the fold can be watched as a nigh
   top = tab.bounding_box(css(".tonight")).y
   tab.click("Watch Dec 1")
   expect top < 0.0 and tab.bounding_box(css(".tonight")).y == top
+}
+
+test "the page fits a phone, from the first night to the end" {
+  set_time_limit(120s)
+  tab = star_after("orion-4", ["Dec 1", "Dec 5", "Dec 8", "Dec 10", "Dec 14", "Dec 16"])
+  tab.resize(each(360, 768), 740)
+  expect not tab.overflows_horizontally(css("html"))
+  announce(tab, [400, 400, 400])
+  wait(9s)
+  expect tab.is_visible("Find another star") and not tab.overflows_horizontally(css("html"))
 }
 
 test "on any small screen, no tab, key, button or sentence is cut off" {

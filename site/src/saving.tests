@@ -1,11 +1,118 @@
-// Plays in two tabs at once, in a browser whose storage comes and goes.
+// The logbook through reloads, older releases, damage, other tabs, and storage that comes and goes.
 import random
 import test_tabs { BrowserTab, css, open_tab, role, wait }
 import ./logbook { Entry, Logbook }
-import ./playing { book_next, listed_stars, remove_star, star_after, store_logbook, watch }
+import ./playing {
+  auriga_after, book_next, by_hand_after, entry, listed_stars, pick, remove_star, star_after,
+  store_logbook, watch,
+}
 import ./stars { Star }
 
 with test_tabs
+
+test "a reload partway through a night doesn't give it back" {
+  tab = auriga_after([])
+  tab.click("Watch Dec 1")
+  wait(500ms)
+  expect tab.count(css(".night .crossed")) == 0
+  tab.reload()
+  expect tab.is_visible("11 nights left") and tab.count(css(".night .crossed")) == 1
+}
+
+test "two tabs share one season" {
+  (first, second) = (auriga_after([]), auriga_after([]))
+  pick(second, "Dec 2")
+  watch(first, "Dec 4")
+  expect second.is_visible("11 nights left") and second.is_visible("Watch Dec 5")
+}
+
+test "a tab that hasn't heard of a later booking can't book an earlier night" {
+  tab = auriga_after([])
+  store_logbook(tab, [entry("auriga-2", [3])], is_heard: false)
+  watch(tab, "Dec 1")
+  expect tab.is_visible("11 nights left") and tab.is_disabled("Dec 1, Mostly clear")
+}
+
+test "a tab that hasn't heard of a later booking can't announce an hour that has passed" {
+  tab = auriga_after([])
+  tab.click("Announce…")
+  tab.type("Next crossing of b", "6")
+  tab.type("Next crossing of c", "31")
+  store_logbook(tab, [entry("auriga-2", [3])], is_heard: false)
+  tab.click("Send the announcement")
+  expect tab.count(css(".finale")) == 0 and tab.is_visible("Watch Dec 5")
+}
+
+test "a tab that hasn't heard of another star's booking doesn't save over it" {
+  tab = auriga_after([])
+  store_logbook(tab, [entry("orion-4", [3])], is_heard: false)
+  watch(tab, "Dec 1")
+  tab.visit("/?star=orion-4")
+  expect tab.is_visible("The night of Dec 4") and tab.is_visible("11 nights left")
+}
+
+test "a finished season that the first release saved opens as it was left" {
+  tab = auriga_after([])
+  saved = `{"entries":[{"star":{"constellation":"auriga","number":2},"moves":[{"book":0},{"announce":[35,31]}],"is_won":true}]}`
+  tab.store(:local, "logbook", saved)
+  tab.reload()
+  expect tab.is_visible("Right on time. The discovery is yours.")
+  expect tab.is_visible("1 dip: b at 00:00.") and tab.is_visible("11 nights left")
+  expect tab.has_text(css(".score"), "to be sure of this star. Your gamble paid off.")
+}
+
+test "a season that an earlier release saved under way is assisted, unless it says by hand" {
+  tab = by_hand_after("auriga-2", [])
+  (saved, tally) = each(
+    (
+      `{"entries":[{"star":{"constellation":"auriga","number":2},"moves":[{"book":0},{"book":5}]}]}`,
+      "b 2 orbits",
+    ),
+    (
+      `{"entries":[{"star":{"constellation":"auriga","number":2},"moves":[{"book":0},{"book":5}],"way":"by_hand"}]}`,
+      "b None kept",
+    ),
+  )
+  tab.store(:local, "logbook", saved)
+  tab.reload()
+  expect tab.is_visible("10 nights left") and tab.texts(role(:tab))[0] == tally
+}
+
+test "a logbook that can't be read at all doesn't vanish without a word" {
+  tab = auriga_after(["Dec 1"])
+  tab.store(:local, "logbook", `{"entries":[{"star":{"constell`)
+  tab.reload()
+  expect tab.count(role(:alert)) == 1 and tab.has_text(role(:alert), "couldn't be read")
+}
+
+test "an address that names no star, or a damaged logbook, opens a fresh season" {
+  tab = open_tab("/?star=lyra-0")
+  tab.store(:local, "logbook", "not a logbook")
+  tab.reload()
+  expect tab.is_visible("Taurus 26 · One planet") and tab.is_visible("12 nights left")
+}
+
+test "a saved night that isn't in the season costs no other move, on its star or another" {
+  tab = auriga_after([])
+  damaged = `{"entries":[{"star":{"constellation":"auriga","number":2},"moves":[{"book":3}]},{"star":{"constellation":"orion","number":4},"moves":[{"book":36},{"book":5}]}]}`
+  tab.store(:local, "logbook", damaged)
+  tab.reload()
+  expect tab.texts(css(".allowance")) == ["11 nights left"]
+  watch(tab, "Dec 5")
+
+  // What was passed over isn't destroyed by the next save.
+  expect tab.stored(:local, "logbook.replaced") == damaged
+  tab.visit("/?star=orion-4")
+  expect tab.is_visible("The night of Dec 6") and tab.is_visible("11 nights left")
+}
+
+test "the game goes on when the browser can't save it" {
+  tab = auriga_after([])
+  tab.set_storage_full(true)
+  watch(tab, "Dec 1")
+  watch(tab, "Dec 2")
+  expect tab.is_visible("10 nights left")
+}
 
 const auriga = Star { constellation: :auriga, number: 2 }
 const orion = Star { constellation: :orion, number: 4 }
@@ -49,8 +156,8 @@ const reload = "Another tab has saved your logbook, so this one can't any more. 
 
 fn warning(tab: BrowserTab) -> Text { tab.texts(css(".almanac [role=alert]")).join("") }
 
-fn with_an_unsaved_night() -> BrowserTab {
-  tab = star_after("orion-77", ["Dec 1"])
+fn with_an_unsaved_night(has_saved_one: Bool = true) -> BrowserTab {
+  tab = star_after("orion-77", if has_saved_one { ["Dec 1"] } else { [] })
   tab.set_storage_full(true)
   watch(tab, "Dec 3")
   tab.set_storage_full(false)
@@ -60,15 +167,18 @@ fn with_an_unsaved_night() -> BrowserTab {
 
 test "a tab that can't save again says to reload, as soon as another has saved" {
   set_time_limit(120s)
-  tab = with_an_unsaved_night()
+  has_saved_one = each(true, false)
+  tab = with_an_unsaved_night(has_saved_one: has_saved_one)
+  if tab.is_visible("Dismiss") { tab.click("Dismiss") }
   _ = star_after("auriga-2", ["Dec 1"])
   expect warning(tab) == reload
   watch(tab, "Dec 7")
-  expect warning(tab) == reload
+  expect warning(tab) == reload and tab.count(role(:alert)) == 1
   tab.reload()
-  expect tab.is_visible("11 nights left") and tab.count(role(:alert)) == 0
+  expect tab.is_visible(if has_saved_one { "11 nights left" } else { "12 nights left" })
+  expect tab.count(role(:alert)) == 0
   tab.click("Other stars")
-  expect listed_stars(tab) == ["Auriga 2", "Orion 77"]
+  expect listed_stars(tab) == (if has_saved_one { ["Auriga 2", "Orion 77"] } else { ["Auriga 2"] })
 }
 
 test "a trial in another tab doesn't stop this one from saving" {

@@ -1,8 +1,24 @@
 import test_tabs { BrowserTab, css }
 import ../evidence { Sign }
-import ../playing { star_after, wait_for_hours }
+import ../playing { auriga_after, read_attribute, star_after, wait_for_hours }
 
 with test_tabs
+
+test "the calendar shows each hour that was seen, in its planet's lane" {
+  tab = auriga_after(["Dec 7"])
+  expect read_attribute(tab, "[data-night='Dec 7'] .planet-b .crossed", "y") == "56"
+  expect read_attribute(tab, "[data-night='Dec 7'] .planet-c .crossed", "y") == "32"
+  expect read_attribute(tab, "[data-night='Dec 7'] .planet-b .clouded", "y") == "88"
+  expect tab.count(css(".night .planet-b .absent")) == 10
+}
+
+test "a coming night shows where the standing orbits cross" {
+  tab = auriga_after(["Dec 1", "Dec 6"])
+  expect tab.texts(css(".prospects li"))
+    == ["b crosses that night on 1 of 2 orbits", "c crosses that night on 401 of 1,490 orbits"]
+  expect read_attribute(tab, "[data-night='Dec 7'] .planet-b .chance", "y") == "58"
+  expect read_attribute(tab, "[data-night='Dec 7'] .planet-b .chance", "width") == "71%"
+}
 
 fn key_of(tab: BrowserTab, panel: Str) -> List<Text> { tab.texts(css("{panel} .legend li")) }
 

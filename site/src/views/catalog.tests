@@ -1,4 +1,4 @@
-import test_tabs { css, open_tab, role, wait }
+import test_tabs { css, role, wait }
 import ../playing { announce, auriga_after, logbook_cells, star_after, watch }
 
 with test_tabs
@@ -45,42 +45,6 @@ test "the logbook lists each star with its nights and its result, and reopens it
   expect tab.is_visible("Right on time. The discovery is yours.") and tab.count(role(:dialog)) == 0
   tab.click("Copy a link to this one")
   expect (tab.copied() else "").ends_with("/?star=taurus-26")
-}
-
-test "the plain address opens the star that was played last, and then stays on it" {
-  other = auriga_after(["Dec 1"])
-  tab = open_tab("/")
-  expect tab.is_visible("Auriga 2 · Two planets")
-  other.visit("/?star=orion-4")
-  watch(other, "Dec 1")
-  expect tab.is_visible("Auriga 2 · Two planets")
-}
-
-test "a reload of the plain address stays on its star, whatever another tab has played" {
-  tab = open_tab("/")
-  watch(tab, "Dec 1")
-  _ = star_after("orion-4", ["Dec 1"])
-  tab.reload()
-  expect tab.texts(css("hgroup p")) == ["Taurus 26 · One planet"]
-  expect tab.address() == "/?star=taurus-26"
-}
-
-test "a link opens its star, whatever its capitals" {
-  tab = open_tab("/?star=Orion-4")
-  expect tab.is_visible("Orion 4 · Three planets") and tab.count(role(:alert)) == 0
-}
-
-test "a link may have a space for its hyphen" {
-  tab = open_tab(each("/?star=Orion 4", "/?star=orion%204", "/?star=orion+4"))
-  expect tab.is_visible("Orion 4 · Three planets") and tab.count(role(:alert)) == 0
-}
-
-test "a link to a star that isn't in the catalog says so, and an empty one doesn't" {
-  tab = open_tab("/?star=orion-1000")
-  expect tab.is_visible("Taurus 26 · One planet")
-  expect tab.is_visible(`There's no star called "orion-1000", so this is Taurus 26.`)
-  tab.visit("/?star=")
-  expect tab.is_visible("Taurus 26 · One planet") and tab.count(role(:alert)) == 0
 }
 
 test "the logbook says Announced until the finale gives its verdict" {

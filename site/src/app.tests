@@ -1,5 +1,5 @@
 import test_tabs { css, role, wait }
-import ./playing { auriga_after, pick, star_after, watch }
+import ./playing { auriga_after, form_notes, pick, star_after, watch }
 
 with test_tabs
 
@@ -54,6 +54,18 @@ test "the advice and the prospects follow the game" {
   pick(tab, "Dec 18")
   expect tab.texts(css(".prospects li")) == ["b will cross that night", "c won't cross that night"]
   expect star_after("orion-4", ["Jan 5"]).is_visible("Choose your best orbits, and announce.")
+}
+
+test "the welcome, the hints and the map's count follow an assisted game" {
+  tab = auriga_after([])
+  expect tab.has_text(css(".welcome"), "planets b and c")
+  expect tab.texts(css(".hint")) == ["No dips yet. An old survey measured how deep they'll be."]
+  expect form_notes(tab)
+    == List.filled(2, "Try a standing orbit in the fold, and its hour is filled in here.")
+  for date in ["Dec 1", "Dec 6", "Dec 7"] { watch(tab, date) }
+
+  expect tab.texts(css(".hint")) == ["A dip belongs to the planet whose band it ends in."]
+  expect tab.texts(css(".count")) == ["1 of 2,508 orbits is still standing"]
 }
 
 test "the instructions open and close" {

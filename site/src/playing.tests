@@ -101,6 +101,14 @@ pub fn announce<T: Shown>(tab: BrowserTab, hours: [T]) {
   tab.click("Send the announcement")
 }
 
+// What the form says under each planet's hour when it's opened.
+pub fn form_notes(tab: BrowserTab) -> List<Text> {
+  tab.click("Announce…")
+  notes = tab.texts(css(".support"))
+  tab.click("Not yet")
+  notes
+}
+
 pub fn open_notebook(tab: BrowserTab, planet: Str) { tab.click(css("[role=tab] .planet-{planet}")) }
 
 pub fn try_orbit(tab: BrowserTab, planet: Str, period: Int, start: Int) {

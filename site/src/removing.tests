@@ -1,9 +1,9 @@
 // Takes stars off the logbook's list.
 import test_tabs { css, open_tab, role }
 import ./playing {
-  announce, ask_for_help, by_hand_after, entry, go_and_watch, keep_orbit, labels_shown,
-  listed_stars, logbook_cells, open_long_logbook, remove_from_gemini, remove_star, star_after,
-  store_logbook, three_stars, toggle_label, watch,
+  announce, ask_for_help, auriga_after, by_hand_after, entry, go_and_watch, keep_orbit,
+  labels_shown, listed_stars, logbook_cells, open_long_logbook, remove_from_gemini, remove_star,
+  star_after, store_logbook, three_stars, toggle_label, watch,
 }
 
 with test_tabs
@@ -40,6 +40,22 @@ test "a removed star stays off the list, through a reload and a move at another"
   watch(tab, "Dec 8")
   tab.click("Other stars")
   expect logbook_cells(tab) == ["Gemini 31", "2", "Under way", "Auriga 2", "1", "Under way"]
+}
+
+test "in a sorted list, the focus goes to the next row as it's shown, and a reload unsorts it" {
+  set_time_limit(120s)
+  tab = auriga_after(["Dec 1", "Dec 2"])
+  go_and_watch(tab, "orion-77", ["Dec 1", "Dec 3", "Dec 7"])
+  go_and_watch(tab, "gemini-31", ["Dec 4"])
+  tab.visit("/?star=taurus-26")
+  tab.click("Other stars")
+  tab.click(css("th button", text: "Nights"))
+  expect listed_stars(tab) == ["Gemini 31", "Auriga 2", "Orion 77"]
+  remove_star(tab, "Gemini 31")
+  expect tab.is_focused("Auriga 2")
+  tab.reload()
+  tab.click("Other stars")
+  expect listed_stars(tab) == ["Orion 77", "Auriga 2"]
 }
 
 test "finished stars go from both tabs at once, and leave the list as a new browser has it" {

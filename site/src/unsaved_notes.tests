@@ -2,8 +2,8 @@
 import random
 import test_tabs { BrowserTab, css, role, wait }
 import ./playing {
-  announce, ask_for_help, book_next, by_hand_after, entry, keep_orbit, label_button, labels_shown,
-  store_logbook, toggle_label, try_orbit, watch,
+  announce, ask_for_help, book_next, by_hand_after, clear_label, entry, keep_orbit, label_button,
+  labels_shown, open_notebook, store_logbook, toggle_label, try_orbit, watch,
 }
 
 with test_tabs
@@ -22,6 +22,35 @@ fn with_unsaved_notes() -> BrowserTab {
   keep_orbit(tab, "b", 60, 27)
   expect tab.texts(role(:alert)) == [warning]
   tab
+}
+
+fn all_stored(tab: BrowserTab) -> List<Text> {
+  tab.stored_keys(:local).sorted().map(key => "{key} {tab.stored(:local, key) else ""}")
+}
+
+test "each label, shortlist and trial is saved under a key of its own, beside the logbook" {
+  set_time_limit(120s)
+  tab = by_hand_after("orion-77", ["Dec 1"])
+  for planet in ["c", "d"] { toggle_label(tab, "Dec 1, 00:00", planet) }
+
+  keep_orbit(tab, "b", 30, 27)
+  open_notebook(tab, "c")
+  tab.type("Trial period", "42")
+  var saved: List<Text> = [
+    `label/orion-77/6 {"planets":6}`,
+    `logbook {"entries":[{"star":{"constellation":"orion","number":77},"moves":[{"book":0}],"is_won":false,"way":"by_hand","is_removed":false}]}`,
+    `shortlist/orion-77/b {"orbits":[{"period":30,"start":27}]}`,
+    `trial/orion-77/b {"orbit":{"period":30,"start":27}}`,
+    `trial/orion-77/c {"period":42}`,
+  ]
+  expect all_stored(tab) == saved
+
+  clear_label(tab, "Dec 1, 00:00")
+  open_notebook(tab, "b")
+  tab.click("Drop period 30 h, start 27 h")
+  saved[0] = `label/orion-77/6 {"planets":0}`
+  saved[2] = `shortlist/orion-77/b {"orbits":[]}`
+  expect all_stored(tab) == saved
 }
 
 test "a label and a kept orbit that can't be saved get a warning, and a trial doesn't" {
@@ -110,6 +139,48 @@ test "any other move or change saves them too" {
   expect tab.count(role(:alert)) == 0
   expect tab.stored(:local, "label/orion-77/147") == `{"planets":1}`
   expect tab.stored(:local, "shortlist/orion-77/b") == `{"orbits":[{"period":60,"start":27}]}`
+}
+
+// Whether the warning about labels is up, and whether the one about moves is.
+fn warnings(tab: BrowserTab) -> (Bool, Bool) {
+  (tab.is_visible(warning), tab.has_text(css(".almanac"), "Your latest moves aren't saved."))
+}
+
+test "the warnings about labels and about moves come and go apart" {
+  set_time_limit(120s)
+  tab = by_hand_after("auriga-2", ["Dec 1"])
+  tab.set_storage_full(true)
+  keep_orbit(tab, "b", 29, 6)
+  expect warnings(tab) == (true, false)
+  tab.click("Drop period 29 h, start 6 h")
+  expect warnings(tab) == (false, false)
+  toggle_label(tab, "Dec 1, 00:00", "b")
+  watch(tab, "Dec 4")
+  expect warnings(tab) == (true, true)
+
+  tab.set_storage_full(false)
+  toggle_label(tab, "Dec 1, 00:00", "c")
+  expect warnings(tab) == (false, true)
+  watch(tab, "Dec 6")
+  expect warnings(tab) == (false, false)
+  tab.reload()
+  expect tab.is_visible("9 nights left") and labels_shown(tab)[0] == "bc"
+}
+
+test "an announcement that can't be saved still gets its verdict, and a reload reopens the season" {
+  set_time_limit(120s)
+  tab = by_hand_after("taurus-26", ["Dec 1"])
+  tab.set_storage_full(true)
+  toggle_label(tab, "Dec 1, 21:00", "b")
+  announce(tab, ["Dec 3, 07:00"])
+  wait(4s)
+  expect tab.is_visible("Right on time. The discovery is yours.")
+  expect tab.is_visible("You labelled 1 of 1 dip rightly.") and warnings(tab) == (true, true)
+
+  tab.set_storage_full(false)
+  tab.reload()
+  expect tab.is_visible("Playing by hand") and tab.is_visible("11 nights left")
+  expect labels_shown(tab) == [""] and tab.count(role(:alert)) == 0
 }
 
 test "a label that was unsaved at another tab's announcement is never saved, and says so" {

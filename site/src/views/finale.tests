@@ -86,6 +86,15 @@ test "a right label names every planet that crossed, and a miss is told of its l
   expect ending(tab) == ["Missed", "You labelled {right} of 1 dip rightly."]
 }
 
+test "the link that's copied doesn't choose a way" {
+  tab = by_hand_after("taurus-26", ["Dec 1"])
+  announce(tab, ["Dec 3, 07:00"])
+  wait(4s)
+  tab.click("Copy a link to this one")
+  expect (tab.copied() else "").ends_with("/?star=taurus-26")
+  expect tab.is_visible("Link copied. A friend who opens it gets the same planets and weather.")
+}
+
 test "a season with no dips has no word on labels" {
   tab = by_hand_after("taurus-26", [])
   announce(tab, [3])

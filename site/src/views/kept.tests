@@ -1,7 +1,7 @@
 import test_tabs { BrowserTab, css, role }
 import ../playing {
-  by_hand_after, clear_label, keep_orbit, open_notebook, pick, read_attribute, three_kept,
-  toggle_label, try_orbit, verdict, wait_for_hours, watch,
+  by_hand_after, clear_label, form_notes, keep_orbit, open_notebook, pick, read_attribute,
+  three_kept, toggle_label, try_orbit, verdict, wait_for_hours, watch,
 }
 
 with test_tabs
@@ -147,6 +147,25 @@ test "each planet keeps up to twelve different orbits, and that's no move" {
   expect tab.stored(:local, "logbook") is none and tab.is_visible("Assisted")
   tab.visit("/?star=auriga-3&by=hand")
   expect kept(tab).is_empty()
+}
+
+test "the map counts the kept orbits, and the shortlist says why it can't take one" {
+  set_time_limit(120s)
+  tab = by_hand_after("auriga-2", ["Dec 1"])
+  expect tab.texts(css(".hint")) == ["Label each dip with the planets that you think made it."]
+  expect form_notes(tab)
+    == List.filled(2, "Try an orbit that fits, and its hour is filled in here.")
+  keep_orbit(tab, "b", 29, 6)
+  expect tab.texts(css(".count")) == ["1 orbit kept"]
+  try_orbit(tab, "b", 30, 6)
+  expect tab.is_visible("You can keep up to 12 for each planet.")
+  for period in 30..=40 { keep_orbit(tab, "b", period, 6) }
+
+  expect tab.texts(css(".count")) == ["12 orbits kept"]
+  try_orbit(tab, "b", 41, 6)
+  expect tab.is_visible("The shortlist is full. Drop an orbit to make room.")
+  try_orbit(tab, "b", 29, 5)
+  expect tab.is_visible("An orbit that's crossed off can't be kept.")
 }
 
 test "two tabs share a shortlist, and one that's behind loses none of the other's orbits" {

@@ -1,7 +1,6 @@
 import test_tabs { BrowserTab, css, role }
 import ../playing {
-  by_hand_after, clear_label, labels_shown, logbook_cells, read_attribute, toggle_label, try_orbit,
-  verdict, watch,
+  by_hand_after, clear_label, labels_shown, read_attribute, toggle_label, try_orbit, verdict,
 }
 
 with test_tabs
@@ -74,6 +73,16 @@ test "a period and the gap follow the planet's latest labels" {
   expect tab.value("Trial start") == "1"
   expect tab.texts(css(".gap"))
     == ["The last two labelled dips are 4 hours apart. No period divides that."]
+}
+
+test "the list and the verdict have the right dates across the new year" {
+  tab = by_hand_after("auriga-2", ["Dec 31", "Jan 1", "Jan 2"])
+  expect tab.texts(css(".labelling span"))
+    == ["Night of Dec 31, 05:00 0.68%", "Night of Jan 2, 22:00 1.82%"]
+  toggle_label(tab, "Dec 31, 05:00", "b")
+  tab.type("Trial period", "29")
+  expect tab.value("Trial start") == "6"
+  expect verdict(tab) == "Fits so far. It next crosses on Jan 3, 15:00."
 }
 
 test "an unlabelled dip takes the trial through it, and opens no other planet's notebook" {

@@ -104,6 +104,24 @@ test "asking for help makes the season assisted for good, in every tab, and cost
   }
 }
 
+test "help in another tab reorders the panels, and leaves the focus and an open form alone" {
+  set_time_limit(120s)
+  (tab, other) = (by_hand_after("auriga-2", ["Dec 1"]), by_hand_after("auriga-2", []))
+  expect tab.texts(css(".panel > header h2"))
+    == ["The season", "Compare the dips", "Fold the record"]
+  tab.click("By depth")
+  target = each("Watch Dec 2", "Trial period", "Next crossing of b")
+  if target == "Next crossing of b" { tab.click("Announce…") }
+  tab.focus(target)
+
+  ask_for_help(other)
+  expect tab.is_focused(target) and not is_by_hand(tab)
+  if target == "Next crossing of b" { tab.click("Not yet") }
+  expect tab.texts(css(".panel > header h2"))
+    == ["Compare the dips", "The season", "Fold the record"]
+  expect tab.texts(css(".depths [aria-pressed=true]")) == ["By date"]
+}
+
 test "help takes a yes, for the star that it was asked at" {
   set_time_limit(120s)
   tab = by_hand_after("auriga-2", ["Dec 1"])

@@ -6,11 +6,13 @@ limits site
 
   // The sky is the game's secret. Only game.stet may draw a star's sky, and play on it. These name
   // whole files, so that a function that's added to one is kept from the views too.
-  only site/src/game may use site/src/stars.stet except Star.title, Star.code
-  only site/src/game may use site/src/logbook.stet except Logbook.unplayed_star, Entry.nights_used, Entry.is_over
+  only site/src/game may use site/src/stars.stet except Star.title, Star.code, Star.from_code
+  only site/src/address may use site/src/stars.Star.from_code
+  only site/src/game, site/src/saving may use site/src/logbook.stet except Logbook.unplayed_star, Entry.nights_used, Entry.is_over
 
   // A second way to the saved logbook could take a move back. A jotter is proved not to write it.
-  only site/src/game, site/src/jotter may use Storage
+  only site/src/jotter, site/src/saving may use Storage
+  only site/src/game may use site/src/saving.stet except logbook, listed, trouble
   only site/src/labels, site/src/shortlists, site/src/trials may use site/src/jotter.stet
 
   // A view could otherwise look ahead, by making a move on a copy of the season, by asking the

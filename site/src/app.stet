@@ -3,8 +3,10 @@ import site
 import widgets/dialog
 import widgets/toasts
 import widgets/tooltips
+import ./address
 import ./game
 import ./labels
+import ./saving
 import ./season { telescope_nights }
 import ./shortlists
 import ./trials
@@ -23,7 +25,7 @@ const longest_name_shown = 40
 
 // Nothing is saved but the logbook, a trial, a label or a shortlist.
 claim never uses Storage.set except [
-  game.change_logbook,
+  saving.change,
   trials.set,
   labels.set,
   labels.save_again,
@@ -32,7 +34,7 @@ claim never uses Storage.set except [
 ]
 
 // Nothing changes the logbook but a move, a removal or putting a star back.
-claim never uses game.change_logbook except [
+claim never uses saving.change except [
   game.play,
   game.ask_for_help,
   game.remove_from_logbook,
@@ -51,7 +53,7 @@ var is_reading_help = false
 view Page() {
   <div class="observatory dark">
     <Masthead/>
-    if game.unknown_name is some(name) { <NoSuchStar name={name}/> }
+    if address.unknown_name is some(name) { <NoSuchStar name={name}/> }
     <HelpHeldBack/>
     <main class.by-hand={game.is_by_hand}>
       if game.season.is_over() { <Finale on.choose_star={@is_choosing_star = true}/> }
@@ -77,7 +79,7 @@ view Masthead() {
   <header class="masthead">
     <hgroup>
       <h1>"Twelve Nights of Starlight"</h1>
-      <p>"{game.star.title()} · {game.star.constellation.challenge}"</p>
+      <p>"{address.star.title()} · {address.star.constellation.challenge}"</p>
     </hgroup>
     <WayOfPlaying/>
     <div class="allowance">
@@ -89,7 +91,7 @@ view Masthead() {
     // This takes the focus from a button that goes.
     <div class="row" tabindex="-1">
       if game.is_removed {
-        <button on.click={game.put_back_in_logbook(game.star)}>
+        <button on.click={game.put_back_in_logbook(address.star)}>
           <Icon name={icons.undo_2}/>"Put back in my logbook"
         </button>
       }
@@ -114,7 +116,7 @@ view NoSuchStar(name: Str) {
   live shown = name.first_chars(longest_name_shown) + @ellipsis
 
   <div class="alert warning no-such-star" role="alert">
-    <p>"There's no star called \"{@shown}\", so this is {game.star.title()}."</p>
-    <button class="small" on.click={game.forget_unknown_name()}>"Dismiss"</button>
+    <p>"There's no star called \"{@shown}\", so this is {address.star.title()}."</p>
+    <button class="small" on.click={address.forget_unknown_name()}>"Dismiss"</button>
   </div>
 }

@@ -1,5 +1,6 @@
 // What the player is looking at and trying out. None of it is a move in the game, and only the
 // trials are saved.
+import ./address
 import ./by_hand
 import ./calendar { Night, season_nights }
 import ./folding
@@ -17,7 +18,7 @@ data Desk { night: Night? = none, planet: PlanetId = 0 }
 // Each star has a desk of its own, so nothing that was chosen for one is applied to another.
 var desks = Map<Star, Desk>()
 
-live desk = @desks.get(game.star) else Desk {}
+live desk = @desks.get(address.star) else Desk {}
 
 // The night that's marked in the calendar: one to book, or a watched one to look at again.
 pub live night: Night? = if @desk.night is some(picked) and can_pick(picked) {
@@ -77,7 +78,11 @@ fn first_free_night() -> Night? {
   none
 }
 
-pub fn pick_night(night: Night?) { @desks.get_or_insert(game.star, Desk {}).night = night }
-pub fn open_notebook(planet: PlanetId) { @desks.get_or_insert(game.star, Desk {}).planet = planet }
+pub fn pick_night(night: Night?) { @desks.get_or_insert(address.star, Desk {}).night = night }
+
+pub fn open_notebook(planet: PlanetId) {
+  @desks.get_or_insert(address.star, Desk {}).planet = planet
+}
+
 pub fn try_period(period: Period) { trials.set(@planet, :period(period)) }
 pub fn try_orbit(orbit: Orbit) { trials.set(@planet, :orbit(orbit)) }

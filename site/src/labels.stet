@@ -1,6 +1,7 @@
 // The label that the player has given each dip of each star.
 import json { Json }
 import storage
+import ./address
 import ./by_hand { Labels }
 import ./calendar { Hour, dawn, dusk }
 import ./evidence { Lineup, lineups }
@@ -23,7 +24,7 @@ fn hours_of(night: calendar.Night) -> List<Hour> {
   List.filled_by(dawn(night) - dusk(night), hour => Hour(dusk(night) + hour))
 }
 
-fn key_for(hour: Hour) -> Text { "{key_prefix}{game.star.code()}/{hour}" }
+fn key_for(hour: Hour) -> Text { "{key_prefix}{address.star.code()}/{hour}" }
 
 pub live all = Labels { by_hour: Map.of(@watched_hours, hour => (hour, planets_at(hour))) }
 
@@ -65,7 +66,7 @@ fn read_saved() {
 }
 
 task follow_the_season {
-  restart on game.star, @watched_hours
+  restart on address.star, @watched_hours
 
   read_saved()
 }

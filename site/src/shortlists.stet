@@ -1,5 +1,6 @@
 // The shortlist for each planet of each star.
 import storage
+import ./address
 import ./by_hand { Verdict }
 import ./game
 import ./jotter
@@ -11,7 +12,7 @@ const key_prefix = "shortlist/"
 
 var lists = jotter.blank<Shortlist>()
 
-fn key_for(planet: PlanetId) -> Text { "{key_prefix}{game.star.code()}/{letter(planet)}" }
+fn key_for(planet: PlanetId) -> Text { "{key_prefix}{address.star.code()}/{letter(planet)}" }
 
 pub fn get(planet: PlanetId) -> Shortlist { @lists.get(key_for(planet)) else Shortlist() }
 
@@ -58,7 +59,7 @@ fn read_saved() {
 }
 
 task follow_the_star {
-  restart on game.star
+  restart on address.star
 
   read_saved()
 }

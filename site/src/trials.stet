@@ -1,7 +1,7 @@
 // The orbit that's being tried for each planet of each star.
 import json { Json }
 import storage
-import ./game
+import ./address
 import ./jotter
 import ./orbits { Orbit, Period }
 import ./sky { PlanetId, letter, most_planets }
@@ -14,7 +14,7 @@ pub Trial is Json { is_saved = true }
 
 var tried = jotter.blank<Trial>()
 
-fn key_for(planet: PlanetId) -> Text { "{key_prefix}{game.star.code()}/{letter(planet)}" }
+fn key_for(planet: PlanetId) -> Text { "{key_prefix}{address.star.code()}/{letter(planet)}" }
 
 pub fn get(planet: PlanetId) -> Trial? { @tried.get(key_for(planet)) }
 
@@ -30,7 +30,7 @@ fn read_saved() {
 }
 
 task follow_the_star {
-  restart on game.star
+  restart on address.star
 
   read_saved()
 }

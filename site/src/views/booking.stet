@@ -1,10 +1,12 @@
 // What the marked night has to offer, and the button that spends one of the twelve on it.
 import icons { Icon }
+import ../address
 import ../calendar { Night, dusk, night_name, season_nights }
 import ../desk
 import ../game
 import ../orbits { Orbit }
 import ../outlook
+import ../saving
 import ../sky { letter }
 import ./announcement { Announcement }
 
@@ -37,7 +39,7 @@ pub view Booking() {
     }
     if not game.season.is_over() {
       // The form is for one star at one moment, so it closes if Back or another tab changes either.
-      <AnnounceButton key={(game.star, game.season.now())} is_primary={@is_time_to_announce}/>
+      <AnnounceButton key={(address.star, game.season.now())} is_primary={@is_time_to_announce}/>
     }
   </div>
   <LogbookWarning/>
@@ -46,17 +48,17 @@ pub view Booking() {
 // Stet's own notice comes only with the first save that fails. This stays for as long as it's true,
 // below the buttons, so that it doesn't move them from under the pointer.
 view LogbookWarning() {
-  if game.needs_a_reload {
-    <p class="alert warning" role="alert">
+  trouble = saving.trouble else return
+
+  match trouble {
+    :needs_a_reload => <p class="alert warning" role="alert">
       "Another tab has saved your logbook, so this one can't any more. Reload to go on from what's "
       "saved. This tab's unsaved moves will be lost."
     </p>
-  } else if game.has_unsaved_moves {
-    <p class="alert warning" role="alert">
+    :unsaved_moves => <p class="alert warning" role="alert">
       "Your latest moves aren't saved. You can play on, but they'll be lost if you reload or leave."
     </p>
-  } else if game.is_logbook_unreadable {
-    <p class="alert warning" role="alert">
+    :unreadable => <p class="alert warning" role="alert">
       "Your logbook couldn't be read, so your next move will start a new one."
     </p>
   }

@@ -3,13 +3,15 @@ import fields
 import router
 import extra/data_table
 import widgets/dialog
+import ../address
 import ../game
 import ../logbook { Entry }
+import ../saving
 import ../stars { Constellation, Star, StarNumber, stars_in_each }
 
 fn open_new_star(constellation: Constellation) {
   from = StarNumber(1 + Random.below(stars_in_each))
-  router.push("?star={game.logbook.unplayed_star(constellation, from).code()}")
+  router.push("?star={saving.logbook.unplayed_star(constellation, from).code()}")
 }
 
 pub view Catalog(on.close) {
@@ -18,7 +20,9 @@ pub view Catalog(on.close) {
       <h2 id="catalog-title">"Choose a star"</h2>
       <button class="ghost" on.click={on.close()}>"Close"</button>
     </header>
-    <p>"Each has its own planets and weather. Your season at {game.star.title()} will be kept."</p>
+    <p>
+      "Each has its own planets and weather. Your season at {address.star.title()} will be kept."
+    </p>
     <div class="constellations">
       for constellation in Constellation.all {
         <button
@@ -89,7 +93,7 @@ view Logbook(on.open) {
     data_table.actions_column("Actions"),
   ]
 
-  live rows = game.listed.map(row_of)
+  live rows = saving.listed.map(row_of)
   live table = data_table.table(@rows, row => row.star.code(), @columns, is_paged: false)
 
   // The question belongs to the list, since another tab can move a row out of view while it's open.
@@ -129,7 +133,7 @@ view Logbook(on.open) {
         >
           {row.title}
         </a>
-        "actions" => if row.star != game.star {
+        "actions" => if row.star != address.star {
           <button class="small" aria-label="Remove {row.title}" on.click={ask_to_remove(row.star)}>
             "Remove"
           </button>

@@ -1,6 +1,7 @@
 // How the announcement turned out. Each planet's result is held back until it has crossed.
 import browser
 import widgets/toasts
+import ../address
 import ../calendar { hour_name }
 import ../game
 import ../score { Score }
@@ -11,7 +12,7 @@ import ./orrery { Orrery }
 action copy_link() {
   skip if running
 
-  link = "{window.origin}{window.location.pathname}?star={game.star.code()}"
+  link = "{window.origin}{window.location.pathname}?star={address.star.code()}"
   if await Clipboard.write(link) {
     toasts.show(
       "Link copied. A friend who opens it gets the same planets and weather.",
@@ -51,7 +52,7 @@ pub view Finale(on.choose_star) {
 }
 
 fn headline() -> Text {
-  if not game.is_revealed { return "Telescopes turn to {game.star.title()}…" }
+  if not game.is_revealed { return "Telescopes turn to {address.star.title()}…" }
   if game.season.is_won() { return "Right on time. The discovery is yours." }
   outcomes = game.season.outcomes()
   right = outcomes.count(outcome => outcome.is_right())

@@ -1,4 +1,5 @@
 // One night at the telescope: the latest, or whichever watched night is marked in the calendar.
+import ../address
 import ../calendar { Night, dark_hours, dusk, night_name, night_of, oclock }
 import ../desk
 import ../dips { Dip }
@@ -27,7 +28,7 @@ pub view Tonight() {
 
 view Welcome() {
   <div class="welcome">
-    <h2>"Something is circling {game.star.title()}."</h2>
+    <h2>"Something is circling {address.star.title()}."</h2>
     <p>
       "When a planet crosses its star, the light dips for one hour. You have the telescope for "
       "twelve nights this winter. Catch a few dips, work out the rhythm, and announce the next "

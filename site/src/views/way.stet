@@ -1,6 +1,7 @@
 // Which way the star is played: a choice until its first move, and then a reminder and a way out.
 import icons { Icon }
 import widgets/dialog
+import ../address
 import ../game
 import ../logbook { Way }
 
@@ -10,7 +11,7 @@ pub view WayOfPlaying() {
     if game.can_choose_way {
       <div class="segmented" role="group" aria-label="Way to play this star">
         for way in Way.all {
-          <button aria-pressed={game.way == way} on.click={game.choose_way(way)}>
+          <button aria-pressed={game.way == way} on.click={address.choose_way(way)}>
             {way.label}
           </button>
         }
@@ -20,7 +21,7 @@ pub view WayOfPlaying() {
         if game.season.is_over() { "Played by hand" } else { "Playing by hand" }
       </span>
     }
-    if game.is_by_hand and not game.season.is_over() { <AskForHelp key={game.star}/> }
+    if game.is_by_hand and not game.season.is_over() { <AskForHelp key={address.star}/> }
   </div>
 }
 
@@ -32,7 +33,7 @@ view AskForHelp() {
     run while @is_asking
 
     is_sure = await dialog.confirm(
-      "Ask for help with {game.star.title()}?",
+      "Ask for help with {address.star.title()}?",
       detail: "The page will name the dips and search the orbits, and your labels will count for nothing. It costs no night, but this season can't go back to being by hand.",
       accept: "Make it assisted",
       decline: "Stay by hand",

@@ -21,11 +21,17 @@ limits site
   only site/src/logbook, site/src/stars may use site/src/season.Season.new
   only site/src/logbook, site/src/robot may use site/src/season.Season.book
   only site/src/logbook may use site/src/season.Season.announce
-  only site/src/game may use site/src/score.stet
-  only site/src/game, site/src/robot, site/src/score may use site/src/season.Season.record, site/src/season.Season.notebook
+  only site/src/analysis, site/src/game may use site/src/score.stet
+  only site/src/playback, site/src/robot, site/src/score may use site/src/season.Season.record
+  only site/src/analysis, site/src/score may use site/src/season.Season.notebook
+
+  // Nor may it make a move that isn't played out, or skip to the end of one that is.
+  only site/src/moves may use site/src/game.play, site/src/game.ask_for_help
+  only site/src/moves may use site/src/playback.show, site/src/playback.cut_short
+  only site/src/moves may use site/src/vigil.begin, site/src/vigil.cut_short
 
   // By hand, a view gets the player's dips and notebooks, and mustn't work out the real ones.
-  only site/src/game may use site/src/dips.dips_in
+  only site/src/analysis may use site/src/dips.dips_in
   only site/src/dips may use site/src/evidence.explanations
   only site/src/robot, site/src/season may use site/src/evidence.sign_of, site/src/evidence.clue_from, site/src/evidence.standing
 

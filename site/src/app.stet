@@ -4,6 +4,7 @@ import widgets/dialog
 import widgets/toasts
 import widgets/tooltips
 import ./address
+import ./analysis
 import ./game
 import ./labels
 import ./saving
@@ -55,13 +56,13 @@ view Page() {
     <Masthead/>
     if address.unknown_name is some(name) { <NoSuchStar name={name}/> }
     <HelpHeldBack/>
-    <main class.by-hand={game.is_by_hand}>
+    <main class.by-hand={analysis.is_by_hand}>
       if game.season.is_over() { <Finale on.choose_star={@is_choosing_star = true}/> }
       <Tonight/>
-      if not game.is_by_hand { <Depths/> }
+      if not analysis.is_by_hand { <Depths/> }
       <Almanac/>
       // By hand this needs the page's width for its labels, and is used together with the fold.
-      if game.is_by_hand { <Depths/> }
+      if analysis.is_by_hand { <Depths/> }
       <Workbench/>
     </main>
     if game.has_unsaved_notes { <UnsavedNotes/> }

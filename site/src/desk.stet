@@ -1,12 +1,14 @@
 // What the player is looking at and trying out. None of it is a move in the game, and only the
 // trials are saved.
 import ./address
+import ./analysis
 import ./by_hand
 import ./calendar { Night, season_nights }
 import ./folding
 import ./game
 import ./labels
 import ./orbits { Orbit, Period }
+import ./playback
 import ./sky { PlanetId }
 import ./stars { Star }
 import ./trials
@@ -36,7 +38,7 @@ pub live night_on_show: Night? = if @night is some(marked) and game.season.night
 
 // The planet whose notebook is open, and the orbit that's being tried for it.
 pub live planet = @desk.planet
-pub live notebook = game.notebooks[@planet]
+pub live notebook = analysis.notebooks[@planet]
 pub live orbit = folded_orbit(@planet)
 
 // The orbit in this planet's fold, which has one before any has been tried.
@@ -53,8 +55,8 @@ pub fn tried_orbit(planet: PlanetId) -> Orbit? {
 
 // By hand, finding the best start would be a search.
 fn opening_orbit(planet: PlanetId, period: Period) -> Orbit {
-  page = game.notebooks[planet]
-  if game.is_by_hand {
+  page = analysis.notebooks[planet]
+  if analysis.is_by_hand {
     return by_hand.through_latest(folding.sightings(page), period)
   }
 
@@ -63,7 +65,7 @@ fn opening_orbit(planet: PlanetId, period: Period) -> Orbit {
 
 // What the record and the labels say of an orbit, by hand, for the planet whose notebook is open.
 pub fn verdict_on(orbit: Orbit) -> by_hand.Verdict {
-  by_hand.verdict(game.record, labels.all, @planet, orbit)
+  by_hand.verdict(playback.record, labels.all, @planet, orbit)
 }
 
 pub fn can_pick(night: Night) -> Bool {

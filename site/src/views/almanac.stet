@@ -1,5 +1,6 @@
 // The season as a row of nights, each of which runs from dusk at the top to dawn at the bottom.
 import icons { Icon }
+import ../analysis
 import ../calendar { Night, dark_hours, date_of, dawn, dusk, night_name, season_nights }
 import ../desk
 import ../evidence { Clue }
@@ -7,13 +8,14 @@ import ../game
 import ../orbits { Orbit }
 import ../outlook
 import ../sky { Forecast, PlanetId, letter }
+import ../vigil
 import ./booking { Booking }
 import ./chart { UnlabelledKey }
 import ./help { advice }
 
 const hour_height = 8
 
-live crossings = game.notebooks.map(notebook => outlook.crossings_by_hour(notebook.standing))
+live crossings = analysis.notebooks.map(notebook => outlook.crossings_by_hour(notebook.standing))
 
 live is_trying = desk.tried_orbit(desk.planet) is not none
 
@@ -25,27 +27,28 @@ pub view Almanac() {
       <ul class="legend planet-b">
         <li>
           <i class="swatch likely"></i>
-          if game.is_by_hand {
+          if analysis.is_by_hand {
             "Wider is on more kept orbits"
           } else {
             "Wider is likelier to cross"
           }
         </li>
         <li>
-          <i class="swatch tried"></i>if game.is_revealed { "Real crossing" } else { "Trial orbit" }
+          <i class="swatch tried"></i>
+          if vigil.is_revealed { "Real crossing" } else { "Trial orbit" }
         </li>
         <li>
-          <i class="swatch dip"></i>if game.is_by_hand { "Labelled dip" } else { "Seen dip" }
+          <i class="swatch dip"></i>if analysis.is_by_hand { "Labelled dip" } else { "Seen dip" }
         </li>
         <UnlabelledKey/>
-        if game.has_unsure_dip { <li><i class="swatch either"></i>"Either planet's dip"</li> }
+        if analysis.has_unsure_dip { <li><i class="swatch either"></i>"Either planet's dip"</li> }
         <li><i class="swatch steady"></i>"No crossing"</li>
         <li><i class="swatch cloud"></i>"Clouded"</li>
       </ul>
     </header>
     <div
       class="nights"
-      class.revealed={game.is_revealed}
+      class.revealed={vigil.is_revealed}
       role="radiogroup"
       aria-label="Nights of the season"
     >
@@ -84,7 +87,7 @@ view NightTile(night: Night) {
     </span>
     <span class="day">"{@date.day}"</span>
     <svg viewBox="0 0 30 {dark_hours * hour_height}" preserveAspectRatio="none" aria-hidden="true">
-      for planet, notebook in game.notebooks key planet {
+      for planet, notebook in analysis.notebooks key planet {
         <svg class="planet-{letter(planet)}" x={lane_start(planet)} width={lane_start(1)}>
           if @is_watched {
             for clue in notebook.clues if dusk(night) <= clue.hour < dawn(night) {
@@ -94,7 +97,7 @@ view NightTile(night: Night) {
             <Chances night={night} planet={planet}/>
             if planet == desk.planet and @is_trying { <Crossing night={night} orbit={desk.orbit}/> }
           }
-          if game.is_revealed and game.season.outcomes().get(planet) is some(outcome) {
+          if vigil.is_revealed and game.season.outcomes().get(planet) is some(outcome) {
             <Crossing night={night} orbit={outcome.planet.orbit}/>
           }
         </svg>
@@ -107,7 +110,7 @@ view NightTile(night: Night) {
 }
 
 // Each planet has a lane down the night.
-fn lane_start(planet: Int) -> Text { "{100.0 * F64(planet) / F64(game.notebooks.size)}%" }
+fn lane_start(planet: Int) -> Text { "{100.0 * F64(planet) / F64(analysis.notebooks.size)}%" }
 
 fn top_of(hour: Int) -> Int { hour % 24 * hour_height }
 
@@ -117,7 +120,7 @@ view Seen(clue: Clue) {
 
 view Chances(night: Night, planet: PlanetId) {
   counts = @crossings.get(planet) else return
-  notebook = game.notebooks.get(planet) else return
+  notebook = analysis.notebooks.get(planet) else return
 
   for hour in dusk(night)..dawn(night) if counts[hour] > 0 {
     // The square root keeps a small chance visible beside a large one.

@@ -1,9 +1,11 @@
 // The form that ends the game, with an hour for each planet's next crossing.
 import widgets/dialog
+import ../analysis
 import ../calendar { Hour, hour_name }
 import ../desk
 import ../folding
 import ../game
+import ../moves
 import ../orbits { Orbit, longest_period }
 import ../outlook
 import ../sky { PlanetId, letter }
@@ -11,11 +13,11 @@ import ../sky { PlanetId, letter }
 // The next crossing of the orbit in this planet's fold, if it stands. There's only one
 // announcement, so the form offers no guess that the player didn't choose.
 fn suggested_hour(planet: PlanetId) -> Hour? {
-  if game.is_by_hand {
+  if analysis.is_by_hand {
     return (try chosen_by_hand(planet)).next_crossing(game.season.now())
   }
 
-  (orbit, standing) = (desk.folded_orbit(planet), game.notebooks[planet].standing)
+  (orbit, standing) = (desk.folded_orbit(planet), analysis.notebooks[planet].standing)
   is_unchosen_guess = desk.tried_orbit(planet) is none and standing.size > 1
   if is_unchosen_guess or not standing.has(orbit) { return none }
   orbit.next_crossing(game.season.now())
@@ -23,7 +25,7 @@ fn suggested_hour(planet: PlanetId) -> Hour? {
 
 // The trial if it fits, or else the only kept orbit that does. An untouched fold is no trial.
 fn chosen_by_hand(planet: PlanetId) -> Orbit? {
-  notebook = game.notebooks[planet]
+  notebook = analysis.notebooks[planet]
   if desk.tried_orbit(planet) is some(trial) and folding.objection(notebook, trial) is none {
     return trial
   }
@@ -40,7 +42,7 @@ pub view Announcement(on.close) {
 
   fn send() {
     if not @is_complete { return }
-    game.announce(@chosen)
+    moves.announce(@chosen)
     on.close()
   }
 
@@ -76,7 +78,7 @@ view HourField(planet: PlanetId, edit hour: Hour?) {
 }
 
 fn support(planet: PlanetId, chosen: Hour?) -> Text {
-  if game.is_by_hand {
+  if analysis.is_by_hand {
     return if chosen is none {
       "Try an orbit that fits, and its hour is filled in here."
     } else {
@@ -85,7 +87,7 @@ fn support(planet: PlanetId, chosen: Hour?) -> Text {
   }
 
   hour = chosen else return "Try a standing orbit in the fold, and its hour is filled in here."
-  standing = game.notebooks[planet].standing
+  standing = analysis.notebooks[planet].standing
   agreeing = outlook.crossing_next_at(standing, game.season.now(), hour)
   if agreeing == standing.size { return "Certain: every standing orbit agrees." }
   if agreeing == 0 { return "Hopeless: no standing orbit agrees." }

@@ -1,26 +1,29 @@
 // What the marked night has to offer, and the button that spends one of the twelve on it.
 import icons { Icon }
 import ../address
+import ../analysis
 import ../calendar { Night, dusk, night_name, season_nights }
 import ../desk
 import ../game
+import ../moves
 import ../orbits { Orbit }
 import ../outlook
+import ../playback
 import ../saving
 import ../sky { letter }
 import ./announcement { Announcement }
 
 fn watch(night: Night) {
-  if game.is_watching { return }
+  if playback.is_watching { return }
   desk.pick_night(none)
-  game.watch(night)
+  moves.watch(night)
 
   // In style.css's one-column layout, the light curve is about a screen above this button.
   if Window.matches_media("(max-width: 60rem)") { Window.scroll_into_view("report") }
 }
 
 pub view Booking() {
-  live is_time_to_announce = game.is_pinned_down or not game.season.can_book(season_nights - 1)
+  live is_time_to_announce = analysis.is_pinned_down or not game.season.can_book(season_nights - 1)
 
   <div class="booking">
     if desk.night is some(night) and game.season.can_book(night) {
@@ -28,11 +31,11 @@ pub view Booking() {
       // The button isn't disabled while a night is shown, since it would lose the keyboard's focus.
       <button
         class.primary={not @is_time_to_announce}
-        aria-disabled={game.is_watching}
+        aria-disabled={playback.is_watching}
         on.click={watch(night)}
       >
         <Icon name={icons.telescope}/>
-        if game.is_watching { "Watching…" } else { "Watch {night_name(night)}" }
+        if playback.is_watching { "Watching…" } else { "Watch {night_name(night)}" }
       </button>
     } else {
       <p class="closed">{why_closed()}</p>
@@ -67,7 +70,7 @@ view LogbookWarning() {
 view AnnounceButton(is_primary: Bool) {
   var is_open = false
 
-  <button class.primary={is_primary} disabled={game.is_watching} on.click={@is_open = true}>
+  <button class.primary={is_primary} disabled={playback.is_watching} on.click={@is_open = true}>
     <Icon name={icons.megaphone}/>
     "Announce…"
   </button>
@@ -97,7 +100,7 @@ view Prospects(night: Night) {
       }
     </p>
     <ul>
-      for planet, notebook in game.notebooks key planet {
+      for planet, notebook in analysis.notebooks key planet {
         <li class="planet-{letter(planet)}">
           <b class="letter">{letter(planet)}</b>
           " {prospect(notebook.standing, night)}"
@@ -109,7 +112,7 @@ view Prospects(night: Night) {
 
 fn prospect(standing: [Orbit], night: Night) -> Text {
   crossing = outlook.crossing_during(standing, night)
-  if game.is_by_hand {
+  if analysis.is_by_hand {
     if standing.is_empty() { return "has no kept orbit that fits" }
     return "crosses that night on {crossing} of {standing.size} kept orbits"
   }

@@ -8,6 +8,7 @@ import ../game
 import ../logbook { Entry }
 import ../saving
 import ../stars { Constellation, Star, StarNumber, stars_in_each }
+import ../vigil
 
 fn open_new_star(constellation: Constellation) {
   from = StarNumber(1 + Random.below(stars_in_each))
@@ -68,7 +69,7 @@ Row is fields.Fields
 fn row_of(entry: Entry) -> Row {
   result = if not entry.is_over() {
     "Under way"
-  } else if entry.star == game.star_in_suspense {
+  } else if entry.star == vigil.star_in_suspense {
     "Announced"
   } else if entry.is_won {
     if entry.way is :by_hand { "Discovered by hand" } else { "Discovered" }

@@ -1,5 +1,6 @@
 // What the charts share. A chart has a fixed height and no viewBox, and places things across by
 // percentages, so that its text stays the same size on any screen.
+import ../analysis
 import ../dips { Dip }
 import ../evidence { lineup_depth }
 import ../game
@@ -16,11 +17,11 @@ fn percentage(share: F64) -> Text { "{(100.0 * share).to_fixed(2)}%" }
 
 // Every chart of dimming has room for the deepest planet, and for the deepest dip so far.
 pub live deepest =
-  max(game.season.depths().max() else 0, game.dips.map(room_for).max() else 0) + noise
+  max(game.season.depths().max() else 0, analysis.dips.map(room_for).max() else 0) + noise
 
 // A wrong label can call for a band that's far below its dip.
 fn room_for(dip: Dip) -> Int {
-  if not game.is_by_hand { return dip.dimming }
+  if not analysis.is_by_hand { return dip.dimming }
   max(dip.dimming, lineup_depth(dip.suspects.first() else 0, game.season.depths()))
 }
 
@@ -29,7 +30,7 @@ pub fn drop(dimming: Int, height: Int) -> Int { dimming * height / @deepest }
 
 // Each chart's key has this entry in a season that's worked out by hand.
 pub view UnlabelledKey() {
-  if game.is_by_hand { <li><i class="swatch unlabelled"></i>"Unlabelled dip"</li> }
+  if analysis.is_by_hand { <li><i class="swatch unlabelled"></i>"Unlabelled dip"</li> }
 }
 
 // The class that colors something for its planet, or white if it isn't one planet's alone.

@@ -1,4 +1,5 @@
 // Every dip so far, side by side, against the depths that the planets are known to have.
+import ../analysis
 import ../calendar { date_of, night_of, watched_hour_name }
 import ../desk
 import ../dips { Dip, lineup_name, planets_in, sole_planet_in }
@@ -14,7 +15,7 @@ const height = 140
 // Two planets crossing together get a band once a dip has been deep enough to need one, or by hand,
 // once a dip has been labelled with them.
 live bands = lineups(game.season.planet_count()).filter(
-  lineup => sole_planet_in(lineup) is not none or game.dips.any(dip => dip.suspects.has(lineup))
+  lineup => sole_planet_in(lineup) is not none or analysis.dips.any(dip => dip.suspects.has(lineup))
 )
 
 // Opens the notebook of a planet that may have made the dip, and runs the trial orbit through it.
@@ -30,7 +31,11 @@ fn follow(dip: Dip) {
 pub view Depths() {
   var is_by_depth = false
 
-  live shown = if @is_by_depth { game.dips.sorted_by(dip => dip.dimming) } else { game.dips }
+  live shown = if @is_by_depth {
+    analysis.dips.sorted_by(dip => dip.dimming)
+  } else {
+    analysis.dips
+  }
 
   <section class="panel depths" aria-labelledby="depths-title">
     <header>
@@ -55,26 +60,26 @@ pub view Depths() {
           for dip in @shown { <Plumb dip={dip}/> }
         </div>
       </div>
-      if game.is_by_hand and not @shown.is_empty() { <Labelling dips={@shown}/> }
+      if analysis.is_by_hand and not @shown.is_empty() { <Labelling dips={@shown}/> }
     </div>
     <footer>
       <p class="hint">{hint()}</p>
-      if game.is_by_hand { <ul class="legend dotted"><UnlabelledKey/></ul> }
+      if analysis.is_by_hand { <ul class="legend dotted"><UnlabelledKey/></ul> }
     </footer>
   </section>
 }
 
 fn hint() -> Text {
-  if game.dips.is_empty() {
+  if analysis.dips.is_empty() {
     return "No dips yet. An old survey measured how deep they'll be."
   }
 
-  if game.is_by_hand {
+  if analysis.is_by_hand {
     if game.season.is_over() { return "Your labels are fixed now." }
     return "Label each dip with the planets that you think made it."
   }
 
-  if game.has_unsure_dip {
+  if analysis.has_unsure_dip {
     return "A hollow dip fits either planet, so it's no proof of either."
   }
 

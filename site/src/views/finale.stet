@@ -2,11 +2,13 @@
 import browser
 import widgets/toasts
 import ../address
+import ../analysis
 import ../calendar { hour_name }
 import ../game
 import ../score { Score }
 import ../season { Outcome }
 import ../sky { PlanetId, letter }
+import ../vigil
 import ./orrery { Orrery }
 
 action copy_link() {
@@ -30,9 +32,9 @@ pub view Finale(on.choose_star) {
       <div role="status">
         <h2 id="finale-title">{headline()}</h2>
         <p class="score">
-          if game.is_revealed { {score()} }
+          if vigil.is_revealed { {score()} }
         </p>
-        if game.is_revealed and game.label_score is some(labelled) and labelled.dips > 0 {
+        if vigil.is_revealed and analysis.label_score is some(labelled) and labelled.dips > 0 {
           <p class="labelled">
             "You labelled {labelled.right} of {labelled.dips.with_noun("dip", "dips")} rightly."
           </p>
@@ -43,7 +45,7 @@ pub view Finale(on.choose_star) {
           <Result planet={planet} outcome={outcome}/>
         }
       </ul>
-      <div class="row" class.waiting={not game.is_revealed}>
+      <div class="row" class.waiting={not vigil.is_revealed}>
         <button class="primary" on.click={on.choose_star()}>"Find another star"</button>
         <button on.click={copy_link()}>"Copy a link to this one"</button>
       </div>
@@ -52,7 +54,7 @@ pub view Finale(on.choose_star) {
 }
 
 fn headline() -> Text {
-  if not game.is_revealed { return "Telescopes turn to {address.star.title()}…" }
+  if not vigil.is_revealed { return "Telescopes turn to {address.star.title()}…" }
   if game.season.is_won() { return "Right on time. The discovery is yours." }
   outcomes = game.season.outcomes()
   right = outcomes.count(outcome => outcome.is_right())
@@ -81,7 +83,7 @@ view Result(planet: PlanetId, outcome: Outcome) {
   <li class="planet-{letter(planet)}">
     <b class="letter">{letter(planet)}</b>
     <div>
-      if game.clock < F64(outcome.actual) {
+      if vigil.clock < F64(outcome.actual) {
         <p>"Announced for {hour_name(outcome.announced)}."</p>
         <small>"Waiting…"</small>
       } else {

@@ -1,4 +1,5 @@
 // The record folded over the trial period, with a row for each night that was watched.
+import ../analysis
 import ../calendar { Night, night_name, night_of }
 import ../desk
 import ../evidence { Clue }
@@ -79,7 +80,7 @@ view Starts() {
   <text class="last" x="-8" y={starts_y + 9}>"Starts"</text>
   for orbit in folding.with_period(@period) key orbit.start {
     x = column_middle(orbit.start, @period)
-    is_standing = not game.is_by_hand and folding.objection(desk.notebook, orbit) is none
+    is_standing = not analysis.is_by_hand and folding.objection(desk.notebook, orbit) is none
     <circle
       class="start"
       class.standing={is_standing}

@@ -1,5 +1,6 @@
 // The instructions, and a line of advice that follows the game.
 import widgets/dialog
+import ../analysis
 import ../calendar { season_nights }
 import ../game
 import ../orbits { longest_period, shortest_period }
@@ -7,13 +8,13 @@ import ../shortlist { most_kept }
 
 pub fn advice() -> Text {
   if game.season.is_over() { return "" }
-  if game.is_pinned_down {
+  if analysis.is_pinned_down {
     return "No doubt is left. Find each orbit in the fold, and announce."
   }
 
   if not game.season.can_book(season_nights - 1) { return "Choose your best orbits, and announce." }
-  if game.dips.is_empty() { return "Hunt for a first dip on a clear night." }
-  if game.is_by_hand {
+  if analysis.dips.is_empty() { return "Hunt for a first dip on a clear night." }
+  if analysis.is_by_hand {
     return "Label the dips, keep orbits that fit, and watch where they disagree."
   }
 

@@ -1,9 +1,9 @@
 // Every possible orbit as a dot, by period across and start up. A dot goes out when it's crossed
 // off. By hand, only the kept orbits are lit.
 import icons { Icon }
+import ../analysis
 import ../desk
 import ../folding
-import ../game
 import ../orbits { Orbit, Period, longest_period, shortest_period }
 import ../shortlists
 import ./chart { column_middle }
@@ -37,7 +37,11 @@ fn nearest(among: [Orbit], event: PointerEvent) -> Orbit? {
   among.filter(orbit => distance(orbit, event) <= reach).min_by(orbit => distance(orbit, event))
 }
 
-live lit = if game.is_by_hand { shortlists.get(desk.planet).orbits } else { desk.notebook.standing }
+live lit = if analysis.is_by_hand {
+  shortlists.get(desk.planet).orbits
+} else {
+  desk.notebook.standing
+}
 
 fn pick(event: PointerEvent) {
   try_any(nearest(@lit, event) else nearest(every_orbit, event))
@@ -52,7 +56,7 @@ pub view OrbitMap() {
   <div class="orbits">
     <p class="count">
       <b>{@lit.size.with_commas()}</b>
-      if game.is_by_hand {
+      if analysis.is_by_hand {
         if @lit.size == 1 { " orbit kept" } else { " orbits kept" }
       } else {
         " of {every_orbit.size.with_commas()} orbits"
@@ -72,7 +76,7 @@ pub view OrbitMap() {
         preserveAspectRatio="none"
       >
         <path class="dots all" d={every_dot}/>
-        if game.is_by_hand {
+        if analysis.is_by_hand {
           <path class="dots unfit" d={dots(@lit.filter(orbit => not @standing.has(orbit)))}/>
           <path class="dots fitting" d={dots(@standing)}/>
         } else {
@@ -82,7 +86,7 @@ pub view OrbitMap() {
       <circle class="tried" cx={x_of(desk.orbit.period)} cy={y_of(desk.orbit.start)} r="8"/>
       <Axes/>
     </svg>
-    if game.is_by_hand {
+    if analysis.is_by_hand {
       <ul class="legend">
         <li><i class="swatch fitting"></i>"Kept, and fits"</li>
         <li><i class="swatch unfit"></i>"Kept, but doesn't"</li>

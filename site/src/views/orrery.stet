@@ -3,6 +3,7 @@ import math
 import ../calendar { Hour, hour_name }
 import ../game
 import ../sky { Planet, PlanetId, letter }
+import ../vigil
 import ./scene { Specks }
 
 const star_radius = 52.0
@@ -19,7 +20,7 @@ fn body_of(id: PlanetId, planet: Planet, longest: Int) -> Body {
     id,
     radius: F64(planet.depth).sqrt() * 0.8,
     orbit_radius: 235.0 * (F64(orbit.period) / F64(longest)).pow(2.0 / 3.0),
-    angle: 2.0 * math.pi * (game.clock - F64(orbit.start)) / F64(orbit.period),
+    angle: 2.0 * math.pi * (vigil.clock - F64(orbit.start)) / F64(orbit.period),
   }
 }
 
@@ -42,7 +43,7 @@ pub view Orrery() {
     for body in @bodies { <HalfOrbit body={body} is_near={false}/> }
     <circle class="sun" r={star_radius} fill="url(#disc)"/>
     for body in @bodies { <HalfOrbit body={body} is_near={true}/> }
-    <text class="time" y="100">{hour_name(Hour(game.clock.floor().to_int() else 0))}</text>
+    <text class="time" y="100">{hour_name(Hour(vigil.clock.floor().to_int() else 0))}</text>
   </svg>
 }
 

@@ -1,6 +1,6 @@
 // The observatory under the star, which is drawn far larger than any telescope could show it.
 import random
-import ../game
+import ../analysis
 import ../sky { Observation }
 
 data Speck { x: Int, y: Int, radius: F64 }
@@ -19,7 +19,7 @@ fn scatter_specks(count: Size) -> List<Speck> {
 // `seen` is the hour that's being watched, if there is one.
 pub view Scene(seen: Observation?) {
   live is_clouded = seen is some(now) and now.reading is :clouded
-  live dip = game.dips.first_where(dip => seen is some(now) and now.hour == dip.hour)
+  live dip = analysis.dips.first_where(dip => seen is some(now) and now.hour == dip.hour)
 
   <svg class="scene" viewBox="0 0 360 250" preserveAspectRatio="xMidYMax slice" aria-hidden="true">
     <defs>

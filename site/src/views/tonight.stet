@@ -1,9 +1,11 @@
 // One night at the telescope: the latest, or whichever watched night is marked in the calendar.
 import ../address
+import ../analysis
 import ../calendar { Night, dark_hours, dusk, night_name, night_of, oclock }
 import ../desk
 import ../dips { Dip }
 import ../game
+import ../playback
 import ../sky { Observation, percent }
 import ./chart { UnlabelledKey, column_edge, column_middle, drop, tint }
 import ./scene { Scene }
@@ -15,8 +17,9 @@ const floor_y = steady_y + drop_height + 2 * text_height + 2
 
 pub view Tonight() {
   // At dusk there's none, since the record still ends with an earlier night.
-  live this_hour =
-    game.record.last_where(seen => game.is_watching and seen.hour + 1 == game.shown_until)
+  live this_hour = playback.record.last_where(
+    seen => playback.is_watching and seen.hour + 1 == playback.shown_until
+  )
 
   <section class="panel tonight" aria-label="At the telescope">
     <div class="window"><Scene seen={@this_hour}/></div>
@@ -45,12 +48,12 @@ table planet_names(count: Int) -> Str {
 }
 
 view Report(night: Night) {
-  live record = game.record.filter(seen => night_of(seen.hour) == night)
-  live dips = game.dips.filter(dip => night_of(dip.hour) == night)
+  live record = playback.record.filter(seen => night_of(seen.hour) == night)
+  live dips = analysis.dips.filter(dip => night_of(dip.hour) == night)
 
   <header>
     <h2>"The night of {night_name(night)}"</h2>
-    if game.is_by_hand { <ul class="legend dotted"><UnlabelledKey/></ul> }
+    if analysis.is_by_hand { <ul class="legend dotted"><UnlabelledKey/></ul> }
   </header>
   <LightCurve night={night} record={@record} dips={@dips}/>
   <p class="summary" role="status">

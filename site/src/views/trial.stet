@@ -1,11 +1,12 @@
 // The controls for the trial orbit, and what the record has to say about it.
 import icons { Icon }
+import ../analysis
 import ../calendar { Hour, hour_name, watched_hour_name }
 import ../desk
 import ../evidence { Clue }
 import ../folding
-import ../game
 import ../orbits { Orbit, Period, longest_period, shortest_period }
+import ../playback
 import ../sky { letter }
 
 fn try_period(hours: Int) { desk.try_period(Period.of(hours) else return) }
@@ -44,7 +45,7 @@ pub view Sliders() {
 
 pub view Verdict() {
   <p class="verdict" role="status">
-    if game.is_by_hand {
+    if analysis.is_by_hand {
       <VerdictByHand orbit={desk.orbit}/>
     } else if folding.objection(desk.notebook, desk.orbit) is some(clue) {
       <strong class="refuted"><Icon name={icons.x}/>"Crossed off."</strong>
@@ -77,7 +78,7 @@ pub view VerdictByHand(orbit: Orbit) {
 }
 
 fn next_crossing(orbit: Orbit) -> Text {
-  "It next crosses on {hour_name(orbit.next_crossing(game.shown_until))}."
+  "It next crosses on {hour_name(orbit.next_crossing(playback.shown_until))}."
 }
 
 fn misfit_reason(orbit: Orbit, hour: Hour) -> Text {
@@ -101,7 +102,7 @@ fn reason(clue: Clue) -> Text {
 // The periods that divide the time between the planet's last two sightings.
 pub view Gap() {
   live name = letter(desk.planet)
-  live kind = if game.is_by_hand { "labelled" } else { "sure" }
+  live kind = if analysis.is_by_hand { "labelled" } else { "sure" }
 
   <div class="gap">
     match folding.sightings(desk.notebook) {
@@ -119,7 +120,7 @@ pub view Gap() {
           orbit = Orbit.through(later, division.period)
           <button
             class="small"
-            class.refuted={not game.is_by_hand and not desk.notebook.standing.has(orbit)}
+            class.refuted={not analysis.is_by_hand and not desk.notebook.standing.has(orbit)}
             aria-pressed={desk.orbit.period == division.period}
             on.click={desk.try_period(division.period)}
           >

@@ -2,8 +2,10 @@
 import icons { Icon }
 import widgets/dialog
 import ../address
+import ../analysis
 import ../game
 import ../logbook { Way }
+import ../moves
 
 pub view WayOfPlaying() {
   // This takes the focus from a button that goes.
@@ -21,7 +23,7 @@ pub view WayOfPlaying() {
         if game.season.is_over() { "Played by hand" } else { "Playing by hand" }
       </span>
     }
-    if game.is_by_hand and not game.season.is_over() { <AskForHelp key={address.star}/> }
+    if analysis.is_by_hand and not game.season.is_over() { <AskForHelp key={address.star}/> }
   </div>
 }
 
@@ -39,7 +41,7 @@ view AskForHelp() {
       decline: "Stay by hand",
       is_destructive: true,
     )
-    if is_sure { game.ask_for_help() }
+    if is_sure { moves.ask_for_help() }
     @is_asking = false
   }
 

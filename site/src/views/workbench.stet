@@ -1,7 +1,7 @@
 // The notebook, which has a page for each planet.
 import widgets/tabs
+import ../analysis
 import ../desk
-import ../game
 import ../shortlists
 import ../sky { PlanetId, letter }
 import ./chart { UnlabelledKey }
@@ -11,7 +11,7 @@ import ./orbit_map { OrbitMap }
 import ./trial { Gap, Sliders, Verdict }
 
 pub view Workbench() {
-  live planets = List.filled_by(game.notebooks.size, planet => PlanetId(planet))
+  live planets = List.filled_by(analysis.notebooks.size, planet => PlanetId(planet))
 
   <section class="panel workbench" aria-labelledby="workbench-title">
     <header>
@@ -28,7 +28,7 @@ pub view Workbench() {
       <ul class="legend planet-{letter(desk.planet)}">
         <li><i class="swatch dip"></i>"This planet's dip"</li>
         <UnlabelledKey/>
-        if game.has_unsure_dip { <li><i class="swatch either"></i>"Either planet's dip"</li> }
+        if analysis.has_unsure_dip { <li><i class="swatch either"></i>"Either planet's dip"</li> }
         <li><i class="swatch steady"></i>"No crossing"</li>
         <li><i class="swatch cloud"></i>"Clouded"</li>
         <li><i class="swatch ring"></i>"Contradicts the trial"</li>
@@ -42,7 +42,7 @@ pub view Workbench() {
           <Verdict/>
           <Gap/>
         </div>
-        if game.is_by_hand { <KeptOrbits/> }
+        if analysis.is_by_hand { <KeptOrbits/> }
         <OrbitMap/>
       </div>
     </tabs.Panel>
@@ -50,12 +50,12 @@ pub view Workbench() {
 }
 
 view Tally(planet: PlanetId) {
-  notebook = game.notebooks.get(planet) else return
+  notebook = analysis.notebooks.get(planet) else return
   count = notebook.standing.size
 
   <span class="planet-{letter(planet)}">
     <b class="letter">{letter(planet)}</b>
-    if game.is_by_hand {
+    if analysis.is_by_hand {
       kept = shortlists.get(planet).orbits.size
       if kept == 0 { " None kept" } else { " {kept} kept" }
     } else if count == 1 {

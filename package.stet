@@ -13,7 +13,7 @@ limits site
   // A second way to the saved logbook could take a move back. A jotter is proved not to write it.
   only site/src/jotter, site/src/saving may use Storage
   only site/src/game may use site/src/saving.stet except logbook, listed, trouble
-  only site/src/labels, site/src/shortlists, site/src/trials may use site/src/jotter.stet
+  only site/src/handiwork, site/src/trials may use site/src/jotter.stet
 
   // A view could otherwise look ahead, by making a move on a copy of the season, by asking the
   // robot, or by asking for hours that haven't been shown yet.

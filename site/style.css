@@ -84,10 +84,10 @@ body {
 .no-such-star { display: flex; align-items: center; gap: 1rem; margin-bottom: 0.75rem }
 .no-such-star p { flex: 1; margin: 0; overflow-wrap: anywhere }
 
-.unsaved-notes { position: sticky; bottom: 0.5rem; z-index: 2; margin: 0.75rem 0 0 }
+.unsaved-handiwork { position: sticky; bottom: 0.5rem; z-index: 2; margin: 0.75rem 0 0 }
 
 /* A control that takes the focus is scrolled clear of the warning. */
-:root:has(.unsaved-notes) { scroll-padding-bottom: 7rem }
+:root:has(.unsaved-handiwork) { scroll-padding-bottom: 7rem }
 
 .panel {
   display: flex;

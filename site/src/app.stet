@@ -6,10 +6,9 @@ import widgets/tooltips
 import ./address
 import ./analysis
 import ./game
-import ./labels
+import ./handiwork
 import ./saving
 import ./season { telescope_nights }
-import ./shortlists
 import ./trials
 import ./views/almanac { Almanac }
 import ./views/catalog { Catalog }
@@ -28,10 +27,10 @@ const longest_name_shown = 40
 claim never uses Storage.set except [
   saving.change,
   trials.set,
-  labels.set,
-  labels.save_again,
-  shortlists.set,
-  shortlists.save_again,
+  handiwork.set_label,
+  handiwork.save_labels_again,
+  handiwork.set_shortlist,
+  handiwork.save_shortlists_again,
 ]
 
 // Nothing changes the logbook but a move, a removal or putting a star back.
@@ -65,7 +64,7 @@ view Page() {
       if analysis.is_by_hand { <Depths/> }
       <Workbench/>
     </main>
-    if game.has_unsaved_notes { <UnsavedNotes/> }
+    if handiwork.has_unsaved { <UnsavedHandiwork/> }
     if @is_choosing_star { <Catalog on.close={@is_choosing_star = false}/> }
     if @is_reading_help { <Help on.close={@is_reading_help = false}/> }
     <dialog.ConfirmDialog/>
@@ -106,8 +105,8 @@ view Masthead() {
 
 // Labels and shortlists are a screen apart, so this keeps to the foot of the window. It's the last
 // thing on the page, so that it moves no button from under the pointer.
-view UnsavedNotes() {
-  <p class="alert warning unsaved-notes" role="alert">
+view UnsavedHandiwork() {
+  <p class="alert warning unsaved-handiwork" role="alert">
     "Your latest labels or kept orbits aren't saved. They'll be lost if you reload or leave."
   </p>
 }

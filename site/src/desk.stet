@@ -6,7 +6,7 @@ import ./by_hand
 import ./calendar { Night, season_nights }
 import ./folding
 import ./game
-import ./labels
+import ./handiwork
 import ./orbits { Orbit, Period }
 import ./playback
 import ./sky { PlanetId }
@@ -65,7 +65,7 @@ fn opening_orbit(planet: PlanetId, period: Period) -> Orbit {
 
 // What the record and the labels say of an orbit, by hand, for the planet whose notebook is open.
 pub fn verdict_on(orbit: Orbit) -> by_hand.Verdict {
-  by_hand.verdict(playback.record, labels.all, @planet, orbit)
+  by_hand.verdict(playback.record, handiwork.labels, @planet, orbit)
 }
 
 pub fn can_pick(night: Night) -> Bool {

@@ -1,11 +1,9 @@
 // The game that's on the screen. The address names its star, and the logbook holds its moves. This
 // is the only part of the page that holds the sky.
 import ./address
-import ./labels
 import ./logbook { Move }
 import ./saving
 import ./score { Score, score_of }
-import ./shortlists
 import ./stars { Star }
 
 live puzzle = address.star.puzzle()
@@ -31,15 +29,6 @@ pub live is_help_held_back =
 // This counts another tab's announcement, even if this one hasn't taken it in.
 pub fn has_been_announced() -> Bool {
   @season.is_over() or saving.in_storage().season(address.star, @puzzle.sky).is_over()
-}
-
-// This star's labels and shortlists. Those that couldn't be saved are tried again after a move or a
-// change to any of them, so that they don't take the room that it needs.
-pub live has_unsaved_notes = labels.has_unsaved or shortlists.has_unsaved
-
-pub fn save_notes_again() {
-  labels.save_again()
-  shortlists.save_again()
 }
 
 // Returns false if the rules refuse the move.

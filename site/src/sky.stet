@@ -84,4 +84,6 @@ pub table letter(planet: PlanetId) -> Literal {
   else => "d"
 }
 
+pub const letters: List<Text> = List.filled_by(most_planets, planet => "{letter(planet)}")
+
 pub fn percent(dimming: Int) -> Text { "{(F64(dimming) / 100.0).to_fixed(2)}%" }

@@ -1,9 +1,9 @@
 // The open planet's shortlist, and the button that adds the trial to it.
 import icons { Icon }
 import ../desk
+import ../handiwork
 import ../orbits { Orbit }
 import ../shortlist { Refusal, most_kept }
-import ../shortlists
 import ../sky { letter }
 import ./trial { VerdictByHand }
 
@@ -14,7 +14,7 @@ table excuse(refusal: Refusal) -> Str {
 }
 
 pub view KeptOrbits() {
-  live list = shortlists.get(desk.planet)
+  live list = handiwork.shortlist_for(desk.planet)
   live verdict = desk.verdict_on(desk.orbit)
   live refusal = @list.refusal(desk.orbit, @verdict)
 
@@ -25,7 +25,7 @@ pub view KeptOrbits() {
       <button
         aria-disabled={@refusal is not none}
         aria-describedby="shortlist-note"
-        on.click={shortlists.keep(desk.planet, desk.orbit, @verdict)}
+        on.click={handiwork.keep(desk.planet, desk.orbit, @verdict)}
       >
         <Icon name={icons.bookmark_plus}/>
         "Keep this orbit"
@@ -59,7 +59,7 @@ view Kept(orbit: Orbit) {
     <button
       class="small ghost"
       aria-label="Drop {@name.lower_ascii()}"
-      on.click={shortlists.drop(desk.planet, orbit)}
+      on.click={handiwork.drop(desk.planet, orbit)}
     >
       "Drop"
     </button>

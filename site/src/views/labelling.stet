@@ -3,7 +3,7 @@ import ../calendar { date_of, night_of, oclock, watched_hour_name }
 import ../dips { Dip }
 import ../evidence { includes, toggled }
 import ../game
-import ../labels
+import ../handiwork
 import ../sky { letter, percent }
 
 pub view Labelling(dips: [Dip]) {
@@ -16,7 +16,7 @@ pub view Labelling(dips: [Dip]) {
 view Row(dip: Dip) {
   live date = date_of(night_of(dip.hour))
   live when = watched_hour_name(dip.hour)
-  live label = labels.all.at(dip.hour)
+  live label = handiwork.labels.at(dip.hour)
 
   <li>
     <span>
@@ -28,7 +28,7 @@ view Row(dip: Dip) {
         aria-label="Label {@when} as {letter(planet)}"
         aria-pressed={includes(@label, planet)}
         disabled={game.season.is_over()}
-        on.click={labels.give(dip.hour, toggled(@label, planet))}
+        on.click={handiwork.label_dip(dip.hour, toggled(@label, planet))}
       >
         {letter(planet)}
       </button>
@@ -39,7 +39,7 @@ view Row(dip: Dip) {
       aria-label="Clear the label of {@when}"
       aria-disabled={dip.is_unlabelled()}
       disabled={game.season.is_over()}
-      on.click={labels.give(dip.hour, 0)}
+      on.click={handiwork.label_dip(dip.hour, 0)}
     >
       "Clear"
     </button>

@@ -4,8 +4,8 @@ import icons { Icon }
 import ../analysis
 import ../desk
 import ../folding
+import ../handiwork
 import ../orbits { Orbit, Period, longest_period, shortest_period }
-import ../shortlists
 import ./chart { column_middle }
 
 const columns = longest_period - shortest_period + 1
@@ -38,7 +38,7 @@ fn nearest(among: [Orbit], event: PointerEvent) -> Orbit? {
 }
 
 live lit = if analysis.is_by_hand {
-  shortlists.get(desk.planet).orbits
+  handiwork.shortlist_for(desk.planet).orbits
 } else {
   desk.notebook.standing
 }

@@ -2,7 +2,7 @@
 import widgets/tabs
 import ../analysis
 import ../desk
-import ../shortlists
+import ../handiwork
 import ../sky { PlanetId, letter }
 import ./chart { UnlabelledKey }
 import ./fold { Fold }
@@ -56,7 +56,7 @@ view Tally(planet: PlanetId) {
   <span class="planet-{letter(planet)}">
     <b class="letter">{letter(planet)}</b>
     if analysis.is_by_hand {
-      kept = shortlists.get(planet).orbits.size
+      kept = handiwork.shortlist_for(planet).orbits.size
       if kept == 0 { " None kept" } else { " {kept} kept" }
     } else if count == 1 {
       " Pinned down"

@@ -12,7 +12,7 @@ const warning =
   "Your latest labels or kept orbits aren't saved. They'll be lost if you reload or leave."
 
 // The dips are at 00:00 on Dec 1, 18:00 on Dec 3, and 21:00 and 01:00 on Dec 7.
-fn with_unsaved_notes() -> BrowserTab {
+fn with_unsaved_handiwork() -> BrowserTab {
   tab = by_hand_after("orion-77", ["Dec 1", "Dec 3", "Dec 7"])
   tab.set_storage_full(true)
   tab.type("Trial period", "60")
@@ -55,7 +55,7 @@ test "each label, shortlist and trial is saved under a key of its own, beside th
 
 test "a label and a kept orbit that can't be saved get a warning, and a trial doesn't" {
   set_time_limit(120s)
-  tab = with_unsaved_notes()
+  tab = with_unsaved_handiwork()
   tab.reload()
   expect tab.is_visible("9 nights left") and labels_shown(tab) == ["", "", "", ""]
   expect tab.texts(role(:tab))[0] == "b None kept" and tab.count(role(:alert)) == 0
@@ -63,7 +63,7 @@ test "a label and a kept orbit that can't be saved get a warning, and a trial do
 
 test "once there's room, the next night or label saves them all" {
   set_time_limit(120s)
-  tab = with_unsaved_notes()
+  tab = with_unsaved_handiwork()
   tab.set_storage_full(false)
   is_night = each(true, false)
   if is_night { watch(tab, "Dec 9") } else { toggle_label(tab, "Dec 1, 00:00", "c") }
@@ -75,7 +75,7 @@ test "once there's room, the next night or label saves them all" {
 }
 
 // The labels of the first two dips, and the shortlist for b.
-fn notes_shown(tab: BrowserTab) -> List<Text> {
+fn handiwork_shown(tab: BrowserTab) -> List<Text> {
   labels_shown(tab)[..2] + tab.texts(css(".shortlist [aria-pressed]"))
 }
 
@@ -89,8 +89,8 @@ test "the warning is up exactly when a reload would change a label or a shortlis
   witness = by_hand_after("orion-77", [])
   for _ in 0..20 {
     (step, is_full) = (Step.all[rng.below(Step.all.size)], rng.below(3) > 0)
-    saved_before = notes_shown(witness)
-    shown_before = notes_shown(tab)
+    saved_before = handiwork_shown(witness)
+    shown_before = handiwork_shown(tab)
     tab.set_storage_full(is_full)
     match step {
       :label => toggle_label(tab, ["Dec 1, 00:00", "Dec 3, 18:00"][rng.below(2)], "c")
@@ -107,7 +107,7 @@ test "the warning is up exactly when a reload would change a label or a shortlis
       :reload => tab.reload()
     }
 
-    (shown, saved) = (notes_shown(tab), notes_shown(witness))
+    (shown, saved) = (handiwork_shown(tab), handiwork_shown(witness))
     should_save = not is_full and step is :label | :keep_or_drop | :watch_a_night
     expect saved == (if should_save { shown } else { saved_before })
     expect step is :label | :keep_or_drop | :reload or shown == shown_before
@@ -118,7 +118,7 @@ test "the warning is up exactly when a reload would change a label or a shortlis
 
 test "the warning is only at its own star, and is still there on coming back" {
   set_time_limit(120s)
-  tab = with_unsaved_notes()
+  tab = with_unsaved_handiwork()
   tab.click("Other stars")
   tab.click("A new star in Orion: Three planets")
   expect tab.is_visible("12 nights left") and not tab.is_visible(warning)
@@ -128,7 +128,7 @@ test "the warning is only at its own star, and is still there on coming back" {
 
 test "any other move or change saves them too" {
   set_time_limit(120s)
-  tab = with_unsaved_notes()
+  tab = with_unsaved_handiwork()
   tab.set_storage_full(false)
   match each("help", "announcement", "orbit") {
     "help" => ask_for_help(tab)
@@ -185,7 +185,7 @@ test "an announcement that can't be saved still gets its verdict, and a reload r
 
 test "a label that was unsaved at another tab's announcement is never saved, and says so" {
   set_time_limit(120s)
-  tab = with_unsaved_notes()
+  tab = with_unsaved_handiwork()
   tab.set_storage_full(false)
   finished = entry("orion-77", [0, 2, 6], announced: [207, 200, 200], way: :by_hand)
   store_logbook(tab, [finished], is_heard: false)

@@ -5,7 +5,7 @@ import ./dips { Dip }
 import ./evidence { Clue, Lineup, Sign, includes }
 import ./orbits { Orbit, Period }
 import ./season { Notebook }
-import ./sky { Observation, PlanetId, Sky, noise }
+import ./sky { Observation, PlanetId, Sky }
 
 // The planets that the player has put each dip down to. With none, it's unlabelled.
 pub data Labels { by_hour: Map<Hour, Lineup> = Map() }
@@ -34,16 +34,15 @@ pub fn labelled_dips(record: [Observation], labels: Labels) -> List<Dip> {
   }
 
   record.filter_map(seen => {
-    :clear(dimming) = seen.reading else return none
-    if dimming <= noise { return none }
+    dimming = try seen.dip()
     label = labels.at(seen.hour)
     Dip { hour: seen.hour, dimming, suspects: if label == 0 { [] } else { [label] } }
   })
 }
 
 fn sign_of(seen: Observation, labels: Labels, planet: PlanetId) -> Sign {
-  :clear(dimming) = seen.reading else return :clouded
-  if dimming <= noise { return :absent }
+  if seen.reading is :clouded { return :clouded }
+  if not seen.has_dip() { return :absent }
   label = labels.at(seen.hour)
   if label == 0 { return :unlabelled }
   if includes(label, planet) { :crossed } else { :absent }
@@ -79,9 +78,7 @@ pub fn verdict(record: [Observation], labels: Labels, planet: PlanetId, orbit: O
   claim if unseen is none and defied is some(seen) { result == :misfit(seen.hour) }
   claim if unseen is none and defied is none { result is :fits }
 
-  steady = record.first_where(
-    seen => seen.reading is :clear(dimming) and dimming <= noise and orbit.crosses_at(seen.hour)
-  )
+  steady = record.first_where(seen => seen.is_clear_without_dip() and orbit.crosses_at(seen.hour))
   if steady is some(seen) { return :crossed_off(seen.hour) }
   against = record.first_where(seen => clue_from(seen, labels, planet).contradicts(orbit))
   if against is some(seen) { :misfit(seen.hour) } else { :fits }

@@ -1,7 +1,7 @@
 // The dips in a record, and which planets their depths point to.
 import ./calendar { Hour }
 import ./evidence { Lineup, explanations, includes }
-import ./sky { Depth, Observation, PlanetId, letter, most_planets, noise }
+import ./sky { Depth, Observation, PlanetId, letter, most_planets }
 
 pub data Dip { key hour: Hour, dimming: Int, suspects: List<Lineup> }
 
@@ -22,8 +22,7 @@ pub fn dips_in(record: [Observation], depths: [Depth]) -> List<Dip> {
   }
 
   record.filter_map(seen => {
-    :clear(dimming) = seen.reading else return none
-    if dimming <= noise { return none }
+    dimming = try seen.dip()
     Dip { hour: seen.hour, dimming, suspects: explanations(dimming, depths) }
   })
 }

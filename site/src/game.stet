@@ -1,6 +1,7 @@
 // The game that's on the screen. The address names its star, and the logbook holds its moves. This
 // is the only part of the page that holds the sky.
 import ./address
+import ./calendar { season_nights }
 import ./logbook { Move }
 import ./saving
 import ./score { Score, score_of }
@@ -10,6 +11,9 @@ live puzzle = address.star.puzzle()
 
 // The rest of the page gets no sight of the sky, except through this.
 pub live season = saving.logbook.season(address.star, @puzzle.sky)
+
+// Bookings only move forward, so if any night can still be booked, the last one can.
+pub live can_book_a_night = @season.can_book(season_nights - 1)
 
 // Even this count depends on the sky, so it's held back until the announcement.
 pub live robot_nights: Size? = if @season.is_over() { @puzzle.solution.size } else { none }

@@ -2,7 +2,6 @@
 import ./address
 import ./calendar { Hour, Night, dawn, dusk }
 import ./game
-import ./sky { noise }
 import ./stars { Star }
 
 const time_for_each_hour = 180ms
@@ -29,9 +28,7 @@ pub action show(night: Night) {
   star = address.star
   for hour in dusk(night)..=dawn(night) {
     @progress = Progress { star, until: hour }
-    is_dip = @record.any(
-      seen => seen.hour + 1 == hour and seen.reading is :clear(dimming) and dimming > noise
-    )
+    is_dip = @record.any(seen => seen.hour + 1 == hour and seen.has_dip())
     await sleep(if is_dip { time_for_a_dip } else { time_for_each_hour })
   }
 

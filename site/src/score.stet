@@ -5,7 +5,6 @@ import ./evidence { Lineup, allows, includes }
 import ./orbits { Orbit, is_next_crossing }
 import ./outlook
 import ./season { Outcome, Season }
-import ./sky { noise }
 
 pub type Score = missed | won_on_a_gamble | won_for_certain | beat_the_robot
 
@@ -63,8 +62,7 @@ pub fn score_labels(season: Season, labels: Labels) -> LabelScore {
   })
 
   outcomes = season.outcomes()
-  dips =
-    season.record(season.now()).filter(seen => seen.reading is :clear(dimming) and dimming > noise)
+  dips = season.record(season.now()).filter(seen => seen.has_dip())
   right = dips.count(seen => is_right(labels.at(seen.hour), seen.hour, outcomes))
   LabelScore { right, dips: dips.size }
 }

@@ -22,6 +22,16 @@ pub type Air = cloud | clear(flicker: Flicker)
 pub type Reading = clouded | clear(dimming: Dimming)
 pub data Observation { key hour: Hour, reading: Reading }
 
+// How deep this hour's dip is, if it was clear and dimmer than noise could make it.
+pub fn Observation.dip(self) -> Dimming? {
+  if @reading is :clear(dimming) and dimming > noise { dimming } else { none }
+}
+
+pub fn Observation.has_dip(self) -> Bool { @dip() is not none }
+
+// A clouded hour may hide a dip, so it isn't known to be without one.
+pub fn Observation.is_clear_without_dip(self) -> Bool { @reading is :clear(_) and not @has_dip() }
+
 pub table Forecast | label: Str     | fewest_clouded: Int | most_clouded: Int {
   fine             | "Mostly clear" | 0                   | 1
   patchy           | "Patchy cloud" | 2                   | 4

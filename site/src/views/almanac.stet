@@ -7,10 +7,10 @@ import ../evidence { Clue }
 import ../game
 import ../orbits { Orbit }
 import ../outlook
-import ../sky { Forecast, PlanetId, letter }
+import ../sky { Forecast, PlanetId }
 import ../vigil
 import ./booking { Booking }
-import ./chart { UnlabelledKey }
+import ./chart { UnlabelledKey, tint }
 import ./help { advice }
 
 const hour_height = 8
@@ -88,7 +88,7 @@ view NightTile(night: Night) {
     <span class="day">"{@date.day}"</span>
     <svg viewBox="0 0 30 {dark_hours * hour_height}" preserveAspectRatio="none" aria-hidden="true">
       for planet, notebook in analysis.notebooks key planet {
-        <svg class="planet-{letter(planet)}" x={lane_start(planet)} width={lane_start(1)}>
+        <svg class={tint(planet)} x={lane_start(planet)} width={lane_start(1)}>
           if @is_watched {
             for clue in notebook.clues if dusk(night) <= clue.hour < dawn(night) {
               <Seen clue={clue}/>

@@ -9,6 +9,7 @@ import ../moves
 import ../orbits { Orbit, longest_period }
 import ../outlook
 import ../sky { PlanetId, letter }
+import ./chart { tint }
 
 // The next crossing of the orbit in this planet's fold, if it stands. There's only one
 // announcement, so the form offers no guess that the player didn't choose.
@@ -65,7 +66,7 @@ pub view Announcement(on.close) {
 view HourField(planet: PlanetId, edit hour: Hour?) {
   live now = game.season.now()
 
-  <label class="planet-{letter(planet)}">
+  <label class={tint(planet)}>
     <span><b class="letter">{letter(planet)}</b> " will next cross on"</span>
     <select aria-label="Next crossing of {letter(planet)}" value={edit @hour}>
       <option value="">"Choose an hour"</option>

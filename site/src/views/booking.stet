@@ -2,7 +2,7 @@
 import icons { Icon }
 import ../address
 import ../analysis
-import ../calendar { Night, dusk, night_name, season_nights }
+import ../calendar { Night, dusk, night_name }
 import ../desk
 import ../game
 import ../moves
@@ -12,6 +12,7 @@ import ../playback
 import ../saving
 import ../sky { letter }
 import ./announcement { Announcement }
+import ./chart { tint }
 
 fn watch(night: Night) {
   if playback.is_watching { return }
@@ -23,7 +24,7 @@ fn watch(night: Night) {
 }
 
 pub view Booking() {
-  live is_time_to_announce = analysis.is_pinned_down or not game.season.can_book(season_nights - 1)
+  live is_time_to_announce = analysis.is_pinned_down or not game.can_book_a_night
 
   <div class="booking">
     if desk.night is some(night) and game.season.can_book(night) {
@@ -80,7 +81,7 @@ view AnnounceButton(is_primary: Bool) {
 fn why_closed() -> Text {
   if game.season.is_over() { return "The season is over." }
   if game.season.nights_left() == 0 { return "All twelve nights are spent." }
-  if desk.night is some(night) and game.season.can_book(season_nights - 1) {
+  if desk.night is some(night) and game.can_book_a_night {
     return "You watched {night_name(night)}. Choose a later night to book."
   }
 
@@ -101,7 +102,7 @@ view Prospects(night: Night) {
     </p>
     <ul>
       for planet, notebook in analysis.notebooks key planet {
-        <li class="planet-{letter(planet)}">
+        <li class={tint(planet)}>
           <b class="letter">{letter(planet)}</b>
           " {prospect(notebook.standing, night)}"
         </li>

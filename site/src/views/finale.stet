@@ -9,6 +9,7 @@ import ../score { Score }
 import ../season { Outcome }
 import ../sky { PlanetId, letter }
 import ../vigil
+import ./chart { tint }
 import ./orrery { Orrery }
 
 action copy_link() {
@@ -80,7 +81,7 @@ table ending_for(score: Score) -> Str {
 }
 
 view Result(planet: PlanetId, outcome: Outcome) {
-  <li class="planet-{letter(planet)}">
+  <li class={tint(planet)}>
     <b class="letter">{letter(planet)}</b>
     <div>
       if vigil.clock < F64(outcome.actual) {

@@ -1,7 +1,6 @@
 // The instructions, and a line of advice that follows the game.
 import widgets/dialog
 import ../analysis
-import ../calendar { season_nights }
 import ../game
 import ../orbits { longest_period, shortest_period }
 import ../shortlist { most_kept }
@@ -12,7 +11,7 @@ pub fn advice() -> Text {
     return "No doubt is left. Find each orbit in the fold, and announce."
   }
 
-  if not game.season.can_book(season_nights - 1) { return "Choose your best orbits, and announce." }
+  if not game.can_book_a_night { return "Choose your best orbits, and announce." }
   if analysis.dips.is_empty() { return "Hunt for a first dip on a clear night." }
   if analysis.is_by_hand {
     return "Label the dips, keep orbits that fit, and watch where they disagree."

@@ -1,10 +1,11 @@
 // The dips as a list, with a button for each planet that the player can put one down to.
-import ../calendar { date_of, night_of, oclock, watched_hour_name }
+import ../calendar { night_name, night_of, oclock, watched_hour_name }
 import ../dips { Dip }
 import ../evidence { includes, toggled }
 import ../game
 import ../handiwork
 import ../sky { letter, percent }
+import ./chart { tint }
 
 pub view Labelling(dips: [Dip]) {
   <ul class="labelling" aria-label="Your labels">
@@ -14,17 +15,17 @@ pub view Labelling(dips: [Dip]) {
 
 // "Night of" tells this date from the form's, which is a day later in the small hours.
 view Row(dip: Dip) {
-  live date = date_of(night_of(dip.hour))
+  live night = night_name(night_of(dip.hour))
   live when = watched_hour_name(dip.hour)
   live label = handiwork.labels.at(dip.hour)
 
   <li>
     <span>
-      "Night of {@date.month} {@date.day}, {oclock(dip.hour)} " <b>{percent(dip.dimming)}</b>
+      "Night of {@night}, {oclock(dip.hour)} " <b>{percent(dip.dimming)}</b>
     </span>
     for planet in 0..game.season.planet_count() {
       <button
-        class="plain toggle planet-{letter(planet)}"
+        class="plain toggle {tint(planet)}"
         aria-label="Label {@when} as {letter(planet)}"
         aria-pressed={includes(@label, planet)}
         disabled={game.season.is_over()}

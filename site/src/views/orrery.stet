@@ -2,8 +2,9 @@
 import math
 import ../calendar { Hour, hour_name }
 import ../game
-import ../sky { Planet, PlanetId, letter }
+import ../sky { Planet, PlanetId }
 import ../vigil
+import ./chart { tint }
 import ./scene { Specks }
 
 const star_radius = 52.0
@@ -52,7 +53,7 @@ view HalfOrbit(body: Body, is_near: Bool) {
   live across = body.orbit_radius
   live sweep = if is_near { 0 } else { 1 }
 
-  <g class="planet-{letter(body.id)}">
+  <g class={tint(body.id)}>
     <path class="track" d="M {-@across} 0 A {@across} {@across * tilt} 0 0 {@sweep} {@across} 0"/>
     if body.is_near() == is_near {
       x = @across * body.angle.sin()

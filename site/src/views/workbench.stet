@@ -4,7 +4,7 @@ import ../analysis
 import ../desk
 import ../handiwork
 import ../sky { PlanetId, letter }
-import ./chart { UnlabelledKey }
+import ./chart { UnlabelledKey, tint }
 import ./fold { Fold }
 import ./kept { KeptOrbits }
 import ./orbit_map { OrbitMap }
@@ -25,7 +25,7 @@ pub view Workbench() {
       >
         view label(planet) { <Tally planet={planet}/> }
       </tabs.Tabs>
-      <ul class="legend planet-{letter(desk.planet)}">
+      <ul class="legend {tint(desk.planet)}">
         <li><i class="swatch dip"></i>"This planet's dip"</li>
         <UnlabelledKey/>
         if analysis.has_unsure_dip { <li><i class="swatch either"></i>"Either planet's dip"</li> }
@@ -35,7 +35,7 @@ pub view Workbench() {
       </ul>
     </header>
     <tabs.Panel id="planets">
-      <div class="pages planet-{letter(desk.planet)}">
+      <div class="pages {tint(desk.planet)}">
         <div class="folding">
           <Sliders/>
           <Fold/>
@@ -53,7 +53,7 @@ view Tally(planet: PlanetId) {
   notebook = analysis.notebooks.get(planet) else return
   count = notebook.standing.size
 
-  <span class="planet-{letter(planet)}">
+  <span class={tint(planet)}>
     <b class="letter">{letter(planet)}</b>
     if analysis.is_by_hand {
       kept = handiwork.shortlist_for(planet).orbits.size

@@ -16,8 +16,7 @@ pub live dips = if @is_by_hand {
   dips_in(playback.record, game.season.depths())
 }
 
-// Some dip fits either of two planets.
-pub live has_unsure_dip = @dips.any(dip => dip.suspects.size > 1)
+pub live has_unsure_dip = @dips.any(dip => dip.is_unsure())
 
 pub live notebooks = List.filled_by(game.season.planet_count(), planet => if @is_by_hand {
   by_hand.notebook(

@@ -18,25 +18,25 @@ pub spec fn is_steady(seen: Observation) -> Bool {
   seen.reading is :clear(dimming) and dimming <= 12
 }
 
-// Each dip's only suspects are the planets on its label.
+// Each dip is put down to just the planets on its label.
 pub fn labelled_dips(record: [Observation], labels: Labels) -> List<Dip> {
   claim every dip in result {
     dip.dimming > 12 and record.has(Observation { hour: dip.hour, reading: :clear(dip.dimming) })
   }
 
   claim every seen in record { not is_dip(seen) or result.any(dip => dip.hour == seen.hour) }
+  claim every dip in result { dip.ascription == :by_label(labels.at(dip.hour)) }
   claim every dip in result {
     if labels.at(dip.hour) == 0 {
-      dip.suspects.is_empty()
+      dip.put_down_to().is_empty()
     } else {
-      dip.suspects == [labels.at(dip.hour)]
+      dip.put_down_to() == [labels.at(dip.hour)]
     }
   }
 
   record.filter_map(seen => {
     dimming = try seen.dip()
-    label = labels.at(seen.hour)
-    Dip { hour: seen.hour, dimming, suspects: if label == 0 { [] } else { [label] } }
+    Dip { hour: seen.hour, dimming, ascription: :by_label(labels.at(seen.hour)) }
   })
 }
 

@@ -1,9 +1,13 @@
-// The dips in a record, and which planets their depths point to.
+// The dips in a record, and which planets each is put down to.
 import ./calendar { Hour }
 import ./evidence { Lineup, explanations, includes }
 import ./sky { Depth, Observation, PlanetId, letter, most_planets }
 
-pub data Dip { key hour: Hour, dimming: Int, suspects: List<Lineup> }
+// Assisted, a dip is put down to each lineup that its depth fits, and the real one is among them.
+// By hand, it goes by the player's label, which may be wrong, or have no planets.
+pub type Ascription = by_depth(suspects: List<Lineup>) | by_label(label: Lineup)
+
+pub data Dip { key hour: Hour, dimming: Int, ascription: Ascription }
 
 pub fn dips_in(record: [Observation], depths: [Depth]) -> List<Dip> {
   claim every dip in result {
@@ -11,8 +15,8 @@ pub fn dips_in(record: [Observation], depths: [Depth]) -> List<Dip> {
   }
 
   claim every dip in result {
-    every lineup in evidence.lineups(depths.size) {
-      dip.suspects.has(lineup)
+    dip.ascription is :by_depth(_) and every lineup in evidence.lineups(depths.size) {
+      dip.put_down_to().has(lineup)
         == ((evidence.lineup_depth(lineup, depths) - dip.dimming).abs() <= 12)
     }
   }
@@ -23,7 +27,7 @@ pub fn dips_in(record: [Observation], depths: [Depth]) -> List<Dip> {
 
   record.filter_map(seen => {
     dimming = try seen.dip()
-    Dip { hour: seen.hour, dimming, suspects: explanations(dimming, depths) }
+    Dip { hour: seen.hour, dimming, ascription: :by_depth(explanations(dimming, depths)) }
   })
 }
 
@@ -45,15 +49,25 @@ pub fn lineup_name(lineup: Lineup) -> Text {
   planets_in(lineup).map(planet => "{letter(planet)}").join(" + ")
 }
 
+pub fn Dip.put_down_to(self) -> List<Lineup> {
+  match @ascription {
+    :by_depth(suspects) => suspects
+    :by_label(0) => []
+    :by_label(label) => [label]
+  }
+}
+
 // Such as "b", "b + c" for two planets together, or "b or c" if the depth can't tell them apart.
-pub fn Dip.blame(self) -> Text { @suspects.map(lineup_name).join(" or ") }
+pub fn Dip.blame(self) -> Text { @put_down_to().map(lineup_name).join(" or ") }
 
-// Only by hand can a dip have no suspect.
-pub fn Dip.is_unlabelled(self) -> Bool { @suspects.is_empty() }
+pub fn Dip.is_unlabelled(self) -> Bool { @ascription is :by_label(0) }
 
-// The planet that certainly made this dip by itself.
+// Its depth fits either of two planets.
+pub fn Dip.is_unsure(self) -> Bool { @ascription is :by_depth([_, _, ..]) }
+
+// The planet that this dip is put down to, if that's just one.
 pub fn Dip.sole_planet(self) -> PlanetId? {
-  [lineup] = @suspects else return none
+  [lineup] = @put_down_to() else return none
   sole_planet_in(lineup)
 }
 

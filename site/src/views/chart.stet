@@ -21,8 +21,8 @@ pub live deepest =
 
 // A wrong label can call for a band that's far below its dip.
 fn room_for(dip: Dip) -> Int {
-  if not analysis.is_by_hand { return dip.dimming }
-  max(dip.dimming, lineup_depth(dip.suspects.first() else 0, game.season.depths()))
+  :by_label(label) = dip.ascription else return dip.dimming
+  max(dip.dimming, lineup_depth(label, game.season.depths()))
 }
 
 // How far down a reading goes, where the deepest goes down by `height`.

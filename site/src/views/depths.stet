@@ -15,15 +15,14 @@ const height = 140
 // Two planets crossing together get a band once a dip has been deep enough to need one, or by hand,
 // once a dip has been labelled with them.
 live bands = lineups(game.season.planet_count()).filter(
-  lineup => sole_planet_in(lineup) is not none or analysis.dips.any(dip => dip.suspects.has(lineup))
+  lineup => sole_planet_in(lineup) is not none
+    or analysis.dips.any(dip => dip.put_down_to().has(lineup))
 )
 
 // Opens the notebook of a planet that may have made the dip, and runs the trial orbit through it.
 fn follow(dip: Dip) {
-  suspects = dip.suspects.flat_map(planets_in)
-  if not suspects.has(desk.planet) and suspects.first() is some(planet) {
-    desk.open_notebook(planet)
-  }
+  planets = dip.put_down_to().flat_map(planets_in)
+  if not planets.has(desk.planet) and planets.first() is some(planet) { desk.open_notebook(planet) }
 
   desk.try_orbit(Orbit.through(dip.hour, desk.orbit.period))
 }
@@ -107,7 +106,7 @@ view Plumb(dip: Dip) {
 
   <button
     class="plain plumb {tint(dip.sole_planet())}"
-    class.unsure={dip.suspects.size > 1}
+    class.unsure={dip.is_unsure()}
     class.unlabelled={dip.is_unlabelled()}
     aria-label={@label}
     data-tip={@label}

@@ -2,10 +2,12 @@
 // from the player's own work.
 import ./by_hand
 import ./dips { dips_in }
+import ./findings { Findings }
 import ./game
 import ./handiwork
 import ./playback
 import ./score { LabelScore, score_labels }
+import ./sky { PlanetId }
 import ./vigil
 
 pub live is_by_hand = (game.way is :by_hand or game.is_help_held_back) and not vigil.is_revealed
@@ -18,19 +20,18 @@ pub live dips = if @is_by_hand {
 
 pub live has_unsure_dip = @dips.any(dip => dip.is_unsure())
 
-pub live notebooks = List.filled_by(game.season.planet_count(), planet => if @is_by_hand {
-  by_hand.notebook(
-    playback.record,
-    handiwork.labels,
-    planet,
-    handiwork.shortlist_for(planet).orbits,
-  )
-} else {
-  game.season.notebook(planet, playback.shown_until)
-})
+pub live findings = List.filled_by(game.season.planet_count(), planet => findings_on(planet))
 
-pub live is_pinned_down =
-  not @is_by_hand and @notebooks.all(notebook => notebook.standing.size == 1)
+fn findings_on(planet: PlanetId) -> Findings {
+  if not @is_by_hand {
+    return :assisted(game.season.notebook(planet, playback.shown_until))
+  }
+
+  kept = handiwork.shortlist_for(planet).orbits
+  :by_hand(by_hand.worksheet(playback.record, handiwork.labels, planet, kept))
+}
+
+pub live is_pinned_down = @findings.all(it => it.is_pinned_down())
 
 pub live label_score: LabelScore? = if game.season.is_over() and game.way is :by_hand {
   score_labels(game.season, handiwork.labels)

@@ -4,7 +4,6 @@ import ./calendar { Hour, season_hours }
 import ./dips { Dip }
 import ./evidence { Clue, Lineup, Sign, includes }
 import ./orbits { Orbit, Period }
-import ./season { Notebook }
 import ./sky { Observation, PlanetId, Sky }
 
 // The planets that the player has put each dip down to. With none, it's unlabelled.
@@ -109,14 +108,18 @@ pub proof fn truth_is_never_crossed_off(
   claim verdict(record, labels, tried_for, sky.planets[real].orbit) is not :crossed_off(_)
 }
 
-// The charts draw this as they do an assisted one. Only the kept orbits that fit are standing.
-pub fn notebook(
+// The player's work on one planet. `fitting` has the kept orbits that fit, which is no proof of
+// any.
+pub data Worksheet { clues: List<Clue>, kept: List<Orbit>, fitting: List<Orbit> }
+
+pub fn worksheet(
   record: [Observation],
   labels: Labels,
   planet: PlanetId,
   kept: [Orbit],
-) -> Notebook {
-  claim result.standing == kept.filter(orbit => verdict(record, labels, planet, orbit) is :fits)
+) -> Worksheet {
+  claim result.kept == kept
+  claim result.fitting == kept.filter(orbit => verdict(record, labels, planet, orbit) is :fits)
   claim every orbit: Orbit {
     result.clues.any(clue => clue.contradicts(orbit))
       == (verdict(record, labels, planet, orbit) is not :fits)
@@ -131,9 +134,10 @@ pub fn notebook(
       and clue.sign is not :unsure
   }
 
-  Notebook {
+  Worksheet {
     clues: record.map(seen => clue_from(seen, labels, planet)),
-    standing: kept.filter(orbit => verdict(record, labels, planet, orbit) is :fits),
+    kept,
+    fitting: kept.filter(orbit => verdict(record, labels, planet, orbit) is :fits),
   }
 }
 
@@ -152,8 +156,8 @@ pub proof fn depths_give_nothing_away(
   }
 
   claim verdict(one, labels, planet, orbit) == verdict(other, labels, planet, orbit)
-  claim every i, clue in notebook(one, labels, planet, []).clues {
-    clue.sign == notebook(other, labels, planet, []).clues[i].sign
+  claim every i, clue in worksheet(one, labels, planet, []).clues {
+    clue.sign == worksheet(other, labels, planet, []).clues[i].sign
   }
 }
 

@@ -4,7 +4,6 @@ import ./address
 import ./analysis
 import ./by_hand
 import ./calendar { Night, season_nights }
-import ./folding
 import ./game
 import ./handiwork
 import ./orbits { Orbit, Period }
@@ -38,29 +37,19 @@ pub live night_on_show: Night? = if @night is some(marked) and game.season.night
 
 // The planet whose notebook is open, and the orbit that's being tried for it.
 pub live planet = @desk.planet
-pub live notebook = analysis.notebooks[@planet]
+pub live findings = analysis.findings[@planet]
 pub live orbit = folded_orbit(@planet)
 
 // The orbit in this planet's fold, which has one before any has been tried.
 pub fn folded_orbit(planet: PlanetId) -> Orbit {
-  tried_orbit(planet) else opening_orbit(planet, first_trial_period)
+  tried_orbit(planet) else analysis.findings[planet].opening_orbit(first_trial_period)
 }
 
 pub fn tried_orbit(planet: PlanetId) -> Orbit? {
   match try trials.get(planet) {
-    :period(period) => opening_orbit(planet, period)
+    :period(period) => analysis.findings[planet].opening_orbit(period)
     :orbit(orbit) => orbit
   }
-}
-
-// By hand, finding the best start would be a search.
-fn opening_orbit(planet: PlanetId, period: Period) -> Orbit {
-  page = analysis.notebooks[planet]
-  if analysis.is_by_hand {
-    return by_hand.through_latest(folding.sightings(page), period)
-  }
-
-  folding.best_fit(page, period)
 }
 
 // What the record and the labels say of an orbit, by hand, for the planet whose notebook is open.

@@ -6,23 +6,23 @@ import ./orbits { Orbit, Period }
 import ./season { Notebook }
 
 // The first observed hour that crosses this orbit off.
-pub fn objection(notebook: Notebook, orbit: Orbit) -> Clue? {
-  claim (result is none) == not notebook.clues.any(clue => clue.contradicts(orbit))
+pub fn objection(clues: [Clue], orbit: Orbit) -> Clue? {
+  claim (result is none) == not clues.any(clue => clue.contradicts(orbit))
   claim if result is some(clue) {
-    notebook.clues.has(clue) and clue.contradicts(orbit) and clue.sign is not :clouded
+    clues.has(clue) and clue.contradicts(orbit) and clue.sign is not :clouded
   }
 
-  notebook.clues.first_where(clue => clue.contradicts(orbit))
+  clues.first_where(clue => clue.contradicts(orbit))
 }
 
 // The hours at which the planet certainly crossed.
-pub fn sightings(notebook: Notebook) -> List<Hour> {
-  claim every clue in notebook.clues { clue.sign is not :crossed or result.has(clue.hour) }
+pub fn sightings(clues: [Clue]) -> List<Hour> {
+  claim every clue in clues { clue.sign is not :crossed or result.has(clue.hour) }
   claim every orbit: Orbit {
-    if objection(notebook, orbit) is none { result.all(hour => orbit.crosses_at(hour)) }
+    if objection(clues, orbit) is none { result.all(hour => orbit.crosses_at(hour)) }
   }
 
-  notebook.clues.filter(clue => clue.sign is :crossed).map(clue => clue.hour)
+  clues.filter(clue => clue.sign is :crossed).map(clue => clue.hour)
 }
 
 // How many of the dips that are, or may be, the planet's fall in this orbit's column.
@@ -41,14 +41,14 @@ pub fn with_period(period: Period) -> List<Orbit> {
 pub fn best_fit(notebook: Notebook, period: Period) -> Orbit {
   claim result.period == period
   claim every orbit: Orbit {
-    if orbit.period == period and objection(notebook, orbit) is none {
-      objection(notebook, result) is none
+    if orbit.period == period and objection(notebook.clues, orbit) is none {
+      objection(notebook.clues, result) is none
     }
   }
 
-  with_period(period)
-      .min_by(orbit => (objection(notebook, orbit) is not none, 0 - dips_lined_up(notebook, orbit)))
-    else panic("every period has a start")
+  with_period(period).min_by(
+    orbit => (objection(notebook.clues, orbit) is not none, 0 - dips_lined_up(notebook, orbit))
+  ) else panic("every period has a start")
 }
 
 // Two sightings this far apart are `orbit_count` orbits apart, if the planet has this period.

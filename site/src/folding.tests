@@ -14,9 +14,9 @@ fn two_sightings() -> Notebook {
 fn orbit(period: Period, start: Int) -> Orbit { Orbit { period, start } }
 
 test "the objection is the first hour that contradicts the orbit" {
-  expect objection(two_sightings(), orbit(36, 2)) is none
-  expect objection(two_sightings(), orbit(36, 1))?.hour == 1
-  expect objection(two_sightings(), orbit(50, 2))?.hour == 74
+  expect objection(two_sightings().clues, orbit(36, 2)) is none
+  expect objection(two_sightings().clues, orbit(36, 1))?.hour == 1
+  expect objection(two_sightings().clues, orbit(50, 2))?.hour == 74
 }
 
 test "a period is tried through its dips, whether or not it stands" {

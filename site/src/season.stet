@@ -114,7 +114,7 @@ proof fn nights_join_in_order(sky: Sky, nights: [Night]) {
   if nights.size > 0 { nights_join_in_order(sky, nights[..nights.size - 1]) }
 }
 
-// All that the record says about one planet. by_hand.stet makes one from the player's own work.
+// All that the record says about one planet.
 pub data Notebook { clues: List<Clue>, standing: List<Orbit> }
 
 pub fn Season.notebook(self, planet: PlanetId, until: Hour) -> Notebook {

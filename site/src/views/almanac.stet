@@ -12,10 +12,11 @@ import ../vigil
 import ./booking { Booking }
 import ./chart { UnlabelledKey, tint }
 import ./help { advice }
+import ./wording
 
 const hour_height = 8
 
-live crossings = analysis.notebooks.map(notebook => outlook.crossings_by_hour(notebook.standing))
+live crossings = analysis.findings.map(it => outlook.crossings_by_hour(it.candidates()))
 
 live is_trying = desk.tried_orbit(desk.planet) is not none
 
@@ -25,21 +26,12 @@ pub view Almanac() {
       <h2 id="almanac-title">"The season"</h2>
       <p class="advice">{advice()}</p>
       <ul class="legend planet-b">
-        <li>
-          <i class="swatch likely"></i>
-          if analysis.is_by_hand {
-            "Wider is on more kept orbits"
-          } else {
-            "Wider is likelier to cross"
-          }
-        </li>
+        <li><i class="swatch likely"></i>{wording.current.chance_key}</li>
         <li>
           <i class="swatch tried"></i>
           if vigil.is_revealed { "Real crossing" } else { "Trial orbit" }
         </li>
-        <li>
-          <i class="swatch dip"></i>if analysis.is_by_hand { "Labelled dip" } else { "Seen dip" }
-        </li>
+        <li><i class="swatch dip"></i>{wording.current.dip_key}</li>
         <UnlabelledKey/>
         if analysis.has_unsure_dip { <li><i class="swatch either"></i>"Either planet's dip"</li> }
         <li><i class="swatch steady"></i>"No crossing"</li>
@@ -87,10 +79,10 @@ view NightTile(night: Night) {
     </span>
     <span class="day">"{@date.day}"</span>
     <svg viewBox="0 0 30 {dark_hours * hour_height}" preserveAspectRatio="none" aria-hidden="true">
-      for planet, notebook in analysis.notebooks key planet {
+      for planet, findings in analysis.findings key planet {
         <svg class={tint(planet)} x={lane_start(planet)} width={lane_start(1)}>
           if @is_watched {
-            for clue in notebook.clues if dusk(night) <= clue.hour < dawn(night) {
+            for clue in findings.clues() if dusk(night) <= clue.hour < dawn(night) {
               <Seen clue={clue}/>
             }
           } else if game.season.can_book(night) {
@@ -110,7 +102,7 @@ view NightTile(night: Night) {
 }
 
 // Each planet has a lane down the night.
-fn lane_start(planet: Int) -> Text { "{100.0 * F64(planet) / F64(analysis.notebooks.size)}%" }
+fn lane_start(planet: Int) -> Text { "{100.0 * F64(planet) / F64(analysis.findings.size)}%" }
 
 fn top_of(hour: Int) -> Int { hour % 24 * hour_height }
 
@@ -120,11 +112,11 @@ view Seen(clue: Clue) {
 
 view Chances(night: Night, planet: PlanetId) {
   counts = @crossings.get(planet) else return
-  notebook = analysis.notebooks.get(planet) else return
+  findings = analysis.findings.get(planet) else return
 
   for hour in dusk(night)..dawn(night) if counts[hour] > 0 {
     // The square root keeps a small chance visible beside a large one.
-    width = 100.0 * (F64(counts[hour]) / F64(notebook.standing.size)).sqrt()
+    width = 100.0 * (F64(counts[hour]) / F64(findings.candidates().size)).sqrt()
     <rect
       class="chance"
       x="{(50.0 - width / 2.0).to_fixed(0)}%"

@@ -1,6 +1,7 @@
 // The form that ends the game, with an hour for each planet's next crossing.
 import widgets/dialog
 import ../analysis
+import ../by_hand { Worksheet }
 import ../calendar { Hour, hour_name }
 import ../desk
 import ../folding
@@ -8,30 +9,36 @@ import ../game
 import ../moves
 import ../orbits { Orbit, longest_period }
 import ../outlook
+import ../season { Notebook }
 import ../sky { PlanetId, letter }
 import ./chart { tint }
+import ./wording
 
-// The next crossing of the orbit in this planet's fold, if it stands. There's only one
-// announcement, so the form offers no guess that the player didn't choose.
+// There's only one announcement, so the form offers no guess that the player didn't choose.
 fn suggested_hour(planet: PlanetId) -> Hour? {
-  if analysis.is_by_hand {
-    return (try chosen_by_hand(planet)).next_crossing(game.season.now())
+  orbit = match analysis.findings[planet] {
+    :assisted(notebook) => standing_choice(notebook, planet)
+    :by_hand(sheet) => fitting_choice(sheet, planet)
   }
 
-  (orbit, standing) = (desk.folded_orbit(planet), analysis.notebooks[planet].standing)
-  is_unchosen_guess = desk.tried_orbit(planet) is none and standing.size > 1
-  if is_unchosen_guess or not standing.has(orbit) { return none }
-  orbit.next_crossing(game.season.now())
+  orbit?.next_crossing(game.season.now())
+}
+
+// The orbit in the planet's fold, if it stands, and was tried or is the only one left.
+fn standing_choice(notebook: Notebook, planet: PlanetId) -> Orbit? {
+  orbit = desk.folded_orbit(planet)
+  is_unchosen_guess = desk.tried_orbit(planet) is none and notebook.standing.size > 1
+  if is_unchosen_guess or not notebook.standing.has(orbit) { return none }
+  orbit
 }
 
 // The trial if it fits, or else the only kept orbit that does. An untouched fold is no trial.
-fn chosen_by_hand(planet: PlanetId) -> Orbit? {
-  notebook = analysis.notebooks[planet]
-  if desk.tried_orbit(planet) is some(trial) and folding.objection(notebook, trial) is none {
+fn fitting_choice(sheet: Worksheet, planet: PlanetId) -> Orbit? {
+  if desk.tried_orbit(planet) is some(trial) and folding.objection(sheet.clues, trial) is none {
     return trial
   }
 
-  [only] = notebook.standing else return none
+  [only] = sheet.fitting else return none
   only
 }
 
@@ -74,21 +81,17 @@ view HourField(planet: PlanetId, edit hour: Hour?) {
         <option value="{choice}">{hour_name(choice)}</option>
       }
     </select>
-    <small class="support">{support(planet, @hour)}</small>
+    <small class="support">
+      if @hour is none {
+        {wording.current.empty_hour}
+      } else if @hour is some(hour) and analysis.findings[planet] is :assisted(notebook) {
+        {support(notebook.standing, hour)}
+      }
+    </small>
   </label>
 }
 
-fn support(planet: PlanetId, chosen: Hour?) -> Text {
-  if analysis.is_by_hand {
-    return if chosen is none {
-      "Try an orbit that fits, and its hour is filled in here."
-    } else {
-      ""
-    }
-  }
-
-  hour = chosen else return "Try a standing orbit in the fold, and its hour is filled in here."
-  standing = analysis.notebooks[planet].standing
+fn support(standing: [Orbit], hour: Hour) -> Text {
   agreeing = outlook.crossing_next_at(standing, game.season.now(), hour)
   if agreeing == standing.size { return "Certain: every standing orbit agrees." }
   if agreeing == 0 { return "Hopeless: no standing orbit agrees." }

@@ -101,10 +101,13 @@ view Prospects(night: Night) {
       }
     </p>
     <ul>
-      for planet, notebook in analysis.notebooks key planet {
+      for planet, findings in analysis.findings key planet {
         <li class={tint(planet)}>
           <b class="letter">{letter(planet)}</b>
-          " {prospect(notebook.standing, night)}"
+          match findings {
+            :assisted(notebook) => " {prospect(notebook.standing, night)}"
+            :by_hand(sheet) => " {prospect_by_hand(sheet.fitting, night)}"
+          }
         </li>
       }
     </ul>
@@ -113,12 +116,13 @@ view Prospects(night: Night) {
 
 fn prospect(standing: [Orbit], night: Night) -> Text {
   crossing = outlook.crossing_during(standing, night)
-  if analysis.is_by_hand {
-    if standing.is_empty() { return "has no kept orbit that fits" }
-    return "crosses that night on {crossing} of {standing.size} kept orbits"
-  }
-
   if crossing == 0 { return "won't cross that night" }
   if crossing == standing.size { return "will cross that night" }
   "crosses that night on {crossing.with_commas()} of {standing.size.with_commas()} orbits"
+}
+
+// The real orbit may not have been kept, so this promises nothing.
+fn prospect_by_hand(fitting: [Orbit], night: Night) -> Text {
+  if fitting.is_empty() { return "has no kept orbit that fits" }
+  "crosses that night on {outlook.crossing_during(fitting, night)} of {fitting.size} kept orbits"
 }

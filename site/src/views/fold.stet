@@ -1,5 +1,4 @@
 // The record folded over the trial period, with a row for each night that was watched.
-import ../analysis
 import ../calendar { Night, night_name, night_of }
 import ../desk
 import ../evidence { Clue }
@@ -33,7 +32,7 @@ pub view Fold() {
   >
     <rect
       class="trial"
-      class.refuted={folding.objection(desk.notebook, desk.orbit) is not none}
+      class.refuted={folding.objection(desk.findings.clues(), desk.orbit) is not none}
       style.translate="{percent_across(desk.orbit.start)}%"
       y="-3"
       width={column_edge(1, @period)}
@@ -54,7 +53,7 @@ pub view Fold() {
 
 view NightRow(night: Night) {
   <text class="last" x="-8" y="11">{night_name(night)}</text>
-  for clue in desk.notebook.clues if night_of(clue.hour) == night { <Tile clue={clue}/> }
+  for clue in desk.findings.clues() if night_of(clue.hour) == night { <Tile clue={clue}/> }
 }
 
 view Tile(clue: Clue) {
@@ -74,13 +73,12 @@ view Tile(clue: Clue) {
   </g>
 }
 
-// Under each column, a lamp shows whether the orbit that starts there still stands. By hand, that
-// would be a search, so none is lit.
+// Under each column, a lamp shows whether the orbit that starts there still stands.
 view Starts() {
   <text class="last" x="-8" y={starts_y + 9}>"Starts"</text>
   for orbit in folding.with_period(@period) key orbit.start {
     x = column_middle(orbit.start, @period)
-    is_standing = not analysis.is_by_hand and folding.objection(desk.notebook, orbit) is none
+    is_standing = desk.findings.is_standing(orbit) == true
     <circle
       class="start"
       class.standing={is_standing}

@@ -4,6 +4,7 @@ import ../analysis
 import ../game
 import ../orbits { longest_period, shortest_period }
 import ../shortlist { most_kept }
+import ./wording
 
 pub fn advice() -> Text {
   if game.season.is_over() { return "" }
@@ -13,11 +14,7 @@ pub fn advice() -> Text {
 
   if not game.can_book_a_night { return "Choose your best orbits, and announce." }
   if analysis.dips.is_empty() { return "Hunt for a first dip on a clear night." }
-  if analysis.is_by_hand {
-    return "Label the dips, keep orbits that fit, and watch where they disagree."
-  }
-
-  "Watch a night on which the standing orbits disagree."
+  wording.current.advice_after_a_dip
 }
 
 pub view Help(on.close) {

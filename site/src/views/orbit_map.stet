@@ -1,11 +1,11 @@
-// Every possible orbit as a dot, by period across and start up. A dot goes out when it's crossed
-// off. By hand, only the kept orbits are lit.
+// Every possible orbit as a dot, by period across and start up. Assisted, the standing orbits are
+// lit, and by hand, the kept ones.
 import icons { Icon }
-import ../analysis
+import ../by_hand { Worksheet }
 import ../desk
 import ../folding
-import ../handiwork
 import ../orbits { Orbit, Period, longest_period, shortest_period }
+import ../season { Notebook }
 import ./chart { column_middle }
 
 const columns = longest_period - shortest_period + 1
@@ -37,64 +37,62 @@ fn nearest(among: [Orbit], event: PointerEvent) -> Orbit? {
   among.filter(orbit => distance(orbit, event) <= reach).min_by(orbit => distance(orbit, event))
 }
 
-live lit = if analysis.is_by_hand {
-  handiwork.shortlist_for(desk.planet).orbits
-} else {
-  desk.notebook.standing
-}
-
-fn pick(event: PointerEvent) {
-  try_any(nearest(@lit, event) else nearest(every_orbit, event))
-}
-
 fn try_any(orbit: Orbit?) { desk.try_orbit(orbit else return) }
 
-// The buttons and the sliders do for a keyboard what a click on the map does.
-pub view OrbitMap() {
-  live standing = desk.notebook.standing
+pub view StandingMap(notebook: Notebook) {
+  live count = notebook.standing.size
 
   <div class="orbits">
     <p class="count">
-      <b>{@lit.size.with_commas()}</b>
-      if analysis.is_by_hand {
-        if @lit.size == 1 { " orbit kept" } else { " orbits kept" }
-      } else {
-        " of {every_orbit.size.with_commas()} orbits"
-        <br/>
-        if @lit.size == 1 { "is still standing" } else { "are still standing" }
-      }
+      <b>{@count.with_commas()}</b>
+      " of {every_orbit.size.with_commas()} orbits"
+      <br/>
+      if @count == 1 { "is still standing" } else { "are still standing" }
     </p>
-    <svg
-      class="chart map"
-      height={height}
-      role="presentation"
-      aria-hidden="true"
-      on.click={pick(event)}
-    >
-      <svg
-        viewBox="{F64(shortest_period) - 0.5} 0.5 {columns} {longest_period}"
-        preserveAspectRatio="none"
-      >
-        <path class="dots all" d={every_dot}/>
-        if analysis.is_by_hand {
-          <path class="dots unfit" d={dots(@lit.filter(orbit => not @standing.has(orbit)))}/>
-          <path class="dots fitting" d={dots(@standing)}/>
-        } else {
-          <path class="dots standing" class.few={@standing.size <= 80} d={dots(@standing)}/>
-        }
-      </svg>
-      <circle class="tried" cx={x_of(desk.orbit.period)} cy={y_of(desk.orbit.start)} r="8"/>
-      <Axes/>
-    </svg>
-    if analysis.is_by_hand {
-      <ul class="legend">
-        <li><i class="swatch fitting"></i>"Kept, and fits"</li>
-        <li><i class="swatch unfit"></i>"Kept, but doesn't"</li>
-      </ul>
-    } else {
-      <Steppers/>
-    }
+    <Grid lit={notebook.standing}>
+      <path class="dots standing" class.few={@count <= 80} d={dots(notebook.standing)}/>
+    </Grid>
+    <Steppers notebook={notebook}/>
   </div>
+}
+
+pub view KeptMap(sheet: Worksheet) {
+  <div class="orbits">
+    <p class="count">
+      <b>{sheet.kept.size.with_commas()}</b>
+      if sheet.kept.size == 1 { " orbit kept" } else { " orbits kept" }
+    </p>
+    <Grid lit={sheet.kept}>
+      <path class="dots unfit" d={dots(sheet.kept.filter(orbit => not sheet.fitting.has(orbit)))}/>
+      <path class="dots fitting" d={dots(sheet.fitting)}/>
+    </Grid>
+    <ul class="legend">
+      <li><i class="swatch fitting"></i>"Kept, and fits"</li>
+      <li><i class="swatch unfit"></i>"Kept, but doesn't"</li>
+    </ul>
+  </div>
+}
+
+// The children draw the lit orbits. The buttons and the sliders do for a keyboard what a click on
+// the map does.
+view Grid(lit: [Orbit], children: view()) {
+  <svg
+    class="chart map"
+    height={height}
+    role="presentation"
+    aria-hidden="true"
+    on.click={try_any(nearest(lit, event) else nearest(every_orbit, event))}
+  >
+    <svg
+      viewBox="{F64(shortest_period) - 0.5} 0.5 {columns} {longest_period}"
+      preserveAspectRatio="none"
+    >
+      <path class="dots all" d={every_dot}/>
+      children()
+    </svg>
+    <circle class="tried" cx={x_of(desk.orbit.period)} cy={y_of(desk.orbit.start)} r="8"/>
+    <Axes/>
+  </svg>
 }
 
 view Axes() {
@@ -108,17 +106,17 @@ view Axes() {
   <text class="middle" x="50%" y={height + 28}>"Period"</text>
 }
 
-view Steppers() {
+view Steppers(notebook: Notebook) {
   <div class="steppers">
     <button
       class="small"
       aria-label="Previous standing orbit"
-      on.click={try_any(folding.standing_before(desk.notebook, desk.orbit))}
+      on.click={try_any(folding.standing_before(notebook, desk.orbit))}
     >
       <Icon name={icons.chevron_left}/>
       "Previous"
     </button>
-    <button class="small" on.click={try_any(folding.standing_after(desk.notebook, desk.orbit))}>
+    <button class="small" on.click={try_any(folding.standing_after(notebook, desk.orbit))}>
       "Next standing orbit"
       <Icon name={icons.chevron_right}/>
     </button>

@@ -1,13 +1,14 @@
 // The controls for the trial orbit, and what the record has to say about it.
 import icons { Icon }
-import ../analysis
 import ../calendar { Hour, hour_name, watched_hour_name }
 import ../desk
 import ../evidence { Clue }
 import ../folding
 import ../orbits { Orbit, Period, longest_period, shortest_period }
 import ../playback
+import ../season { Notebook }
 import ../sky { letter }
+import ./wording
 
 fn try_period(hours: Int) { desk.try_period(Period.of(hours) else return) }
 
@@ -45,19 +46,24 @@ pub view Sliders() {
 
 pub view Verdict() {
   <p class="verdict" role="status">
-    if analysis.is_by_hand {
-      <VerdictByHand orbit={desk.orbit}/>
-    } else if folding.objection(desk.notebook, desk.orbit) is some(clue) {
-      <strong class="refuted"><Icon name={icons.x}/>"Crossed off."</strong>
-      " {reason(clue)}"
-    } else {
-      <strong class="standing">
-        <Icon name={icons.check}/>
-        if desk.notebook.standing.size == 1 { "The only orbit left." } else { "Still standing." }
-      </strong>
-      " {next_crossing(desk.orbit)}"
+    match desk.findings {
+      :assisted(notebook) => <AssistedVerdict notebook={notebook}/>
+      :by_hand(_) => <VerdictByHand orbit={desk.orbit}/>
     }
   </p>
+}
+
+view AssistedVerdict(notebook: Notebook) {
+  if folding.objection(notebook.clues, desk.orbit) is some(clue) {
+    <strong class="refuted"><Icon name={icons.x}/>"Crossed off."</strong>
+    " {reason(clue)}"
+  } else {
+    <strong class="standing">
+      <Icon name={icons.check}/>
+      if notebook.standing.size == 1 { "The only orbit left." } else { "Still standing." }
+    </strong>
+    " {next_crossing(desk.orbit)}"
+  }
 }
 
 pub view VerdictByHand(orbit: Orbit) {
@@ -102,10 +108,10 @@ fn reason(clue: Clue) -> Text {
 // The periods that divide the time between the planet's last two sightings.
 pub view Gap() {
   live name = letter(desk.planet)
-  live kind = if analysis.is_by_hand { "labelled" } else { "sure" }
+  live kind = wording.current.sighting
 
   <div class="gap">
-    match folding.sightings(desk.notebook) {
+    match folding.sightings(desk.findings.clues()) {
       [] => <span>"No {@kind} dip of {@name}'s yet. Steady hours can cross orbits off too."</span>
       [_] => <span>
         "One {@kind} dip of {@name}'s so far. It takes another to measure the time between them."
@@ -120,7 +126,7 @@ pub view Gap() {
           orbit = Orbit.through(later, division.period)
           <button
             class="small"
-            class.refuted={not analysis.is_by_hand and not desk.notebook.standing.has(orbit)}
+            class.refuted={desk.findings.is_standing(orbit) == false}
             aria-pressed={desk.orbit.period == division.period}
             on.click={desk.try_period(division.period)}
           >

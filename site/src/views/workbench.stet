@@ -2,16 +2,16 @@
 import widgets/tabs
 import ../analysis
 import ../desk
-import ../handiwork
+import ../findings { Findings }
 import ../sky { PlanetId, letter }
 import ./chart { UnlabelledKey, tint }
 import ./fold { Fold }
 import ./kept { KeptOrbits }
-import ./orbit_map { OrbitMap }
+import ./orbit_map { KeptMap, StandingMap }
 import ./trial { Gap, Sliders, Verdict }
 
 pub view Workbench() {
-  live planets = List.filled_by(analysis.notebooks.size, planet => PlanetId(planet))
+  live planets = List.filled_by(analysis.findings.size, planet => PlanetId(planet))
 
   <section class="panel workbench" aria-labelledby="workbench-title">
     <header>
@@ -42,26 +42,29 @@ pub view Workbench() {
           <Verdict/>
           <Gap/>
         </div>
-        if analysis.is_by_hand { <KeptOrbits/> }
-        <OrbitMap/>
+        match desk.findings {
+          :assisted(notebook) => <StandingMap notebook={notebook}/>
+          :by_hand(sheet) => {
+            <KeptOrbits/>
+            <KeptMap sheet={sheet}/>
+          }
+        }
       </div>
     </tabs.Panel>
   </section>
 }
 
 view Tally(planet: PlanetId) {
-  notebook = analysis.notebooks.get(planet) else return
-  count = notebook.standing.size
+  findings = analysis.findings.get(planet) else return
 
-  <span class={tint(planet)}>
-    <b class="letter">{letter(planet)}</b>
-    if analysis.is_by_hand {
-      kept = handiwork.shortlist_for(planet).orbits.size
-      if kept == 0 { " None kept" } else { " {kept} kept" }
-    } else if count == 1 {
-      " Pinned down"
-    } else {
-      " {count.with_commas()} orbits"
-    }
-  </span>
+  <span class={tint(planet)}><b class="letter">{letter(planet)}</b>" {tally(findings)}"</span>
+}
+
+fn tally(findings: Findings) -> Text {
+  match findings {
+    :assisted(_) if findings.is_pinned_down() => "Pinned down"
+    :assisted(notebook) => "{notebook.standing.size.with_commas()} orbits"
+    :by_hand(sheet) if sheet.kept.is_empty() => "None kept"
+    :by_hand(sheet) => "{sheet.kept.size} kept"
+  }
 }

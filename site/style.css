@@ -155,6 +155,10 @@ dialog h2 { font-size: 1.4rem }
 @media (max-width: 60rem) {
   .observatory { padding-inline: 0.6rem }
   .observatory > main { grid-template-columns: minmax(0, 1fr) }
+
+  /* The dips don't fit beside the night here. They go down to the fold, as they do by hand, so that
+     the calendar stays next to the night that it plays. */
+  .depths, .workbench { order: 1 }
 }
 
 /* In high contrast, the browser gives HTML the theme's colors, and leaves SVG as it is. So the

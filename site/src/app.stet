@@ -15,6 +15,7 @@ import ./views/catalog { Catalog }
 import ./views/depths { Depths }
 import ./views/finale { Finale }
 import ./views/help { Help }
+import ./views/labelling { Labelling }
 import ./views/tonight { Tonight }
 import ./views/way { HelpHeldBack, WayOfPlaying }
 import ./views/workbench { Workbench }
@@ -50,6 +51,14 @@ claim before game.remove_from_logbook(_) { dialog.confirm returned true }
 var is_choosing_star = false
 var is_reading_help = false
 
+type Panel = tonight | depths | almanac | labelling | workbench
+
+// In reading order. Labelling needs the page's width, and is used together with the fold.
+table panels(is_by_hand: Bool) -> List<Panel> {
+  false => [:tonight, :depths, :almanac, :workbench]
+  true  => [:tonight, :almanac, :labelling, :workbench]
+}
+
 view Page() {
   <div class="observatory dark">
     <Masthead/>
@@ -57,12 +66,15 @@ view Page() {
     <HelpHeldBack/>
     <main class.by-hand={analysis.is_by_hand}>
       if game.season.is_over() { <Finale on.choose_star={@is_choosing_star = true}/> }
-      <Tonight/>
-      if not analysis.is_by_hand { <Depths/> }
-      <Almanac/>
-      // By hand this needs the page's width for its labels, and is used together with the fold.
-      if analysis.is_by_hand { <Depths/> }
-      <Workbench/>
+      for panel in panels(analysis.is_by_hand) key panel {
+        match panel {
+          :tonight => <Tonight/>
+          :depths => <Depths/>
+          :almanac => <Almanac/>
+          :labelling => <Labelling/>
+          :workbench => <Workbench/>
+        }
+      }
     </main>
     if handiwork.has_unsaved { <UnsavedHandiwork/> }
     if @is_choosing_star { <Catalog on.close={@is_choosing_star = false}/> }

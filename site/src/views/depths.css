@@ -46,9 +46,7 @@ footer { display: flex; flex-wrap: wrap; align-items: baseline; justify-content:
 .plumb.unlabelled { --planet: var(--unlabelled) }
 .unsure i::after, .unlabelled i::after { background: var(--card) }
 
-/* In one column, the calendar stays next to the night that it plays. */
 @media (max-width: 60rem) {
-  .depths { order: 1 }
   .comparison { flex-direction: column }
   .gauge { align-self: stretch }
 }

@@ -7,8 +7,7 @@ import ../evidence { Lineup, lineup_depth, lineups }
 import ../game
 import ../orbits { Orbit }
 import ../sky { noise, percent }
-import ./chart { UnlabelledKey, drop, tint }
-import ./labelling { Labelling }
+import ./chart { drop, tint }
 
 const height = 140
 
@@ -28,6 +27,17 @@ fn follow(dip: Dip) {
 }
 
 pub view Depths() {
+  live hint = if analysis.has_unsure_dip {
+    "A hollow dip fits either planet, so it's no proof of either."
+  } else {
+    "A dip belongs to the planet whose band it ends in."
+  }
+
+  <Comparison hint={@hint}/>
+}
+
+// `beside` is given the dips in the order that the chart has them.
+pub view Comparison(hint: Str, beside: view([Dip]) = view(_) {}, legend: view() = view() {}) {
   var is_by_depth = false
 
   live shown = if @is_by_depth {
@@ -59,30 +69,19 @@ pub view Depths() {
           for dip in @shown { <Plumb dip={dip}/> }
         </div>
       </div>
-      if analysis.is_by_hand and not @shown.is_empty() { <Labelling dips={@shown}/> }
+      if not @shown.is_empty() { beside(@shown) }
     </div>
     <footer>
-      <p class="hint">{hint()}</p>
-      if analysis.is_by_hand { <ul class="legend dotted"><UnlabelledKey/></ul> }
+      <p class="hint">
+        if @shown.is_empty() {
+          "No dips yet. An old survey measured how deep they'll be."
+        } else {
+          {hint}
+        }
+      </p>
+      legend()
     </footer>
   </section>
-}
-
-fn hint() -> Text {
-  if analysis.dips.is_empty() {
-    return "No dips yet. An old survey measured how deep they'll be."
-  }
-
-  if analysis.is_by_hand {
-    if game.season.is_over() { return "Your labels are fixed now." }
-    return "Label each dip with the planets that you think made it."
-  }
-
-  if analysis.has_unsure_dip {
-    return "A hollow dip fits either planet, so it's no proof of either."
-  }
-
-  "A dip belongs to the planet whose band it ends in."
 }
 
 view Band(lineup: Lineup) {

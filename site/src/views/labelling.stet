@@ -1,16 +1,28 @@
-// The dips as a list, with a button for each planet that the player can put one down to.
+// The dips by hand, with a button for each planet that the player can put one down to.
 import ../calendar { night_name, night_of, oclock, watched_hour_name }
 import ../dips { Dip }
 import ../evidence { includes, toggled }
 import ../game
 import ../handiwork
 import ../sky { letter, percent }
-import ./chart { tint }
+import ./chart { UnlabelledKey, tint }
+import ./depths { Comparison }
 
-pub view Labelling(dips: [Dip]) {
-  <ul class="labelling" aria-label="Your labels">
-    for dip in dips { <Row dip={dip}/> }
-  </ul>
+pub view Labelling() {
+  live hint = if game.season.is_over() {
+    "Your labels are fixed now."
+  } else {
+    "Label each dip with the planets that you think made it."
+  }
+
+  <Comparison hint={@hint}>
+    view beside(dips) {
+      <ul class="labelling" aria-label="Your labels">
+        for dip in dips { <Row dip={dip}/> }
+      </ul>
+    }
+    view legend() { <ul class="legend dotted"><UnlabelledKey/></ul> }
+  </Comparison>
 }
 
 // "Night of" tells this date from the form's, which is a day later in the small hours.

@@ -13,9 +13,7 @@
 .pages > :global(.orbits) { grid-area: 1 / 2 }
 .folding { display: flex; flex-direction: column; gap: 0.5rem }
 
-/* In one column, the fold comes last, after the dips that it's worked out from. */
 @media (max-width: 60rem) {
-  .workbench { order: 2 }
   .pages { grid-template-columns: minmax(0, 1fr) }
   .pages > :global(.orbits) { grid-area: auto }
 }

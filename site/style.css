@@ -21,11 +21,19 @@
   --primary: #f5c66b;
   --primary-foreground: #221703;
   --primary-text: #f5c66b;
+
+  /* The charts' marks take their colors from here, so that high contrast can change them all. */
   --well: #0a1026;
+  --open-night: linear-gradient(#232a63, #0b1130 30% 70%, #1b2c5e);
   --steady: #3d5596;
+  --steady-tile: #5572c0;
   --starlight: #cfdcff;
+  --star: #ffe9ad;
   --cloud: #737a8f;
+  --fine-gray: var(--cloud);
   --unlabelled: #d4d7e0;
+  --foretold: #fff;
+  --trial-ring: var(--foreground);
   --good: #8fe3a8;
   --bad: #ff8f9a;
 }
@@ -124,14 +132,6 @@ dialog h2 { font-size: 1.4rem }
   font-size: 0.8rem;
 }
 
-.legend li { display: flex; align-items: center; margin: 0 }
-.swatch { display: inline-block; width: 1.1rem; height: 0.55rem; margin-inline-end: 0.35rem }
-.swatch.either { border: 1px dashed var(--planet); background: color-mix(in srgb, var(--planet) 25%, transparent) }
-.swatch.unlabelled { background: var(--unlabelled) }
-
-/* Where a dip is drawn as a dot, an unlabelled one is hollow. */
-.dotted .swatch.unlabelled { width: 10px; height: 10px; border: 2px solid var(--unlabelled); border-radius: 50%; background: none }
-
 /* Labels may stand outside a chart, in the padding round it. */
 .chart { display: block; flex: none; width: 100%; overflow: visible }
 :where(.chart) text { fill: var(--muted-foreground); font-size: 0.7rem }
@@ -167,17 +167,23 @@ dialog h2 { font-size: 1.4rem }
   .observatory {
     --card: Canvas;
     --well: Canvas;
+    --open-night: none;
     --muted-foreground: CanvasText;
     --ring: CanvasText;
     --starlight: CanvasText;
+    --star: CanvasText;
+    --fine-gray: CanvasText;
     --unlabelled: CanvasText;
+    --foretold: CanvasText;
+    --trial-ring: CanvasText;
     --border: color-mix(in srgb, CanvasText 50%, Canvas);
     --cloud: color-mix(in srgb, CanvasText 55%, Canvas);
     --steady: #7896f0;
+    --steady-tile: var(--steady);
   }
 
   .planet-unknown { --planet: CanvasText }
-  .swatch, .letter, .lamps i { forced-color-adjust: none }
+  .letter, .lamps i { forced-color-adjust: none }
   .letter { outline: 1px solid Canvas; color: Canvas }
   .lamps i { scale: 0.6 }
   .lamps .lit { background: CanvasText; scale: 1 }

@@ -5,12 +5,6 @@
 /* The longer key has a row of its own, so that a change of advice doesn't move the buttons. */
 :global(.by-hand) .legend { flex-basis: 100% }
 
-.swatch.likely { height: 3px; background: var(--planet) }
-.swatch.tried { border: 1px solid #fff }
-.swatch.dip { background: var(--planet) }
-.swatch.steady { background: var(--steady) }
-.swatch.cloud { background: var(--cloud) }
-
 .nights { display: grid; grid-template-columns: auto repeat(36, minmax(0, 1fr)); margin-top: 0.45rem }
 
 .clock {
@@ -44,7 +38,7 @@
 .night:has(:focus-visible) { outline: 2px solid var(--foreground); outline-offset: 2px }
 .night > svg { width: 100%; height: 96px; border-radius: 3px; background: var(--well) }
 .night svg { overflow: visible }
-.night:not(.gone, .watched) > svg { background: linear-gradient(#232a63, #0b1130 30% 70%, #1b2c5e) }
+.night:not(.gone, .watched) > svg { background: var(--open-night) }
 .gone .day, .gone .weather { opacity: 0.35 }
 
 .month { position: absolute; top: -1.05rem; color: var(--muted-foreground); font-size: 0.68rem }
@@ -55,7 +49,7 @@
 .watched .weather { color: var(--primary) }
 
 .chance { fill: var(--planet); opacity: 0.85 }
-.foretold { fill: none; stroke: #fff; stroke-width: 1.2 }
+.foretold { fill: none; stroke: var(--foretold); stroke-width: 1.2 }
 .revealed .foretold { fill: var(--planet); fill-opacity: 0.45 }
 .hour.absent { fill: var(--steady) }
 .hour.clouded { fill: var(--cloud) }
@@ -77,16 +71,12 @@
 @media (forced-colors: active) {
   .night:has(:checked) { outline: 2px solid Highlight; outline-offset: -1px }
   .night:has(:focus-visible) { outline: 3px solid CanvasText; outline-offset: 1px }
-  .night > svg, .night:not(.gone, .watched) > svg { background: none; outline: 1px solid var(--border) }
+  .night > svg { background: none; outline: 1px solid var(--border) }
   .night.gone > svg { outline-style: dotted }
   .gone .day, .gone .weather { color: GrayText; opacity: 1 }
   .chance { opacity: 1 }
-  .foretold { stroke: CanvasText }
-  .swatch.tried { border-color: CanvasText }
-  .almanac:has(.revealed) .swatch.tried { background: color-mix(in srgb, var(--planet) 45%, transparent) }
   .hour.unsure { fill-opacity: 0.25 }
 
   /* Every color is strong here, so a steady hour is thin to let the dips stand out. */
   .hour.absent { transform-box: fill-box; transform-origin: center; scale: 1 0.3 }
-  .swatch.steady { height: 2px }
 }

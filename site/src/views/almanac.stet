@@ -10,8 +10,9 @@ import ../outlook
 import ../sky { Forecast, PlanetId }
 import ../vigil
 import ./booking { Booking }
-import ./chart { UnlabelledKey, tint }
+import ./chart { tint }
 import ./help { advice }
+import ./legend { Entry, HourEntries }
 import ./wording
 
 const hour_height = 8
@@ -25,17 +26,13 @@ pub view Almanac() {
     <header>
       <h2 id="almanac-title">"The season"</h2>
       <p class="advice">{advice()}</p>
-      <ul class="legend planet-b">
-        <li><i class="swatch likely"></i>{wording.current.chance_key}</li>
-        <li>
-          <i class="swatch tried"></i>
+      <ul class="legend barred planet-b">
+        <Entry swatch="likely">{wording.current.chance_key}</Entry>
+        <Entry swatch="tried">
           if vigil.is_revealed { "Real crossing" } else { "Trial orbit" }
-        </li>
-        <li><i class="swatch dip"></i>{wording.current.dip_key}</li>
-        <UnlabelledKey/>
-        if analysis.has_unsure_dip { <li><i class="swatch either"></i>"Either planet's dip"</li> }
-        <li><i class="swatch steady"></i>"No crossing"</li>
-        <li><i class="swatch cloud"></i>"Clouded"</li>
+        </Entry>
+        <Entry swatch="dip">{wording.current.dip_key}</Entry>
+        <HourEntries/>
       </ul>
     </header>
     <div

@@ -23,7 +23,7 @@ p { color: var(--muted-foreground) }
 .constellations b { font: 1.2rem var(--font-heading) }
 small { color: var(--muted-foreground) }
 polyline { fill: none; stroke: var(--steady) }
-circle { fill: #ffe9ad }
+circle { fill: var(--star) }
 
 /* The table's own widths are in pixels, which wouldn't grow with the text. */
 .logbook :global(th:is(.numeric, :last-child)) { width: 6.5rem }
@@ -65,8 +65,4 @@ circle { fill: #ffe9ad }
     padding-block: 0.3rem;
     border-bottom: 1px solid var(--border);
   }
-}
-
-@media (forced-colors: active) {
-  circle { fill: CanvasText }
 }

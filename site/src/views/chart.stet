@@ -28,11 +28,6 @@ fn room_for(dip: Dip) -> Int {
 // How far down a reading goes, where the deepest goes down by `height`.
 pub fn drop(dimming: Int, height: Int) -> Int { dimming * height / @deepest }
 
-// Each chart's key has this entry in a season that's worked out by hand.
-pub view UnlabelledKey() {
-  if analysis.is_by_hand { <li><i class="swatch unlabelled"></i>"Unlabelled dip"</li> }
-}
-
 // The class that colors something for its planet, or white if it isn't one planet's alone.
 pub fn tint(planet: PlanetId?) -> HtmlName {
   "planet-{letter(planet else return "planet-unknown")}"

@@ -8,8 +8,8 @@
 .trial { fill: var(--planet); opacity: 0.25 }
 .trial.refuted { fill: var(--starlight); opacity: 0.12 }
 
-.absent { fill: #5572c0; stroke: var(--card) }
-.clouded { fill: var(--card); stroke: var(--cloud); stroke-dasharray: 1.5 2 }
+.absent { fill: var(--steady-tile); stroke: var(--card) }
+.clouded { fill: var(--card); stroke: var(--fine-gray); stroke-dasharray: 1.5 2 }
 .crossed { fill: var(--planet); filter: drop-shadow(0 0 4px var(--planet)) }
 .unlabelled { fill: var(--unlabelled) }
 .unsure { fill: var(--planet); fill-opacity: 0.25; stroke: var(--planet); stroke-dasharray: 2 2 }
@@ -22,7 +22,6 @@
   .fold .rule { opacity: 1 }
   .trial, .trial.refuted { fill-opacity: 0.15; stroke: var(--planet); opacity: 1 }
   .trial.refuted { stroke: var(--cloud) }
-  .absent { fill: var(--steady) }
-  .clouded { stroke: CanvasText; stroke-dasharray: 2 1.5 }
+  .clouded { stroke-dasharray: 2 1.5 }
   .crossed { filter: none }
 }

@@ -5,8 +5,9 @@ import ../evidence { includes, toggled }
 import ../game
 import ../handiwork
 import ../sky { letter, percent }
-import ./chart { UnlabelledKey, tint }
+import ./chart { tint }
 import ./depths { Comparison }
+import ./legend { DottedKey }
 
 pub view Labelling() {
   live hint = if game.season.is_over() {
@@ -21,7 +22,7 @@ pub view Labelling() {
         for dip in dips { <Row dip={dip}/> }
       </ul>
     }
-    view legend() { <ul class="legend dotted"><UnlabelledKey/></ul> }
+    view legend() { <DottedKey/> }
   </Comparison>
 }
 

@@ -11,18 +11,15 @@
 .standing { stroke: var(--planet); stroke-width: 2.2; transition: stroke-width 0.4s }
 .standing.few { stroke-width: 6 }
 .dots.fitting { stroke: var(--planet); stroke-width: 7 }
-.dots.unfit { stroke: var(--cloud); stroke-width: 5 }
-.tried { fill: none; stroke: var(--foreground); stroke-width: 1.5 }
+.dots.unfit { stroke: var(--fine-gray); stroke-width: 5 }
+.tried { fill: none; stroke: var(--trial-ring); stroke-width: 1.5 }
 
 .legend { justify-content: center }
-.swatch.fitting { width: 7px; height: 7px; border-radius: 50%; background: var(--planet) }
-.swatch.unfit { width: 5px; height: 5px; border-radius: 50%; background: var(--cloud) }
 
 .steppers { display: flex; justify-content: center; gap: 0.5rem }
 
 @media (forced-colors: active) {
-  .orbits { --cloud: CanvasText }
   .all { stroke-width: 1.4 }
   .standing { stroke-width: 3 }
-  .tried { stroke: CanvasText; stroke-width: 2.5 }
+  .tried { stroke-width: 2.5 }
 }

@@ -7,6 +7,7 @@ import ../folding
 import ../orbits { Orbit, Period, longest_period, shortest_period }
 import ../season { Notebook }
 import ./chart { column_middle }
+import ./legend { Entry }
 
 const columns = longest_period - shortest_period + 1
 const height = 216
@@ -67,8 +68,8 @@ pub view KeptMap(sheet: Worksheet) {
       <path class="dots fitting" d={dots(sheet.fitting)}/>
     </Grid>
     <ul class="legend">
-      <li><i class="swatch fitting"></i>"Kept, and fits"</li>
-      <li><i class="swatch unfit"></i>"Kept, but doesn't"</li>
+      <Entry swatch="fitting">"Kept, and fits"</Entry>
+      <Entry swatch="unfit">"Kept, but doesn't"</Entry>
     </ul>
   </div>
 }

@@ -7,7 +7,8 @@ import ../dips { Dip }
 import ../game
 import ../playback
 import ../sky { Observation, percent }
-import ./chart { UnlabelledKey, column_edge, column_middle, drop, tint }
+import ./chart { column_edge, column_middle, drop, tint }
+import ./legend { DottedKey }
 import ./scene { Scene }
 
 const steady_y = 20
@@ -53,7 +54,7 @@ view Report(night: Night) {
 
   <header>
     <h2>"The night of {night_name(night)}"</h2>
-    if analysis.is_by_hand { <ul class="legend dotted"><UnlabelledKey/></ul> }
+    <DottedKey/>
   </header>
   <LightCurve night={night} record={@record} dips={@dips}/>
   <p class="summary" role="status">

@@ -3,11 +3,6 @@
 .workbench :global([role=tabpanel]) { margin: 0; padding: 0 }
 
 .legend { margin-inline-start: auto }
-.swatch.dip, .swatch.either, .legend :global(.swatch.unlabelled) { width: 0.8rem; height: 0.8rem; border-radius: 2px }
-.swatch.dip { background: var(--planet) }
-.swatch.steady { height: 5px; background: #5572c0 }
-.swatch.cloud { height: 6px; border: 1px dotted var(--cloud) }
-.swatch.ring { width: 0.9rem; height: 0.9rem; border: 1.5px solid var(--bad); border-radius: 50% }
 
 .pages { display: grid; grid-template-columns: minmax(0, 7fr) minmax(0, 4fr); gap: 1rem 2.5rem }
 .pages > :global(.orbits) { grid-area: 1 / 2 }
@@ -26,6 +21,4 @@
 @media (forced-colors: active) {
   .workbench :global([role=tab]) { padding-inline: 0.4rem }
   .workbench :global([role=tab][aria-selected=true]) { outline-color: HighlightText; outline-offset: -4px }
-  .swatch.steady { background: var(--steady) }
-  .swatch.cloud { border-color: CanvasText }
 }

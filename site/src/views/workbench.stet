@@ -4,9 +4,10 @@ import ../analysis
 import ../desk
 import ../findings { Findings }
 import ../sky { PlanetId, letter }
-import ./chart { UnlabelledKey, tint }
+import ./chart { tint }
 import ./fold { Fold }
 import ./kept { KeptOrbits }
+import ./legend { Entry, HourEntries }
 import ./orbit_map { KeptMap, StandingMap }
 import ./trial { Gap, Sliders, Verdict }
 
@@ -25,13 +26,10 @@ pub view Workbench() {
       >
         view label(planet) { <Tally planet={planet}/> }
       </tabs.Tabs>
-      <ul class="legend {tint(desk.planet)}">
-        <li><i class="swatch dip"></i>"This planet's dip"</li>
-        <UnlabelledKey/>
-        if analysis.has_unsure_dip { <li><i class="swatch either"></i>"Either planet's dip"</li> }
-        <li><i class="swatch steady"></i>"No crossing"</li>
-        <li><i class="swatch cloud"></i>"Clouded"</li>
-        <li><i class="swatch ring"></i>"Contradicts the trial"</li>
+      <ul class="legend tiled {tint(desk.planet)}">
+        <Entry swatch="dip">"This planet's dip"</Entry>
+        <HourEntries/>
+        <Entry swatch="ring">"Contradicts the trial"</Entry>
       </ul>
     </header>
     <tabs.Panel id="planets">

@@ -26,7 +26,9 @@ polyline { fill: none; stroke: var(--steady) }
 circle { fill: var(--star) }
 
 /* The table's own widths are in pixels, which wouldn't grow with the text. */
-.logbook :global(th:is(.numeric, :last-child)) { width: 6.5rem }
+@media (width > 46rem) {
+  .logbook :global(th:is(.numeric, :last-child)) { width: 6.5rem }
+}
 
 /* The arrows follow their heading in every column, and a cell doesn't cut off a focus ring. */
 .logbook :global(.table-sort) { flex-direction: row }
@@ -35,7 +37,7 @@ circle { fill: var(--star) }
 /* The table's equal columns would cut its rows off here, so each gets just the room that it needs. */
 @media (max-width: 46rem) {
   .logbook :global(table) { table-layout: auto; min-width: 0; font-size: 0.8rem; line-height: 1.2 }
-  .logbook :global(tr > :is(th, td):nth-child(n)) { width: auto; max-width: none; padding: 0 0.6rem 0 0; white-space: normal }
+  .logbook :global(tr > :is(th, td)) { width: auto; max-width: none; padding: 0 0.6rem 0 0; white-space: normal }
   .logbook :global(tr > :is(th, td):last-child) { padding: 0 }
   .logbook button { padding-inline: 0.4rem }
   .row-link { white-space: nowrap }
@@ -54,7 +56,7 @@ circle { fill: var(--star) }
   .logbook { scroll-padding-block: 4.75rem 0.3rem }
   .logbook :global(:is(table, thead, tbody)) { display: block }
   .logbook :global(thead) { position: sticky; top: 0; z-index: 2; background: var(--popover) }
-  .logbook :global(tr > :is(th, td):nth-child(n)) { height: auto; padding: 0; border: none; box-shadow: none }
+  .logbook :global(tr > :is(th, td)) { height: auto; padding: 0; border: none; box-shadow: none }
 
   .logbook :global(tr) {
     display: grid;

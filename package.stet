@@ -30,7 +30,7 @@ limits site
   only site/src/moves may use site/src/playback.show, site/src/playback.cut_short
   only site/src/moves may use site/src/vigil.begin, site/src/vigil.cut_short
 
-  // By hand, a view gets the player's dips and notebooks, and mustn't work out the real ones.
+  // By hand, a view gets the player's dips and worksheets, and mustn't work out the real ones.
   only site/src/analysis may use site/src/dips.dips_in
   only site/src/dips may use site/src/evidence.explanations
   only site/src/robot, site/src/season may use site/src/evidence.sign_of, site/src/evidence.clue_from, site/src/evidence.standing

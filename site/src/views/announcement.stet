@@ -82,10 +82,11 @@ view HourField(planet: PlanetId, edit hour: Hour?) {
       }
     </select>
     <small class="support">
-      if @hour is none {
+      if @hour is some(hour) {
+        // By hand, the form gives no opinion of an hour.
+        if analysis.findings[planet] is :assisted(notebook) { {support(notebook.standing, hour)} }
+      } else {
         {wording.current.empty_hour}
-      } else if @hour is some(hour) and analysis.findings[planet] is :assisted(notebook) {
-        {support(notebook.standing, hour)}
       }
     </small>
   </label>

@@ -1,7 +1,41 @@
-import test_tabs { css, role, wait }
-import ./playing { auriga_after, form_notes, pick, star_after, watch }
+import test_tabs { css, open_tab, role, wait }
+import ./playing { auriga_after, form_notes, pick, star_after, verdict, watch }
 
 with test_tabs
+
+test "the example in README plays as it's written" {
+  tab = open_tab("/?star=taurus-26")
+  expect tab.is_visible("b 2,508 orbits") and tab.is_visible("b 1.20%")
+  tab.click("Watch Dec 1")
+  wait(5s)
+  expect tab.is_visible("1 dip: b at 21:00.") and tab.is_visible("b 57 orbits")
+  watch(tab, "Dec 5")
+  expect tab.is_visible("1 dip: b at 03:00. Cloud hid 2 hours.") and tab.is_visible("b 3 orbits")
+  expect tab.has_text(css(".gap"), "102 hours apart")
+  expect tab.texts(css(".gap button")) == ["2 × 51 h", "3 × 34 h", "6 × 17 h"]
+  tab.click("3 × 34 h")
+  expect verdict(tab).starts_with("Still standing.")
+
+  pick(tab, "Dec 6")
+  expect tab.is_visible("b crosses that night on 1 of 3 orbits")
+  watch(tab, "Dec 6")
+  expect tab.is_visible("No dip in 3 clear hours. Cloud hid 9 hours.")
+  expect tab.texts(css(".gap .refuted")) == ["6 × 17 h"]
+  watch(tab, "Dec 8")
+  expect tab.is_visible("No dip in 9 clear hours. Cloud hid 3 hours.")
+    and tab.is_visible("b 2 orbits")
+
+  tab.click("Announce…")
+  expect tab.texts(css("option:checked, .support"))
+    == ["Dec 10, 09:00", "Certain: every standing orbit agrees."]
+  tab.click("Send the announcement")
+  wait(4s)
+  expect tab.is_visible("Right on time. The discovery is yours.")
+  expect tab.texts(css(".score")) == [
+    "You watched 4 nights. The observatory's robot needs 10 to be sure of this star, so you beat it.",
+  ]
+  expect tab.is_visible("Its period is 34 h, and its start is 3 h.")
+}
 
 test "a booking spends a night, and closes the nights that it skipped" {
   tab = auriga_after([])
